@@ -1,0 +1,34 @@
+// Time is charged in credits, so that nights of different length and darkness can be compared.
+import json { Json }
+import ./sky { Darkness, Night }
+
+pub type Credits = Decimal(1)
+
+// A price is in credits for each hour.
+pub type Price = Credits where 0.5 <= it <= 5.0
+
+pub data Prices is Json { dark: Price = 2.0, half_lit: Price = 1.4, bright: Price = 1.0 }
+
+pub fn Prices.of(self, darkness: Darkness) -> Price {
+  match darkness {
+    :dark => @dark
+    :half_lit => @half_lit
+    :bright => @bright
+  }
+}
+
+pub fn Prices.set(edit self, darkness: Darkness, price: Price) {
+  match darkness {
+    :dark => @dark = price
+    :half_lit => @half_lit = price
+    :bright => @bright = price
+  }
+}
+
+// A night's cost is rounded to a tenth of a credit, so that the figures on the page add up exactly.
+pub fn Prices.cost(self, night: Night) -> Credits {
+  // Nobody observes for free.
+  claim if night.is_long_enough() { result > 0 }
+
+  Credits.units((night.hours.units * @of(night.darkness()).units + 5) / 10)
+}

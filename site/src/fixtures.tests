@@ -1,0 +1,14 @@
+// Small values for tests whose answers are worked out by hand.
+import time { Date }
+import ./partner { Balance, Partner, PartnerId, Share }
+import ./sky { Darkness, Night, NightLength }
+
+pub fn march(day: Int) -> Date { Date.of(2027, 3, day) else panic("March has no such day") }
+
+pub fn night(day: Int, darkness: Darkness, hours: NightLength = 10) -> Night {
+  Night { date: march(day), hours, moon: darkness.typical_moon, is_waxing: true }
+}
+
+pub fn member(id: PartnerId, share: Share, brought_forward: Balance = 0) -> Partner {
+  Partner { id, name: "Partner {id}", tag: "P{id}", share, brought_forward }
+}
