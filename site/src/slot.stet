@@ -1,0 +1,16 @@
+// One night in the calendar, and whose it is.
+import json { Json }
+import ./credits { Credits }
+import ./partner { PartnerId }
+import ./sky { Night }
+
+// What the scheduler has done with a night by hand, before the partners pick.
+pub type Hold is Json = maintenance | empty | reserved(PartnerId)
+
+// A partner is known here by its position in the roster.
+pub type Owner = partner(Size) | maintenance | nobody
+
+pub data Slot { night: Night, cost: Credits, hold: Hold? = none, owner: Owner = :nobody }
+
+// Whether the night is still there to be picked.
+pub fn Slot.is_open(self) -> Bool { @owner is :nobody and @hold != some(:empty) }
