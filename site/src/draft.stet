@@ -1,0 +1,166 @@
+// The partners pick nights one at a time, and whoever is furthest behind its share goes next.
+import time { Date }
+import ./choice { best_night, can_pick }
+import ./credits { Credits, Prices }
+import ./ledger { Account }
+import ./partner { has_marked_unusable }
+import ./roster { Roster }
+import ./sky { Night }
+import ./slot { Hold, Owner, Slot }
+
+// The partner at `position` takes the night at `at`. `balance` is its balance just before.
+pub data Pick { position: Size, at: Size, balance: Credits }
+
+// These claims hold after every pick, and not just at the end.
+pub type Draft {
+  pub readonly roster: Roster,
+  pub readonly slots: List<Slot>,
+  pub readonly spent: List<Credits>,
+  pub readonly picks: List<Pick> = [],
+}
+  // No partner has a night that it marked unusable.
+  claim every slot in @slots {
+    if slot.owner is :partner(position) {
+      position < @roster.partners.size
+        and not has_marked_unusable(@roster.partners[position], slot.night)
+    }
+  }
+  // Maintenance has just the nights that were set aside for it, and an empty night stays empty.
+  claim every slot in @slots {
+    (slot.owner == :maintenance) == (slot.hold == some(:maintenance))
+  }
+  claim every slot in @slots {
+    if slot.hold == some(:empty) { slot.owner == :nobody }
+  }
+  // Each partner pays for its own nights, and for no others.
+  claim @spent.size == @roster.partners.size
+  claim every position, spent in @spent { spent == @slots.sum(slot => charge(slot, position)) }
+
+spec fn charge(slot: Slot, position: Size) -> Credits {
+  if slot.owner == :partner(position) { slot.cost } else { 0 }
+}
+
+// A draft in which nobody has picked yet.
+pub fn Draft.new(roster: Roster, nights: [Night], prices: Prices, holds: Map<Date, Hold>) -> Draft {
+  claim identical(result.roster, roster) and result.slots.size == nights.size
+  claim every at, slot in result.slots {
+    slot.night == nights[at] and slot.hold == holds.get(slot.night.date)
+  }
+
+  slots = nights.map(night => {
+    hold: Hold? = holds.get(night.date)
+    Slot { night, cost: prices.cost(night), hold, owner: first_owner(roster, night, hold) }
+  })
+
+  spent = List.filled_by(roster.partners.size, position => {
+    slots.sum(slot => if slot.owner == :partner(position) { slot.cost } else { 0 })
+  })
+
+  Draft { roster, slots, spent }
+}
+
+// Even the scheduler can't force a night on a partner, so such a reservation is passed over.
+fn first_owner(roster: Roster, night: Night, hold: Hold?) -> Owner {
+  match hold {
+    some(:maintenance) => :maintenance
+    some(:reserved(id)) => {
+      position = roster.position_of(id) else return :nobody
+      if roster.partners[position].can_use(night) { :partner(position) } else { :nobody }
+    }
+    else => :nobody
+  }
+}
+
+pub fn Draft.accounts(self) -> List<Account> {
+  claim result.size == @roster.partners.size
+  claim result.sum(account => account.balance) == 0
+
+  ledger.settle(@roster.partners, @spent)
+}
+
+// Whether there's a night left that the partner at `position` can use.
+pub fn Draft.is_still_picking(self, position: Size) -> Bool {
+  partner = @roster.partners[position]
+  @slots.any(slot => can_pick(partner, slot))
+}
+
+pub spec fn Draft.is_over(self) -> Bool {
+  every position in 0..@roster.partners.size { not @is_still_picking(position) }
+}
+
+// Of two partners that are equally far behind, the one that's listed first goes first.
+pub fn Draft.next_pick(self) -> Pick? {
+  claim (result is none) == @is_over()
+  claim if result is some(pick) {
+    pick.position < @roster.partners.size
+      and pick.at < @slots.size
+      and can_pick(@roster.partners[pick.position], @slots[pick.at])
+      and pick.balance == @accounts()[pick.position].balance
+  }
+
+  // Nobody who could have picked is further behind.
+  claim if result is some(pick) {
+    every position, account in @accounts() {
+      if @is_still_picking(position) { account.balance <= pick.balance }
+    }
+  }
+
+  accounts = @accounts()
+  var next: Pick? = none
+  for position, account in accounts {
+    invariant if next is some(pick) {
+      pick.position < position and @is_still_picking(pick.position)
+    }
+
+    invariant every earlier in 0..position {
+      if @is_still_picking(earlier) {
+        next is some(pick) and accounts[earlier].balance <= pick.balance
+      }
+    }
+
+    if next is some(pick) and account.balance <= pick.balance { continue }
+    at = best_night(@roster.partners[position], position, @slots) else continue
+    next = Pick { position, at, balance: account.balance }
+  }
+
+  next
+}
+
+// `after` has the same nights as `before`, and none that had an owner has changed hands.
+spec fn only_fills(before: [Slot], after: [Slot]) -> Bool {
+  after.size == before.size and every at, slot in before {
+    after[at].night == slot.night
+      and after[at].hold == slot.hold
+      and (slot.is_open() or after[at].owner == slot.owner)
+  }
+}
+
+// Returns false if the draft is over.
+fn Draft.take_turn(edit self) -> Bool {
+  claim identical(@roster, old @roster) and only_fills(old @slots, @slots)
+  claim result or @is_over()
+  claim if (old self).next_pick() is some(pick) {
+    @picks == old @picks + [pick]
+      and @slots[pick.at].owner == :partner(pick.position)
+      and every at, slot in old @slots { at == pick.at or @slots[at] == slot }
+  }
+
+  pick = @next_pick() else return false
+  @slots[pick.at].owner = :partner(pick.position)
+  @spent[pick.position] += @slots[pick.at].cost
+  @picks.push(pick)
+  true
+}
+
+pub fn Draft.take_turns(edit self, count: Size) {
+  for _ in 0..count {
+    if not @take_turn() { return }
+  }
+}
+
+pub fn Draft.finish(edit self) {
+  claim identical(@roster, old @roster) and only_fills(old @slots, @slots)
+  claim @is_over()
+
+  while @take_turn() {}
+}

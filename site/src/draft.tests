@@ -1,0 +1,80 @@
+import ./fixtures { march, member, night, roster_of }
+import ./sky { Darkness }
+
+// Each night is ten hours long, so at the usual prices a dark one costs 20 and a bright one 10.
+fn finished(
+  roster: Roster,
+  classes: [Darkness],
+  prices: Prices = Prices {},
+  holds: [(Int, Hold)] = [],
+) -> Draft {
+  nights = List.filled_by(classes.size, i => night(i + 1, classes[i]))
+  var draft = Draft(roster, nights, prices, Map.of(holds, ((day, hold)) => (march(day), hold)))
+  draft.finish()
+  draft
+}
+
+// Gives a letter for each night's owner, with "m" for maintenance and "." for nobody.
+fn owners(draft: Draft) -> Text {
+  letters: List<Text> = draft.slots.map(slot => match slot.owner {
+    :partner(position) => ["A", "B", "C"][position]
+    :maintenance => "m"
+    :nobody => "."
+  })
+
+  letters.join("")
+}
+
+fn balances(draft: Draft) -> List<Credits> { draft.accounts().map(account => account.balance) }
+
+fn equals() -> Roster { roster_of([member(1, 1), member(2, 1)]) }
+
+test "three times the share gets three times the nights" {
+  draft = finished(roster_of([member(1, 3), member(2, 1)]), [Darkness.dark; 8])
+  expect owners(draft) == "ABAAABAA"
+  expect balances(draft) == [0, 0]
+}
+
+test "the price of a dark night decides how many bright ones make up for it" {
+  classes = [Darkness.dark, :bright, :bright, :bright]
+  expect owners(finished(equals(), classes, prices: Prices { dark: 1 })) == "ABAB"
+  expect owners(finished(equals(), classes, prices: Prices { dark: 2 })) == "ABBA"
+  expect owners(finished(equals(), classes, prices: Prices { dark: 3 })) == "ABBB"
+}
+
+test "a partner that's owed time picks until it has been repaid" {
+  var roster = equals()
+  roster.record_debt(1, 2, 20)
+  draft = finished(roster, [Darkness.dark; 4])
+  expect owners(draft) == "BBAB"
+  expect draft.picks.map(pick => pick.balance) == [20, 10, 0, 10]
+  expect balances(draft) == [0, 0]
+}
+
+test "a partner that can't use what's left is passed over, and is owed the difference" {
+  var choosy = member(1, 1)
+  choosy.wishes.set(3, :bright, :unusable)
+  draft = finished(roster_of([choosy, member(2, 1)]), [:dark, :bright, :bright, :bright, :bright])
+  expect owners(draft) == "ABBBB"
+  expect balances(draft) == [10, -10]
+}
+
+test "a reserved night is charged, and one for maintenance or for nobody isn't" {
+  holds = [(1, Hold.maintenance), (2, :empty), (3, :reserved(1))]
+  draft = finished(equals(), [Darkness.dark; 4], holds: holds)
+  expect owners(draft) == "m.AB"
+  expect draft.spent == [20, 20]
+}
+
+test "a reservation can't give a partner a night that it marked unusable" {
+  var away = member(1, 1)
+  away.unusable_dates.add(march(1))
+  holds = [(1, Hold.reserved(1))]
+  expect owners(finished(roster_of([away]), [:dark], holds: holds)) == "."
+  expect owners(finished(roster_of([away, member(2, 1)]), [:dark], holds: holds)) == "B"
+}
+
+test "a draft can have no partners, or no nights" {
+  expect owners(finished(Roster(), [:dark, :bright])) == ".."
+  expect balances(finished(equals(), [])) == [0, 0]
+}
