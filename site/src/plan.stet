@@ -1,0 +1,45 @@
+// All that the scheduler has entered. The schedule is never saved, but worked out from this.
+import json { Json }
+import time { Date }
+import ./credits { Prices }
+import ./draft { Draft }
+import ./partner { has_marked_unusable }
+import ./roster { Roster }
+import ./season { Season }
+import ./sky { Night, Site }
+import ./slot { Hold }
+
+pub data Plan is Json {
+  season: Season,
+  site: Site,
+  roster: Roster,
+  prices: Prices = Prices {},
+  holds: Map<Date, Hold> = Map(),
+}
+
+pub fn Plan.nights(self) -> List<Night> { @season.dates().map(date => Night.at(@site, date)) }
+
+// The season as it stands before the first pick.
+pub fn Plan.start_draft(self) -> Draft { Draft(@roster, @nights(), @prices, @holds) }
+
+// The season once every pick has been made.
+pub fn Plan.schedule(self) -> Draft {
+  claim identical(result.roster, @roster)
+
+  // Every night of the season has one slot, and so one owner.
+  claim result.slots.size == @nights().size
+  claim every at, slot in result.slots {
+    slot.night == @nights()[at] and slot.hold == @holds.get(slot.night.date)
+  }
+
+  // The telescope never stands idle on a night that someone could use, unless it was told to.
+  claim every slot in result.slots {
+    if slot.owner == :nobody and slot.hold != some(:empty) and slot.night.hours >= 1.0 {
+      every partner in @roster.partners { has_marked_unusable(partner, slot.night) }
+    }
+  }
+
+  var draft = @start_draft()
+  draft.finish()
+  draft
+}

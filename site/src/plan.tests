@@ -1,0 +1,127 @@
+// Compares whole seasons with a slow, plain model, which shares no code with the draft.
+import ./credits { Credits }
+import ./fixtures { member, roster_of }
+import ./partner { Partner, Share, Wish, Wishes }
+import ./slot { Owner }
+
+type Day = Int where 0 <= it <= 180
+type SomeId = Int where 1 <= it <= 3
+data Entrant { share: Share, wishes: Wishes, away: List<Day>, prefers_runs: Bool }
+
+type Change =
+  | maintain(Day)
+  | leave_empty(Day)
+  | reserve(Day, SomeId)
+  | owe(SomeId, SomeId, u8)
+  | leave(SomeId)
+
+fn plan_of(season: Season, site: Site, entrants: [Entrant], changes: [Change]) -> Plan {
+  dates = season.dates()
+  partners = entrants.map(entrant => Partner {
+    ..member(0, entrant.share),
+    wishes: entrant.wishes,
+    unusable_dates: Set.of(entrant.away.map(day => dates[day])),
+    prefers_runs: entrant.prefers_runs,
+  })
+
+  var plan = Plan { season, site, roster: roster_of(partners) }
+  for change in changes {
+    match change {
+      :maintain(day) => plan.holds[dates[day]] = :maintenance
+      :leave_empty(day) => plan.holds[dates[day]] = :empty
+      :reserve(day, id) => plan.holds[dates[day]] = :reserved(id)
+      :owe(debtor, creditor, credits) =>
+        plan.roster.record_debt(debtor, creditor, Credits.units(Int(credits) * 10))
+      :leave(id) => plan.roster.remove(id)
+    }
+  }
+
+  plan
+}
+
+fn model_class(night: Night) -> Int {
+  if night.moon <= 24 { 0 } else if night.moon >= 76 { 2 } else { 1 }
+}
+
+fn model_wish(partner: Partner, night: Night) -> Wish {
+  if night.hours < 1 or partner.unusable_dates.has(night.date) { return :unusable }
+  partner.wishes.months[night.date.month - 1][model_class(night)]
+}
+
+// The balances, in tenths of a credit. The odd tenths go to the largest remainders.
+fn model_balances(plan: Plan, nights: [Night], owners: [Owner]) -> List<Int> {
+  partners = plan.roster.partners
+  prices = [plan.prices.dark, plan.prices.half_lit, plan.prices.bright]
+  var balances = partners.map(partner => partner.brought_forward.units), total = 0
+  for at, night in nights {
+    :partner(position) = owners[at] else continue
+    cost = (night.hours.units * prices[model_class(night)].units + 5) / 10
+    balances[position] -= cost
+    total += cost
+  }
+
+  whole = partners.sum(partner => partner.share)
+  odd_tenths = total - partners.sum(partner => total * partner.share / whole)
+  ranked =
+    partners.sorted_by(partner => -(total * partner.share % whole)).map(partner => partner.id)
+  for position, partner in partners {
+    balances[position] += total * partner.share / whole
+    if ranked[..odd_tenths].has(partner.id) { balances[position] += 1 }
+  }
+
+  balances
+}
+
+// Ranks every pair of a partner and a night that it could take, and returns the best.
+fn model_pick(plan: Plan, nights: [Night], owners: [Owner]) -> (Size, Size)? {
+  balances = model_balances(plan, nights, owners)
+  var options = List<((Int, Int, Bool, Bool, Int, Int), (Size, Size))>()
+  for at, night in nights {
+    if owners[at] != :nobody or plan.holds.get(night.date) == some(:empty) { continue }
+    for position, partner in plan.roster.partners {
+      wish = model_wish(partner, night)
+      if wish == :unusable { continue }
+      around = owners[max(at - 1, 0)..min(at + 2, owners.size)]
+      is_run = partner.prefers_runs and around.has(:partner(position))
+      rank =
+        (balances[position], -position, wish == :needed, is_run, -night.moon, night.hours.units)
+      options.push((rank, (position, at)))
+    }
+  }
+
+  options.max_by(option => option.0)?.1
+}
+
+fn model_owners(plan: Plan, nights: [Night]) -> List<Owner> {
+  var owners = List.filled(nights.size, Owner.nobody)
+  for at, night in nights {
+    hold = plan.holds.get(night.date) else continue
+    if hold == :maintenance { owners[at] = :maintenance }
+    for position, partner in plan.roster.partners {
+      if hold == :reserved(partner.id) and model_wish(partner, night) != :unusable {
+        owners[at] = :partner(position)
+      }
+    }
+  }
+
+  while model_pick(plan, nights, owners) is some((position, at)) { owners[at] = :partner(position) }
+  owners
+}
+
+test "a season's owners and balances match the model's" (
+  season: Season,
+  site: Site,
+  prices: Prices,
+  entrants: [Entrant; 4],
+  changes: List<Change>,
+) {
+  set_time_limit(120s)
+  plan = Plan { ..plan_of(season, site, entrants, changes), prices }
+  schedule = plan.schedule()
+  owners = model_owners(plan, plan.nights())
+  balances = schedule.accounts().map(account => account.balance.units)
+  expect schedule.slots.map(slot => slot.night.date) == season.dates()
+  expect schedule.slots.map(slot => slot.owner) == owners
+  expect balances == model_balances(plan, plan.nights(), owners)
+  expect balances.sum() == 0
+}
