@@ -78,6 +78,10 @@ pub fn Draft.accounts(self) -> List<Account> {
   ledger.settle(@roster.partners, @spent)
 }
 
+pub fn Draft.nights_of(self, owner: Owner) -> List<Night> {
+  @slots.filter(slot => slot.owner == owner).map(slot => slot.night)
+}
+
 // Whether there's a night left that the partner at `position` can use.
 pub fn Draft.is_still_picking(self, position: Size) -> Bool {
   partner = @roster.partners[position]

@@ -26,6 +26,7 @@ pub fn Wishes.set(edit self, month: Month, darkness: Darkness, wish: Wish) {
 }
 
 pub type PartnerId = Int
+pub type Color is Json = amber | sky | rose | mint | violet | lime | rust | pearl
 
 // Shares are relative, so 2, 1 and 1 mean the same as 50, 25 and 25.
 pub type Share = Int where 1 <= it <= 10_000, "A share is a whole number from 1 to 10,000."
@@ -37,6 +38,7 @@ pub data Partner is Json {
   key id: PartnerId,
   name: Text,
   tag: Text,  // A few letters that stand for it in the calendar.
+  color: Color = :amber,
   share: Share,
   wishes: Wishes = Wishes {},
   unusable_dates: Set<Date> = Set(),

@@ -3,7 +3,7 @@
 import json { Json }
 import time { Date }
 
-type Degrees = Decimal(2)
+pub type Degrees = Decimal(2)
 pub type Latitude = Degrees where -90 <= it <= 90, "A latitude is from -90 to 90."
 pub type Longitude = Degrees where -180 <= it <= 180, "A longitude is from -180 to 180."
 

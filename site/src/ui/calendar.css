@@ -1,0 +1,64 @@
+.calendar { container-type: inline-size; }
+.totals { margin-top: 0.1rem; color: var(--muted-foreground); }
+
+.legend { display: flex; flex-wrap: wrap; gap: 0.35rem; margin: 0; padding: 0; list-style: none; }
+
+.legend li {
+  display: flex;
+  align-items: center;
+  gap: 0.4rem;
+  margin: 0;
+  padding: 0.25rem 0.65rem 0.25rem 0.35rem;
+  border: 1px solid var(--border);
+  border-radius: 1rem;
+  background: var(--sky);
+  color: #dfe3ee;
+  font-size: 0.78rem;
+}
+
+.months { display: grid; gap: 0.45rem; user-select: none; }
+.month { display: grid; grid-template-columns: 4.2rem minmax(0, 1fr); align-items: center; }
+h3 { font: 500 1.1rem/1.2 var(--serif); }
+h3 small { display: block; color: var(--muted-foreground); font: 0.66rem/1.4 var(--font-sans); }
+.weekdays { display: none; }
+.nights { display: grid; grid-template-columns: repeat(31, minmax(0, 1fr)); }
+
+.night {
+  --moon-size: 1.1rem;
+  position: relative;
+  display: grid;
+  grid-template-columns: minmax(0, 1fr);
+  justify-items: center;
+  gap: 0.22rem;
+  padding: 0.22rem 0;
+  border-radius: 0;
+  background: var(--sky);
+}
+
+.night:first-child { border-radius: 7px 0 0 7px; }
+.night:last-child { border-radius: 0 7px 7px 0; }
+.day { color: #c0c8de; font-size: 0.66rem; line-height: 1.1; }
+
+/* Neighboring nights with one owner join up into a single bar. */
+.night :global(.tag) {
+  justify-self: stretch;
+  min-width: 0;
+  overflow: hidden;
+  border-radius: 0;
+  font-size: clamp(0.46rem, 0.95cqi, 0.66rem);
+  white-space: nowrap;
+  transition: background-color 0.25s, opacity 0.25s;
+}
+
+.starts-run :global(.tag) { margin-left: 1px; border-top-left-radius: 6px; border-bottom-left-radius: 6px; }
+.ends-run :global(.tag) { margin-right: 1px; border-top-right-radius: 6px; border-bottom-right-radius: 6px; }
+
+@container (width < 48rem) {
+  .months { grid-template-columns: repeat(auto-fill, minmax(13rem, 1fr)); gap: 1rem; }
+  .month { display: block; break-inside: avoid; }
+  h3 { display: flex; align-items: baseline; justify-content: space-between; }
+  .weekdays, .nights { display: grid; grid-template-columns: repeat(7, minmax(0, 1fr)); row-gap: 3px; }
+  .weekdays { margin: 0.25rem 0; color: var(--muted-foreground); font-size: 0.66rem; text-align: center; }
+  .night:first-child { grid-column-start: var(--first-weekday); }
+  .night :global(.tag) { font-size: 0.62rem; }
+}

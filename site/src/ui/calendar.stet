@@ -1,0 +1,91 @@
+// The season as a lunar calendar, with a row for each month. On a phone, each month folds into
+// weeks.
+import ../sky { Darkness }
+import ../slot { Slot }
+import ../words
+import ./moon { Moon }
+import ./state
+import ./tag { OwnerTag }
+
+pub view Calendar() {
+  <section class="panel calendar" aria-label="Calendar">
+    <header>
+      <hgroup>
+        <h2>{words.months_of(state.plan.season)}</h2>
+        <Totals slots={state.schedule.slots}/>
+      </hgroup>
+      <Legend/>
+    </header>
+    <div class="months">
+      for month in state.plan.season.half.months() {
+        <Month slots={state.schedule.slots.filter(slot => slot.night.date.month == month)}/>
+      }
+    </div>
+  </section>
+}
+
+view Totals(slots: [Slot]) {
+  shared = slots.count(slot => slot.owner is :partner(_))
+  maintained = slots.count(slot => slot.owner is :maintenance)
+  idle = slots.count(slot => slot.owner is :nobody)
+
+  <p class="totals">
+    "{slots.size} nights: {shared} to partners, {maintained} to maintenance, {idle} to nobody"
+  </p>
+}
+
+view Legend() {
+  <ul class="legend">
+    for darkness in Darkness.all {
+      count = state.schedule.slots.count(slot => slot.night.darkness() == darkness)
+      <li class="sky-{darkness.name}">
+        <Moon lit={darkness.typical_moon}/>"{count} {darkness.label.lower_ascii()}"
+      </li>
+    }
+  </ul>
+}
+
+view Month(slots: [Slot]) {
+  first = slots.first()?.night else return
+  last = slots.last()?.night else return
+
+  <div
+    class="month"
+    role="group"
+    aria-label={words.month(first.date.month)}
+    style.--first-weekday={first.date.weekday()}
+  >
+    <h3>{words.short_month(first.date.month)} <small>"{first.hours}–{last.hours} h"</small></h3>
+    <div class="weekdays" aria-hidden="true">
+      for weekday in words.weekdays { <span>{weekday}</span> }
+    </div>
+    <div class="nights">
+      for at, slot in slots key at {
+        <NightCell
+          slot={slot}
+          starts_run={slots.get(at - 1)?.owner != slot.owner}
+          ends_run={slots.get(at + 1)?.owner != slot.owner}
+        />
+      }
+    </div>
+  </div>
+}
+
+view NightCell(slot: Slot, starts_run: Bool, ends_run: Bool) {
+  night = slot.night
+
+  // From the southern hemisphere, a waxing moon is lit on its left.
+  is_southern = state.plan.site.latitude < 0
+
+  <div
+    id="night-{night.date}"
+    class="night sky-{night.darkness().name}"
+    class.starts-run={starts_run}
+    class.ends-run={ends_run}
+    aria-label="{words.day(night.date)}, {night.darkness().label.lower_ascii()}: {words.owner(state.schedule, slot.owner)}"
+  >
+    <span class="day">{night.date.day}</span>
+    <Moon lit={night.moon} is_lit_on_left={night.is_waxing == is_southern}/>
+    <OwnerTag owner={slot.owner}/>
+  </div>
+}

@@ -1,0 +1,41 @@
+// Ways to open the page on a known plan, and to read it back.
+import json
+import test_tabs { BrowserTab, css, open_blank_tab }
+import ../example { example_plan }
+import ../fixtures { march, member, roster_of }
+import ../partner { Partner }
+import ../plan { Plan }
+import ../season { Season }
+import ../sky { Site }
+
+pub const spring = Season { year: 2027, half: :a }
+
+pub fn open_plan(plan: Plan) -> BrowserTab {
+  tab = open_blank_tab()
+  tab.store(:local, "plan", json.encode(plan))
+  tab.visit("/")
+  tab
+}
+
+pub fn open_example() -> BrowserTab { open_plan(example_plan(spring)) }
+
+// A plan that's small enough to work out by hand. Two partners, with shares of 3 and 1, can use
+// only these nights of March. On the equator, each is 9.6 hours long.
+//
+//     7 and 8     dark      19.2 credits each
+//     14          half-lit  13.4
+//     21 to 23    bright     9.6 each
+//
+// P1 picks the 7th, P2 the 8th, and then P1 the 14th, 23rd, 22nd and 21st. Of the 80.6 credits, P1
+// is due 60.5 and spends 61.4, so it owes P2 0.9.
+pub fn small_plan() -> Plan {
+  usable = [7, 8, 14, 21, 22, 23].map(march)
+  unusable_dates = Set.of(spring.dates().filter(date => not usable.has(date)))
+  partners = [member(1, 3), member(2, 1)].map(partner => Partner { ..partner, unusable_dates })
+  Plan { season: spring, site: Site { latitude: 0, longitude: 0 }, roster: roster_of(partners) }
+}
+
+// The calendar's tags for the small plan's six nights.
+pub fn six_tags(tab: BrowserTab) -> Text {
+  [7, 8, 14, 21, 22, 23].flat_map(day => tab.texts(css("#night-{march(day)} .tag"))).join(" ")
+}

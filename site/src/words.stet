@@ -1,0 +1,47 @@
+// How dates, places and amounts are written on the page.
+import time { Date, Month }
+import ./draft { Draft }
+import ./observatory { Observatory }
+import ./season { Season }
+import ./sky { Site }
+import ./slot { Owner }
+
+const month_names = [
+  "January", "February", "March", "April", "May", "June", "July", "August", "September", "October",
+  "November", "December",
+]
+
+pub const weekdays = ["Mon", "Tue", "Wed", "Thu", "Fri", "Sat", "Sun"]
+
+pub fn month(number: Month) -> Text { month_names[number - 1] }
+pub fn short_month(number: Month) -> Text { month_names[number - 1].first_bytes(3) }
+
+pub fn day(date: Date) -> Text {
+  "{weekdays[date.weekday() - 1]} {date.day} {short_month(date.month)}"
+}
+
+pub fn months_of(season: Season) -> Text {
+  match season.half {
+    :a => "February to July {season.year}"
+    :b => "August {season.year} to January {season.year + 1}"
+  }
+}
+
+pub fn place(site: Site) -> Text {
+  if Observatory.at(site) is some(observatory) { return observatory.label }
+  north = if site.latitude < 0 { "S" } else { "N" }
+  east = if site.longitude < 0 { "W" } else { "E" }
+  "{site.latitude.abs()}° {north}, {site.longitude.abs()}° {east}"
+}
+
+pub fn owner(draft: Draft, whose: Owner) -> Text {
+  match whose {
+    :partner(position) => draft.roster.partners[position].name
+    :maintenance => "Maintenance"
+    :nobody => "Nobody"
+  }
+}
+
+expect day(Date { year: 2027, month: 2, day: 7 }) == "Sun 7 Feb"
+expect months_of(Season { year: 2027, half: :b }) == "August 2027 to January 2028"
+expect place(Site { latitude: -0.5, longitude: 12 }) == "0.50° S, 12.00° E"
