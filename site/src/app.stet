@@ -1,3 +1,4 @@
+import ./ui/balances { Balances }
 import ./ui/calendar { Calendar }
 import ./ui/masthead { Masthead }
 
@@ -7,6 +8,7 @@ view Page() {
     <main>
       <div class="results">
         <Calendar/>
+        <section class="panel"><Balances/></section>
       </div>
     </main>
   </div>

@@ -1,5 +1,6 @@
 // How dates, places and amounts are written on the page.
 import time { Date, Month }
+import ./credits { Credits }
 import ./draft { Draft }
 import ./observatory { Observatory }
 import ./season { Season }
@@ -32,6 +33,10 @@ pub fn place(site: Site) -> Text {
   north = if site.latitude < 0 { "S" } else { "N" }
   east = if site.longitude < 0 { "W" } else { "E" }
   "{site.latitude.abs()}° {north}, {site.longitude.abs()}° {east}"
+}
+
+pub fn signed(amount: Credits) -> Text {
+  if amount > 0 { "+{amount}" } else if amount < 0 { "−{amount.abs()}" } else { "0.0" }
 }
 
 pub fn owner(draft: Draft, whose: Owner) -> Text {

@@ -39,3 +39,10 @@ pub fn small_plan() -> Plan {
 pub fn six_tags(tab: BrowserTab) -> Text {
   [7, 8, 14, 21, 22, 23].flat_map(day => tab.texts(css("#night-{march(day)} .tag"))).join(" ")
 }
+
+pub fn balances(tab: BrowserTab) -> Text { tab.texts(css(".balance")).join(" ") }
+
+pub fn statement_rows(tab: BrowserTab) -> List<Text> {
+  cells = tab.texts(css(".statements tbody td")).filter(cell => not cell.is_empty())
+  cells.chunks(10).map(row => row.join(" | "))
+}

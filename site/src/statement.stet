@@ -1,0 +1,58 @@
+// What each partner got in a season, and what it carries into the next.
+import fields
+import ./credits { Credits }
+import ./draft { Draft }
+import ./partner { Color, Partner }
+import ./sky { Hours }
+
+pub type Percentage = Decimal(1)
+
+pub data Statement is fields.Fields {
+  position: Int,
+  name: Text,
+  tag: Text,
+  color: Color,
+  share: Percentage,
+  dark: Int,
+  half_lit: Int,
+  bright: Int,
+  hours: Hours,
+  brought_forward: Credits,
+  due: Credits,
+  spent: Credits,
+  balance: Credits,
+}
+
+pub fn statements(draft: Draft) -> List<Statement> {
+  // The balances that are shown add up to zero.
+  claim result.sum(statement => statement.balance) == 0
+
+  var all = List<Statement>()
+  for position, account in draft.accounts() {
+    partner = draft.roster.partners[position]
+    nights = draft.nights_of(:partner(position))
+    all.push(Statement {
+      position,
+      name: partner.name,
+      tag: partner.tag,
+      color: partner.color,
+      share: percentage(partner, draft.roster.partners),
+      dark: nights.count(night => night.darkness() == :dark),
+      half_lit: nights.count(night => night.darkness() == :half_lit),
+      bright: nights.count(night => night.darkness() == :bright),
+      hours: nights.sum(night => night.hours),
+      brought_forward: partner.brought_forward,
+      due: account.due,
+      spent: account.spent,
+      balance: account.balance,
+    })
+  }
+
+  all
+}
+
+// How much of the telescope is owned by `partner`, which is one of `partners`.
+pub fn percentage(partner: Partner, partners: [Partner]) -> Percentage {
+  whole = partners.sum(other => other.share)
+  Percentage.from_ratio(100 * partner.share, whole, :half_up) else panic("every share is positive")
+}

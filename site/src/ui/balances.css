@@ -1,0 +1,14 @@
+.statements { --row-background: var(--card); }
+.name { display: inline-flex; align-items: center; gap: 0.55rem; }
+.balance { display: inline-flex; align-items: center; gap: 0.4rem; }
+.balance strong { min-width: 3.2rem; }
+
+.track {
+  position: relative;
+  width: 6rem;
+  height: 1.1rem;
+  background: linear-gradient(var(--input), var(--input)) center / 1px 100% no-repeat;
+}
+
+.bar { position: absolute; inset: 0.25rem auto 0.25rem 50%; background: var(--partner); transition: width 0.15s; }
+.bar.owing { left: auto; right: 50%; }
