@@ -1,15 +1,40 @@
+import widgets/shortcuts { Command }
+import widgets/tooltips
 import ./ui/balances { Balances }
 import ./ui/calendar { Calendar }
 import ./ui/masthead { Masthead }
+import ./ui/prices { PricesPanel }
+import ./ui/state
+
+type Shortcut = undo | redo
+
+const commands: List<Command<Shortcut>> = [
+  Command { id: :undo, label: "Undo", keys: "mod+z" },
+  Command { id: :redo, label: "Redo", keys: "mod+shift+z" },
+]
+
+var listener = shortcuts.Listener()
+
+fn run_shortcut(event: KeyEvent) {
+  shortcut = @listener.press(event, commands) else return
+  match shortcut {
+    :undo => state.undo()
+    :redo => state.redo()
+  }
+}
 
 view Page() {
-  <div class="page dark">
+  <div class="page dark" on.keydown={run_shortcut(event)}>
     <Masthead/>
     <main>
+      <div class="inputs">
+        <PricesPanel/>
+      </div>
       <div class="results">
         <Calendar/>
         <section class="panel"><Balances/></section>
       </div>
     </main>
+    <tooltips.Tooltips/>
   </div>
 }

@@ -25,6 +25,13 @@ pub fn Prices.set(edit self, darkness: Darkness, price: Price) {
   }
 }
 
+pub type Ratio = Decimal(2)
+
+// How many bright hours cost as much as one dark hour.
+pub fn Prices.exchange_rate(self) -> Ratio {
+  Ratio.from_ratio(@dark.units, @bright.units, :half_up) else panic("every price is positive")
+}
+
 // A night's cost is rounded to a tenth of a credit, so that the figures on the page add up exactly.
 pub fn Prices.cost(self, night: Night) -> Credits {
   // Nobody observes for free.

@@ -1,6 +1,6 @@
 .statements { --row-background: var(--card); }
-.name { display: inline-flex; align-items: center; gap: 0.55rem; }
-.balance { display: inline-flex; align-items: center; gap: 0.4rem; }
+.name { display: inline-flex; vertical-align: middle; align-items: center; gap: 0.55rem; }
+.balance { display: inline-flex; vertical-align: middle; align-items: center; gap: 0.4rem; }
 .balance strong { min-width: 3.2rem; }
 
 .track {

@@ -1,3 +1,4 @@
+import icons { Icon }
 import ../words
 import ./moon { Moon }
 import ./state
@@ -11,6 +12,26 @@ pub view Masthead() {
         "Everyone wants the moonless nights. Set their price, and whoever is furthest behind its share picks next."
       </p>
     </hgroup>
-    <div class="row">"{state.plan.season.name()} · {words.place(state.plan.site)}"</div>
+    <div class="row">
+      "{state.plan.season.name()} · {words.place(state.plan.site)}"
+      <button
+        class="ghost icon"
+        aria-label="Undo"
+        data-tip="Undo"
+        disabled={not state.can_undo}
+        on.click={state.undo()}
+      >
+        <Icon name={icons.undo_2}/>
+      </button>
+      <button
+        class="ghost icon"
+        aria-label="Redo"
+        data-tip="Redo"
+        disabled={not state.can_redo}
+        on.click={state.redo()}
+      >
+        <Icon name={icons.redo_2}/>
+      </button>
+    </div>
   </header>
 }

@@ -1,6 +1,6 @@
 // Ways to open the page on a known plan, and to read it back.
 import json
-import test_tabs { BrowserTab, css, open_blank_tab }
+import test_tabs { BrowserTab, css, open_tab }
 import ../example { example_plan }
 import ../fixtures { march, member, roster_of }
 import ../partner { Partner }
@@ -11,9 +11,8 @@ import ../sky { Site }
 pub const spring = Season { year: 2027, half: :a }
 
 pub fn open_plan(plan: Plan) -> BrowserTab {
-  tab = open_blank_tab()
-  tab.store(:local, "plan", json.encode(plan))
-  tab.visit("/")
+  tab = open_tab("/")
+  tab.store(:unsent, "plan", json.encode(plan))
   tab
 }
 

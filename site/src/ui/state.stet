@@ -1,13 +1,64 @@
 // The plan, which is saved in the browser, and the schedule that follows from it.
 import storage
 import time
+import extra/undo { History }
+import ../credits { Price }
 import ../example { example_plan }
+import ../plan { Plan }
 import ../season { Season }
+import ../sky { Darkness }
 
 var coming_season = Season.after(time.date(Clock.now())) else Season { year: 2027, half: :a }
+var history = History<Plan>.new(max_steps: 200)
 
-live saved = storage.slot("plan", example_plan(@coming_season))
+// The price that the latest step changed, if that's what it did.
+var last_repriced: Darkness? = none
+
+live saved = storage.slot(
+  "plan",
+  example_plan(@coming_season),
+  area: :unsent,
+  on.outside_change: forget_history(),
+)
 
 pub live plan = @saved.value
 pub live partners = @plan.roster.partners
 pub live schedule = @plan.schedule()
+pub live can_undo = @history.can_undo()
+pub live can_redo = @history.can_redo()
+
+// Makes a change as one step for Undo.
+pub fn change(make_change: fn(edit Plan)) {
+  var changed = copy @plan
+  @history.change(edit changed, make_change)
+  save(changed)
+}
+
+// A whole drag of one slider is a single step for Undo.
+pub fn set_price(darkness: Darkness, price: Price) {
+  if price == @plan.prices.of(darkness) { return }
+  if @last_repriced != darkness { @history.record(copy @plan) }
+  @saved.change(it => it.prices.set(darkness, price))
+  @last_repriced = darkness
+}
+
+pub fn undo() {
+  var earlier = copy @plan
+  if @history.undo(edit earlier) { save(earlier) }
+}
+
+pub fn redo() {
+  var later = copy @plan
+  if @history.redo(edit later) { save(later) }
+}
+
+fn save(changed: Plan) {
+  @saved.set(changed)
+  @last_repriced = none
+}
+
+// Undo mustn't erase what another tab has done.
+fn forget_history() {
+  @history.clear()
+  @last_repriced = none
+}

@@ -1,0 +1,52 @@
+import test_tabs { css, open_tab }
+import ./pages { balances, open_plan, six_tags, small_plan }
+
+with test_tabs
+
+test "a cheaper dark night leaves the small partner room for a bright one" {
+  tab = open_plan(small_plan())
+  expect tab.texts(css(".rate")) == ["1 dark hour = 2.00 bright hours"]
+  tab.type("Dark price", "0.5")
+  tab.type("Bright price", "1.5")
+  expect tab.texts(css(".rate")) == ["1 dark hour = 0.33 bright hours"]
+  expect tab.texts(css(".price b")) == ["0.5", "1.4", "1.5"]
+
+  // P2 spends 4.8 and 14.4, and is due a quarter of 66.2.
+  expect six_tags(tab) == "P1 P2 P1 P1 P1 P2"
+  expect balances(tab) == "+2.7 −2.7"
+  tab.reload()
+  expect balances(tab) == "+2.7 −2.7"
+}
+
+test "Undo takes back one slider's whole drag, and Redo restores it" {
+  tab = open_plan(small_plan())
+  expect tab.is_disabled("Undo")
+  for price in ["2.1", "2.5", "3"] { tab.type("Dark price", price) }
+  tab.type("Half-lit price", "2")
+  tab.click("Undo")
+  expect tab.texts(css(".price b")) == ["3.0", "1.4", "1.0"]
+  tab.press("ctrl+z")
+  expect tab.texts(css(".price b")) == ["2.0", "1.4", "1.0"]
+  expect tab.is_disabled("Undo")
+  tab.press("ctrl+shift+z")
+  expect tab.texts(css(".price b")) == ["3.0", "1.4", "1.0"]
+}
+
+test "a drag that follows an Undo is a step of its own" {
+  tab = open_plan(small_plan())
+  tab.type("Dark price", "3")
+  tab.click("Undo")
+  tab.type("Dark price", "4")
+  expect tab.is_disabled("Redo")
+  tab.click("Undo")
+  expect tab.texts(css(".price b"))[0] == "2.0"
+}
+
+test "two tabs share the plan, and neither can undo the other's work" {
+  first = open_plan(small_plan())
+  second = open_tab("/")
+  first.type("Dark price", "3")
+  second.type("Bright price", "0.5")
+  expect first.texts(css(".price b")) == ["3.0", "1.4", "0.5"]
+  expect first.is_disabled("Undo")
+}
