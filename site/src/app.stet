@@ -1,8 +1,10 @@
+import widgets/dialog
 import widgets/shortcuts { Command }
 import widgets/tooltips
 import ./ui/balances { Balances }
 import ./ui/calendar { Calendar }
 import ./ui/masthead { Masthead }
+import ./ui/partners { PartnersPanel }
 import ./ui/prices { PricesPanel }
 import ./ui/state
 
@@ -29,12 +31,14 @@ view Page() {
     <main>
       <div class="inputs">
         <PricesPanel/>
+        <PartnersPanel/>
       </div>
       <div class="results">
         <Calendar/>
         <section class="panel"><Balances/></section>
       </div>
     </main>
+    <dialog.ConfirmDialog/>
     <tooltips.Tooltips/>
   </div>
 }

@@ -4,13 +4,7 @@ import time { Date, Month }
 import ./credits { Credits }
 import ./sky { Darkness, Night }
 
-pub table Wish | label: Str {
-  needed       | "Needed"
-  usable       | "Usable"
-  unusable     | "Unusable"
-}
-
-Wish is Json
+pub type Wish is Json = needed | usable | unusable
 
 // For each month from January, there's a wish for each darkness.
 pub data Wishes is Json { months: [[Wish; 3]; 12] = [[Wish.usable; 3]; 12] }

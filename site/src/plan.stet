@@ -3,7 +3,7 @@ import json { Json }
 import time { Date }
 import ./credits { Prices }
 import ./draft { Draft }
-import ./partner { has_marked_unusable }
+import ./partner { PartnerId, has_marked_unusable }
 import ./roster { Roster }
 import ./season { Season }
 import ./sky { Night, Site }
@@ -15,6 +15,11 @@ pub data Plan is Json {
   roster: Roster,
   prices: Prices = Prices {},
   holds: Map<Date, Hold> = Map(),
+}
+
+pub fn Plan.remove_partner(edit self, id: PartnerId) {
+  @roster.remove(id)
+  @holds.retain((_, hold) => hold != :reserved(id))
 }
 
 pub fn Plan.nights(self) -> List<Night> { @season.dates().map(date => Night.at(@site, date)) }

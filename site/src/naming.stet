@@ -1,0 +1,34 @@
+// Keeps partners easy to tell apart.
+import unicode
+import ./partner { Color, Partner }
+
+pub const max_tag_length = 3
+
+// Returns the tag that was typed, or else the name's first letters.
+pub fn tag_for(name: Str, typed: Str) -> Text {
+  source = if unicode.trim(typed).is_empty() { name } else { typed }
+  var tag = ""
+  for letter in unicode.upper(unicode.trim(source)).chars {
+    if not letter.is_space() and tag.char_count() < max_tag_length { tag.push_char(letter) }
+  }
+
+  tag
+}
+
+pub fn problem_with(name: Str, tag: Str, others: [Partner]) -> Text? {
+  if unicode.trim(name).is_empty() { return "Give the partner a name." }
+  if others.any(other => unicode.name_key(other.name) == unicode.name_key(name)) {
+    return "Another partner has that name."
+  }
+
+  twin = try others.first_where(other => other.tag == tag)
+  "{twin.name} already has the tag {tag}."
+}
+
+pub fn least_used_color(partners: [Partner]) -> Color {
+  Color.all.min_by(color => partners.count(partner => partner.color == color)) else :amber
+}
+
+expect tag_for("U of Tokyo", "") == "UOF"
+expect tag_for("U of Tokyo", " ut ") == "UT"
+expect tag_for("École", "") == "ÉCO"

@@ -1,0 +1,137 @@
+import unicode
+import widgets/dialog
+import ../naming
+import ../partner { Color, Partner, Share }
+import ../statement
+import ../words
+import ./state
+import ./wish_grid { WishGrid, WishKey }
+
+// Edits a copy of `original`, so nothing changes until it's saved.
+pub view PartnerEditor(original: Partner, is_new: Bool, on.close) {
+  var edited = original
+  var share: Share? = original.share
+  var has_tried_to_save = false
+
+  live title = if is_new { "New partner" } else { "Edit partner" }
+  live others = state.partners.filter(other => is_new or other.id != original.id)
+  live tag = naming.tag_for(@edited.name, @edited.tag)
+  live problem: Text? = if is_new or state.partners.has(original) {
+    naming.problem_with(@edited.name, @tag, @others)
+  } else {
+    "This partner has changed in another tab. Cancel, and open it again."
+  }
+
+  fn save() {
+    @has_tried_to_save = true
+    if @problem is not none { return }
+    partner = Partner {
+      ..@edited,
+      name: unicode.trim(@edited.name),
+      tag: @tag,
+      share: @share else return,
+    }
+
+    state.change(plan => if is_new {
+      plan.roster.add(partner)
+    } else {
+      plan.roster.update(partner)
+    })
+
+    on.close()
+  }
+
+  action remove() {
+    skip if running
+
+    if await dialog.confirm(
+      "Remove {original.name}?",
+      detail: removal_detail(original),
+      accept: "Remove",
+      is_destructive: true,
+    ) {
+      state.change(plan => plan.remove_partner(original.id))
+      await on.close()
+    }
+  }
+
+  <dialog.Dialog
+    class="editor color-{@edited.color.name}"
+    aria-label={@title}
+    on.close={on.close()}
+  >
+    <form on.submit={save()}>
+      <h2>{@title}</h2>
+      <div class="identity">
+        <label>"Name" <input value={edit @edited.name}/></label>
+        <label>
+          "Tag"
+          <input maxlength={naming.max_tag_length} placeholder={@tag} value={edit @edited.tag}/>
+        </label>
+        <label>"Shares" <input inputmode="numeric" required value={edit @share}/></label>
+      </div>
+      <div class="row">
+        <ColorChoice color={edit @edited.color}/>
+        if @share is some(share) {
+          <ShareHint partner={Partner { ..@edited, share }} others={@others}/>
+        }
+      </div>
+      <div class="needs">
+        <h3>"What its targets need"</h3>
+        <small class="muted">
+          "Press a square to change it, or a heading for its whole row or column."
+        </small>
+        <WishKey/>
+        <WishGrid title="This season" half={state.plan.season.half} wishes={edit @edited.wishes}/>
+        <WishGrid
+          title="Next season"
+          half={state.plan.season.half.other()}
+          wishes={edit @edited.wishes}
+        />
+      </div>
+      <label>
+        <input type="checkbox" role="switch" checked={edit @edited.prefers_runs}/>
+        "Prefers nights in a row, for visitors"
+      </label>
+      if @has_tried_to_save and @problem is some(problem) {
+        <p class="alert danger" role="alert">{problem}</p>
+      }
+      <footer>
+        if not is_new {
+          <button type="button" class="ghost danger remove" on.click={remove()}>"Remove…"</button>
+        }
+        <button type="button" on.click={on.close()}>"Cancel"</button>
+        <button class="primary">"Save"</button>
+      </footer>
+    </form>
+  </dialog.Dialog>
+}
+
+fn removal_detail(partner: Partner) -> Text {
+  nights = "The others will pick again without it."
+  if partner.brought_forward == 0 { return nights }
+  "{nights} They'll take over the {words.signed(partner.brought_forward)} credits that it brought in, by their shares."
+}
+
+view ShareHint(partner: Partner, others: List<Partner>) {
+  all = others + [partner]
+
+  <small class="muted end share-hint">
+    "{partner.share} of {all.sum(other => other.share)} shares is {statement.percentage(partner, all)}%"
+  </small>
+}
+
+view ColorChoice(edit color: Color) {
+  <div class="colors" role="radiogroup" aria-label="Color">
+    for choice in Color.all {
+      <input
+        type="radio"
+        name="color"
+        class="color-{choice.name}"
+        aria-label={choice.name}
+        checked={@color == choice}
+        on.change={@color = choice}
+      />
+    }
+  </div>
+}
