@@ -4,6 +4,7 @@ import widgets/tooltips
 import ./ui/balances { Balances }
 import ./ui/calendar { Calendar }
 import ./ui/masthead { Masthead }
+import ./ui/night_panel { NightPanel }
 import ./ui/partners { PartnersPanel }
 import ./ui/prices { PricesPanel }
 import ./ui/state
@@ -35,6 +36,7 @@ view Page() {
       </div>
       <div class="results">
         <Calendar/>
+        <NightPanel/>
         <section class="panel"><Balances/></section>
       </div>
     </main>

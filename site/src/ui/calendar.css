@@ -37,6 +37,14 @@ h3 small { display: block; color: var(--muted-foreground); font: 0.66rem/1.4 var
 
 .night:first-child { border-radius: 7px 0 0 7px; }
 .night:last-child { border-radius: 0 7px 7px 0; }
+.night:hover { background: color-mix(in srgb, var(--moonlight) 18%, var(--sky)); }
+.night:focus-visible { z-index: 2; }
+
+.night[aria-pressed="true"] {
+  background: color-mix(in srgb, var(--moonlight) 26%, var(--sky));
+  box-shadow: 0 -2px var(--moonlight), 0 2px var(--moonlight);
+}
+
 .day { color: #c0c8de; font-size: 0.66rem; line-height: 1.1; }
 
 /* Neighboring nights with one owner join up into a single bar. */
@@ -53,7 +61,8 @@ h3 small { display: block; color: var(--muted-foreground); font: 0.66rem/1.4 var
 .starts-run :global(.tag) { margin-left: 1px; border-top-left-radius: 6px; border-bottom-left-radius: 6px; }
 .ends-run :global(.tag) { margin-right: 1px; border-top-right-radius: 6px; border-bottom-right-radius: 6px; }
 
-@container (width < 48rem) {
+/* selection.stet has this width too, for the arrow keys. */
+@media (width < 54rem) {
   .months { grid-template-columns: repeat(auto-fill, minmax(13rem, 1fr)); gap: 1rem; }
   .month { display: block; break-inside: avoid; }
   h3 { display: flex; align-items: baseline; justify-content: space-between; }

@@ -3,7 +3,8 @@
 import ../sky { Darkness }
 import ../slot { Slot }
 import ../words
-import ./moon { Moon }
+import ./moon { Moon, NightMoon }
+import ./selection
 import ./state
 import ./tag { OwnerTag }
 
@@ -74,18 +75,19 @@ view Month(slots: [Slot]) {
 view NightCell(slot: Slot, starts_run: Bool, ends_run: Bool) {
   night = slot.night
 
-  // From the southern hemisphere, a waxing moon is lit on its left.
-  is_southern = state.plan.site.latitude < 0
-
-  <div
+  <button
     id="night-{night.date}"
-    class="night sky-{night.darkness().name}"
+    class="plain night sky-{night.darkness().name}"
     class.starts-run={starts_run}
     class.ends-run={ends_run}
     aria-label="{words.day(night.date)}, {night.darkness().label.lower_ascii()}: {words.owner(state.schedule, slot.owner)}"
+    aria-pressed={selection.has(night.date)}
+    tabindex={if selection.cursor == night.date { 0 } else { -1 }}
+    on.click={selection.move_to(night.date, event.shift)}
+    on.keydown={selection.press(event, night.date)}
   >
     <span class="day">{night.date.day}</span>
-    <Moon lit={night.moon} is_lit_on_left={night.is_waxing == is_southern}/>
+    <NightMoon night={night}/>
     <OwnerTag owner={slot.owner}/>
-  </div>
+  </button>
 }

@@ -1,4 +1,5 @@
-import ../sky { Percent }
+import ../sky { Night, Percent }
+import ./state
 
 // The lit part lies between the moon's right edge and its terminator, which is half an ellipse.
 fn lit_outline(lit: Percent) -> Text {
@@ -11,4 +12,11 @@ pub view Moon(lit: Percent, is_lit_on_left: Bool = false) {
     <circle r="50"/>
     <path d={lit_outline(lit)}/>
   </svg>
+}
+
+// From the southern hemisphere, a waxing moon is lit on its left.
+pub view NightMoon(night: Night) {
+  is_southern = state.plan.site.latitude < 0
+
+  <Moon lit={night.moon} is_lit_on_left={night.is_waxing == is_southern}/>
 }

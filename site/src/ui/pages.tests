@@ -42,6 +42,13 @@ pub fn six_tags(tab: BrowserTab) -> Text {
 pub fn balances(tab: BrowserTab) -> Text { tab.texts(css(".balance")).join(" ") }
 
 pub fn statement_rows(tab: BrowserTab) -> List<Text> {
-  cells = tab.texts(css(".statements tbody td")).filter(cell => not cell.is_empty())
+  cells = tab.texts(css(".statements tbody td")).filter(text => not text.is_empty())
   cells.chunks(10).map(row => row.join(" | "))
+}
+
+pub fn cell(day: Int) -> Text { css("#night-{march(day)}") }
+
+pub fn outcome_of(tab: BrowserTab, day: Int) -> Text {
+  tab.click(cell(day))
+  tab.texts(css(".outcome")).join("")
 }

@@ -1,0 +1,37 @@
+// Says why a night went where it did.
+import ./draft { Draft, Pick }
+import ./slot { Slot }
+
+pub fn outcome(draft: Draft, at: Size) -> Text {
+  slot = draft.slots[at]
+  preface = lapsed_reservation(draft, slot) else ""
+  match slot.owner {
+    :maintenance => "Set aside for maintenance."
+    :nobody => preface + idle_reason(draft, slot)
+    :partner(position) => {
+      name = draft.roster.partners[position].name
+      turn = draft.picks.find_where(pick => pick.at == at) else return "Reserved for {name}."
+      "{preface}{name} took it with pick {turn + 1}, when it was {standing(draft.picks[turn])}."
+    }
+  }
+}
+
+pub fn standing(pick: Pick) -> Text {
+  if pick.balance > 0 { return "{pick.balance} credits behind its share" }
+  if pick.balance == 0 { return "level with its share" }
+  "{pick.balance.abs()} credits ahead, since those behind had no usable nights left"
+}
+
+fn lapsed_reservation(draft: Draft, slot: Slot) -> Text? {
+  some(:reserved(id)) = slot.hold else return none
+  partner = draft.roster.partners[try draft.roster.position_of(id)]
+  if partner.can_use(slot.night) { return none }
+  "{partner.name} can't use it, so its reservation is passed over. "
+}
+
+fn idle_reason(draft: Draft, slot: Slot) -> Text {
+  if slot.hold == some(:empty) { return "Kept empty by the scheduler." }
+  if not slot.night.is_long_enough() { return "The sky is dark for less than an hour." }
+  if draft.roster.partners.any(partner => partner.can_use(slot.night)) { return "Not picked yet." }
+  "No partner can use it."
+}
