@@ -1,5 +1,6 @@
 import widgets/dialog
 import widgets/shortcuts { Command }
+import widgets/toasts
 import widgets/tooltips
 import ./ui/balances { Balances }
 import ./ui/calendar { Calendar }
@@ -41,6 +42,7 @@ view Page() {
       </div>
     </main>
     <dialog.ConfirmDialog/>
+    <toasts.ToastList/>
     <tooltips.Tooltips/>
   </div>
 }

@@ -30,7 +30,7 @@ fn lapsed_reservation(draft: Draft, slot: Slot) -> Text? {
 }
 
 fn idle_reason(draft: Draft, slot: Slot) -> Text {
-  if slot.hold == some(:empty) { return "Kept empty by the scheduler." }
+  if slot.hold is some(:empty) { return "Kept empty by the scheduler." }
   if not slot.night.is_long_enough() { return "The sky is dark for less than an hour." }
   if draft.roster.partners.any(partner => partner.can_use(slot.night)) { return "Not picked yet." }
   "No partner can use it."

@@ -22,6 +22,27 @@ pub fn Plan.remove_partner(edit self, id: PartnerId) {
   @holds.retain((_, hold) => hold != :reserved(id))
 }
 
+// A hold of none gives the nights back to the draft.
+pub fn Plan.hold(edit self, nights: [Night], hold: Hold?) {
+  for night in nights {
+    if hold is some(kind) { @holds[night.date] = kind } else { _ = @holds.swap_remove(night.date) }
+  }
+}
+
+pub fn Plan.mark_dates(edit self, id: PartnerId, nights: [Night], is_unusable: Bool) {
+  position = @roster.position_of(id) else return
+  var partner = copy @roster.partners[position]
+  for night in nights {
+    if is_unusable {
+      partner.unusable_dates.add(night.date)
+    } else {
+      partner.unusable_dates.swap_remove(night.date)
+    }
+  }
+
+  @roster.update(partner)
+}
+
 pub fn Plan.nights(self) -> List<Night> { @season.dates().map(date => Night.at(@site, date)) }
 
 // The season as it stands before the first pick.

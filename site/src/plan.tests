@@ -1,43 +1,7 @@
 // Compares whole seasons with a slow, plain model, which shares no code with the draft.
-import ./credits { Credits }
-import ./fixtures { member, roster_of }
-import ./partner { Partner, Share, Wish, Wishes }
+import ./generated { Change, Entrant, plan_of }
+import ./partner { Partner, Wish }
 import ./slot { Owner }
-
-type Day = Int where 0 <= it <= 180
-type SomeId = Int where 1 <= it <= 3
-data Entrant { share: Share, wishes: Wishes, away: List<Day>, prefers_runs: Bool }
-
-type Change =
-  | maintain(Day)
-  | leave_empty(Day)
-  | reserve(Day, SomeId)
-  | owe(SomeId, SomeId, u8)
-  | leave(SomeId)
-
-fn plan_of(season: Season, site: Site, entrants: [Entrant], changes: [Change]) -> Plan {
-  dates = season.dates()
-  partners = entrants.map(entrant => Partner {
-    ..member(0, entrant.share),
-    wishes: entrant.wishes,
-    unusable_dates: Set.of(entrant.away.map(day => dates[day])),
-    prefers_runs: entrant.prefers_runs,
-  })
-
-  var plan = Plan { season, site, roster: roster_of(partners) }
-  for change in changes {
-    match change {
-      :maintain(day) => plan.holds[dates[day]] = :maintenance
-      :leave_empty(day) => plan.holds[dates[day]] = :empty
-      :reserve(day, id) => plan.holds[dates[day]] = :reserved(id)
-      :owe(debtor, creditor, credits) =>
-        plan.roster.record_debt(debtor, creditor, Credits.units(Int(credits) * 10))
-      :leave(id) => plan.roster.remove(id)
-    }
-  }
-
-  plan
-}
 
 fn model_class(night: Night) -> Int {
   if night.moon <= 24 { 0 } else if night.moon >= 76 { 2 } else { 1 }

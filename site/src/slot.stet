@@ -12,5 +12,6 @@ pub type Owner = partner(Size) | maintenance | nobody
 
 pub data Slot { night: Night, cost: Credits, hold: Hold? = none, owner: Owner = :nobody }
 
-// Whether the night is still there to be picked.
-pub fn Slot.is_open(self) -> Bool { @owner is :nobody and @hold != some(:empty) }
+// Whether the night is still there to be picked. Keep these as patterns, since in a page that's
+// built by Stet 56, `@hold == some(:empty)` is true of every hold.
+pub fn Slot.is_open(self) -> Bool { @owner is :nobody and @hold is not some(:empty) }

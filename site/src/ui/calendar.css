@@ -47,6 +47,11 @@ h3 small { display: block; color: var(--muted-foreground); font: 0.66rem/1.4 var
 
 .day { color: #c0c8de; font-size: 0.66rem; line-height: 1.1; }
 
+/* The corners flag a night that was given by hand, and a date that a partner has ruled out. */
+.held::before, .marked::after { content: ""; position: absolute; top: 0; width: 8px; height: 8px; }
+.held::before { left: 0; background: var(--moonlight); clip-path: polygon(0 0, 100% 0, 0 100%); }
+.marked::after { right: 0; background: #ff6b6b; clip-path: polygon(0 0, 100% 0, 100% 100%); }
+
 /* Neighboring nights with one owner join up into a single bar. */
 .night :global(.tag) {
   justify-self: stretch;

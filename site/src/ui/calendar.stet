@@ -80,6 +80,8 @@ view NightCell(slot: Slot, starts_run: Bool, ends_run: Bool) {
     class="plain night sky-{night.darkness().name}"
     class.starts-run={starts_run}
     class.ends-run={ends_run}
+    class.held={slot.hold is some(:reserved(_) | :empty)}
+    class.marked={state.partners.any(partner => partner.unusable_dates.has(night.date))}
     aria-label="{words.day(night.date)}, {night.darkness().label.lower_ascii()}: {words.owner(state.schedule, slot.owner)}"
     aria-pressed={selection.has(night.date)}
     tabindex={if selection.cursor == night.date { 0 } else { -1 }}

@@ -1,6 +1,7 @@
 import test_tabs { css }
 import ../example { example_plan }
-import ./pages { open_example, open_plan, six_tags, small_plan, spring }
+import ../generated { random_plan }
+import ./pages { balances, open_example, open_plan, six_tags, small_plan, spring }
 
 with test_tabs
 
@@ -43,4 +44,20 @@ test "a waxing moon is lit on the right in the north, and on the left in the sou
   expect north.attribute(css("#night-2027-03-21 path"), "d")
     == "M0 -50A50 50 0 0 1 0 50A50 50 0 0 1 0 -50"
   expect open_example().count(waxing_on_left) == 1
+}
+
+// The page runs a different build of the rules from the one that the other tests call.
+test "the page comes to the same schedule as the rules do" {
+  plan = random_plan(each(1..=10))
+  schedule = plan.schedule()
+  tags: List<Text> = schedule.slots.map(slot => match slot.owner {
+    :partner(position) => plan.roster.partners[position].tag
+    :maintenance => ""
+    :nobody => "–"
+  })
+
+  tab = open_plan(plan)
+  expect tab.texts(css(".night .tag")) == tags
+  expect balances(tab)
+    == schedule.accounts().map(account => words.signed(account.balance)).join(" ")
 }

@@ -5,6 +5,7 @@ import ../explain
 import ../sky { Night }
 import ../words
 import ./moon { NightMoon }
+import ./night_controls { HoldButtons, UnusableButtons }
 import ./selection
 import ./state
 
@@ -32,6 +33,8 @@ pub view NightPanel() {
     </div>
     <div class="controls">
       <LastNightField first={first.date} last={last.date}/>
+      <HoldButtons/>
+      if not state.partners.is_empty() { <UnusableButtons/> }
     </div>
   </section>
 }

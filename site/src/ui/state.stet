@@ -30,7 +30,9 @@ pub live can_redo = @history.can_redo()
 // Makes a change as one step for Undo.
 pub fn change(make_change: fn(edit Plan)) {
   var changed = copy @plan
-  @history.change(edit changed, make_change)
+  make_change(edit changed)
+  if changed == @plan { return }
+  @history.record(@plan)
   save(changed)
 }
 

@@ -1,0 +1,74 @@
+// Builds a plan from values that a test can generate.
+import random
+import ./credits { Credits }
+import ./fixtures { member, roster_of }
+import ./partner { Partner, Share, Wish, Wishes }
+import ./plan { Plan }
+import ./season { Season }
+import ./sky { Darkness, Degrees, Site }
+
+pub type Day = Int where 0 <= it <= 180
+pub type SomeId = Int where 1 <= it <= 3
+pub data Entrant { share: Share, wishes: Wishes, away: List<Day>, prefers_runs: Bool }
+
+pub type Change =
+  | maintain(Day)
+  | leave_empty(Day)
+  | reserve(Day, SomeId)
+  | owe(SomeId, SomeId, u8)
+  | leave(SomeId)
+
+pub fn plan_of(season: Season, site: Site, entrants: [Entrant], changes: [Change]) -> Plan {
+  dates = season.dates()
+  partners = entrants.map(entrant => Partner {
+    ..member(0, entrant.share),
+    tag: "{entrant.share}",
+    wishes: entrant.wishes,
+    unusable_dates: Set.of(entrant.away.map(day => dates[day])),
+    prefers_runs: entrant.prefers_runs,
+  })
+
+  var plan = Plan { season, site, roster: roster_of(partners) }
+  for change in changes {
+    match change {
+      :maintain(day) => plan.holds[dates[day]] = :maintenance
+      :leave_empty(day) => plan.holds[dates[day]] = :empty
+      :reserve(day, id) => plan.holds[dates[day]] = :reserved(id)
+      :owe(debtor, creditor, credits) =>
+        plan.roster.record_debt(debtor, creditor, Credits.units(Int(credits) * 10))
+      :leave(id) => plan.roster.remove(id)
+    }
+  }
+
+  plan
+}
+
+// A busy plan, for page tests, which are too slow to try hundreds.
+pub fn random_plan(seed: Int) -> Plan {
+  var rng = random.new(seed), entrants = List<Entrant>(), changes = List<Change>()
+  for tens in 1..=3 {
+    var wishes = Wishes {}
+    for month in 1..=12 {
+      for darkness in Darkness.all { wishes.set(month, darkness, Wish.all[rng.below(3)]) }
+    }
+
+    away: List<Day> = [rng.below(181), rng.below(181)]
+    entrants.push(Entrant {
+      share: 10 * tens + rng.below(10),
+      wishes,
+      away,
+      prefers_runs: tens != 2,
+    })
+  }
+
+  for _ in 0..8 {
+    changes.push(:maintain(rng.below(181)))
+    changes.push(:leave_empty(rng.below(181)))
+    changes.push(:reserve(rng.below(181), 1 + rng.below(3)))
+    changes.push(:owe(1 + rng.below(3), 1 + rng.below(3), 25))
+  }
+
+  season = Season { year: 2027 + seed, half: if seed % 2 == 0 { :a } else { :b } }
+  site = Site { latitude: Degrees.units(rng.below(14_000) - 7000), longitude: 0 }
+  plan_of(season, site, entrants, changes)
+}

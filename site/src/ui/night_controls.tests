@@ -1,0 +1,69 @@
+import test_tabs { css }
+import ./pages { balances, cell, open_example, open_plan, outcome_of, six_tags, small_plan }
+
+with test_tabs
+
+test "maintenance takes a run of nights, and can give them back" {
+  tab = open_plan(small_plan())
+  tab.click(cell(21))
+  tab.type("Through", "Tue 23 Mar")
+  tab.click("Maintenance")
+  expect tab.texts(css(".totals")) == ["181 nights: 3 to partners, 3 to maintenance, 175 to nobody"]
+  expect balances(tab) == "+6.3 −6.3"
+  expect tab.attribute("Maintenance", "aria-pressed") == "true"
+  tab.click("Whoever picks")
+  expect balances(tab) == "−0.9 +0.9"
+}
+
+test "a night can be kept empty, and doing that twice is one step for Undo" {
+  tab = open_plan(small_plan())
+  tab.click(cell(7))
+  for _ in 0..2 { tab.click("Nobody") }
+  expect six_tags(tab) == "– P1 P2 P1 P1 P1"
+  expect outcome_of(tab, 7) == "Kept empty by the scheduler."
+  tab.click("Undo")
+  expect six_tags(tab) == "P1 P2 P1 P1 P1 P1"
+}
+
+test "a reservation is charged, and skips the nights that the partner can't use" {
+  tab = open_plan(small_plan())
+  tab.click(cell(7))
+  tab.type("Through", "Tue 9 Mar")
+  tab.click("Reserve for Partner 2")
+  expect tab.is_visible("Skipped 1 night that Partner 2 can't use.")
+  expect six_tags(tab) == "P2 P2 P1 P1 P1 P1"
+  expect balances(tab) == "+18.3 −18.3"
+  expect tab.texts(css(".night.held .day")) == ["7", "8"]
+  expect outcome_of(tab, 7) == "Reserved for Partner 2."
+  expect outcome_of(tab, 9) == "No partner can use it."
+}
+
+test "marking a night unusable takes it away, even if it was reserved" {
+  tab = open_plan(small_plan())
+  tab.click(cell(7))
+  tab.click("Reserve for Partner 2")
+  tab.click("Unusable for Partner 2")
+  expect six_tags(tab) == "P1 P2 P1 P1 P1 P1"
+  expect outcome_of(tab, 7)
+    .starts_with("Partner 2 can't use it, so its reservation is passed over. Partner 1 took it")
+  tab.click("Unusable for Partner 2")
+  expect outcome_of(tab, 7) == "Reserved for Partner 2."
+}
+
+test "a partner that's ahead picks only what those behind can't use" {
+  tab = open_plan(small_plan())
+  tab.click(cell(21))
+  tab.click("Unusable for Partner 1")
+  expect outcome_of(tab, 21)
+    == "Partner 2 took it with pick 6, when it was 1.5 credits ahead, since those behind had no usable nights left."
+}
+
+test "the calendar flags a marked date, and can't unmark what a partner's grid rules out" {
+  tab = open_example()
+  tab.click(cell(22))
+  tab.click("Unusable for Exoplanet Alliance")
+  expect tab.texts(css(".night.marked .day")) == ["22"]
+  tab.click("Unusable for Tasman Deep Survey")
+  expect tab.attribute("Unusable for Tasman Deep Survey", "aria-pressed") == "true"
+  expect tab.has_text(css(".toast"), "Edit the partner to change that.")
+}
