@@ -48,6 +48,12 @@ pub fn Plan.nights(self) -> List<Night> { @season.dates().map(date => Night.at(@
 // The season as it stands before the first pick.
 pub fn Plan.start_draft(self) -> Draft { Draft(@roster, @nights(), @prices, @holds) }
 
+pub fn Plan.draft_after(self, picks: Size) -> Draft {
+  var draft = @start_draft()
+  draft.take_turns(picks)
+  draft
+}
+
 // The season once every pick has been made.
 pub fn Plan.schedule(self) -> Draft {
   claim identical(result.roster, @roster)

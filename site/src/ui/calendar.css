@@ -38,6 +38,7 @@ h3 small { display: block; color: var(--muted-foreground); font: 0.66rem/1.4 var
 .night:first-child { border-radius: 7px 0 0 7px; }
 .night:last-child { border-radius: 0 7px 7px 0; }
 .night:hover { background: color-mix(in srgb, var(--moonlight) 18%, var(--sky)); }
+.night.next { z-index: 1; border-radius: 5px; box-shadow: 0 0 0 2px var(--moonlight), 0 0 1rem var(--moonlight); }
 .night:focus-visible { z-index: 2; }
 
 .night[aria-pressed="true"] {

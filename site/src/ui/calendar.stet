@@ -4,6 +4,7 @@ import ../sky { Darkness }
 import ../slot { Slot }
 import ../words
 import ./moon { Moon, NightMoon }
+import ./replay { Replay }
 import ./selection
 import ./state
 import ./tag { OwnerTag }
@@ -22,6 +23,7 @@ pub view Calendar() {
         <Month slots={state.schedule.slots.filter(slot => slot.night.date.month == month)}/>
       }
     </div>
+    <Replay/>
   </section>
 }
 
@@ -80,6 +82,7 @@ view NightCell(slot: Slot, starts_run: Bool, ends_run: Bool) {
     class="plain night sky-{night.darkness().name}"
     class.starts-run={starts_run}
     class.ends-run={ends_run}
+    class.next={replay.next_date == night.date}
     class.held={slot.hold is some(:reserved(_) | :empty)}
     class.marked={state.partners.any(partner => partner.unusable_dates.has(night.date))}
     aria-label="{words.day(night.date)}, {night.darkness().label.lower_ascii()}: {words.owner(state.schedule, slot.owner)}"

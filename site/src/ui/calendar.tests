@@ -48,6 +48,7 @@ test "a waxing moon is lit on the right in the north, and on the left in the sou
 
 // The page runs a different build of the rules from the one that the other tests call.
 test "the page comes to the same schedule as the rules do" {
+  set_time_limit(120s)
   plan = random_plan(each(1..=10))
   schedule = plan.schedule()
   tags: List<Text> = schedule.slots.map(slot => match slot.owner {

@@ -14,6 +14,9 @@ var history = History<Plan>.new(max_steps: 200)
 // The price that the latest step changed, if that's what it did.
 var last_repriced: Darkness? = none
 
+// How far a replay has got, if there is one.
+var picks_shown: Size? = none
+
 live saved = storage.slot(
   "plan",
   example_plan(@coming_season),
@@ -23,9 +26,17 @@ live saved = storage.slot(
 
 pub live plan = @saved.value
 pub live partners = @plan.roster.partners
-pub live schedule = @plan.schedule()
+pub live finished = @plan.schedule()
+
+// The schedule that's on the page, which is unfinished during a replay.
+pub live schedule = if @picks_shown is some(count) { @plan.draft_after(count) } else { @finished }
+pub live is_replaying = @picks_shown is not none
 pub live can_undo = @history.can_undo()
 pub live can_redo = @history.can_redo()
+
+pub fn show_picks(count: Size) {
+  @picks_shown = if count < @finished.picks.size { count } else { none }
+}
 
 // Makes a change as one step for Undo.
 pub fn change(make_change: fn(edit Plan)) {
@@ -41,6 +52,7 @@ pub fn set_price(darkness: Darkness, price: Price) {
   if price == @plan.prices.of(darkness) { return }
   if @last_repriced != darkness { @history.record(copy @plan) }
   @saved.change(it => it.prices.set(darkness, price))
+  @picks_shown = none
   @last_repriced = darkness
 }
 
@@ -56,11 +68,13 @@ pub fn redo() {
 
 fn save(changed: Plan) {
   @saved.set(changed)
+  @picks_shown = none
   @last_repriced = none
 }
 
 // Undo mustn't erase what another tab has done.
 fn forget_history() {
   @history.clear()
+  @picks_shown = none
   @last_repriced = none
 }
