@@ -2,12 +2,12 @@ import widgets/dialog
 import widgets/shortcuts { Command }
 import widgets/toasts
 import widgets/tooltips
-import ./ui/balances { Balances }
 import ./ui/calendar { Calendar }
 import ./ui/masthead { Masthead }
 import ./ui/night_panel { NightPanel }
 import ./ui/partners { PartnersPanel }
 import ./ui/prices { PricesPanel }
+import ./ui/reports { Reports }
 import ./ui/state
 
 type Shortcut = undo | redo
@@ -38,7 +38,7 @@ view Page() {
       <div class="results">
         <Calendar/>
         <NightPanel/>
-        <section class="panel"><Balances/></section>
+        <Reports/>
       </div>
     </main>
     <dialog.ConfirmDialog/>

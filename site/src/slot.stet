@@ -15,3 +15,7 @@ pub data Slot { night: Night, cost: Credits, hold: Hold? = none, owner: Owner = 
 // Whether the night is still there to be picked. Keep these as patterns, since in a page that's
 // built by Stet 56, `@hold == some(:empty)` is true of every hold.
 pub fn Slot.is_open(self) -> Bool { @owner is :nobody and @hold is not some(:empty) }
+
+pub fn Slot.charged(self) -> Credits {
+  if @owner is :partner(_) { @cost } else { 0 }
+}

@@ -41,9 +41,12 @@ pub fn six_tags(tab: BrowserTab) -> Text {
 
 pub fn balances(tab: BrowserTab) -> Text { tab.texts(css(".balance")).join(" ") }
 
-pub fn statement_rows(tab: BrowserTab) -> List<Text> {
-  cells = tab.texts(css(".statements tbody td")).filter(text => not text.is_empty())
-  cells.chunks(10).map(row => row.join(" | "))
+pub fn statement_rows(tab: BrowserTab) -> List<Text> { rows(tab, ".statements", 10) }
+pub fn run_rows(tab: BrowserTab) -> List<Text> { rows(tab, ".runs", 7) }
+
+fn rows(tab: BrowserTab, selector: Str, columns: Size) -> List<Text> {
+  cells = tab.texts(css("{selector} tbody td")).filter(text => not text.is_empty())
+  cells.chunks(columns).map(row => row.join(" | "))
 }
 
 pub fn cell(day: Int) -> Text { css("#night-{march(day)}") }

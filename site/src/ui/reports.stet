@@ -1,0 +1,33 @@
+// The tabs under the calendar.
+import widgets/tabs
+import ../runs { runs_of }
+import ./balances { Balances }
+import ./run_table { RunTable }
+import ./state
+
+table Report | label: Str {
+  balances   | "Balances"
+  runs       | "Runs"
+}
+
+pub view Reports() {
+  var shown = Report.balances
+
+  <section class="panel" aria-label="Reports">
+    <tabs.Tabs
+      id="reports"
+      aria-label="Report"
+      items={Report.all}
+      selected={@shown}
+      on.select={@shown = value}
+    >
+      view label(report) { "{report.label}" }
+    </tabs.Tabs>
+    <tabs.Panel id="reports" class="stack report">
+      match @shown {
+        :balances => <Balances/>
+        :runs => <RunTable runs={runs_of(state.finished)} label="This season's runs"/>
+      }
+    </tabs.Panel>
+  </section>
+}
