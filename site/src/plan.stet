@@ -1,13 +1,22 @@
-// All that the scheduler has entered. The schedule is never saved, but worked out from this.
+// All that the scheduler has entered. The open season's schedule is worked out from this.
 import json { Json }
 import time { Date }
 import ./credits { Prices }
 import ./draft { Draft }
 import ./partner { PartnerId, has_marked_unusable }
 import ./roster { Roster }
+import ./runs { Run, runs_of }
 import ./season { Season }
 import ./sky { Night, Site }
 import ./slot { Hold }
+import ./statement { Statement, statements }
+
+pub data ClosedSeason is Json {
+  season: Season,
+  prices: Prices,
+  statements: List<Statement>,
+  runs: List<Run>,
+}
 
 pub data Plan is Json {
   season: Season,
@@ -15,6 +24,7 @@ pub data Plan is Json {
   roster: Roster,
   prices: Prices = Prices {},
   holds: Map<Date, Hold> = Map(),
+  past: List<ClosedSeason> = [],
 }
 
 pub fn Plan.remove_partner(edit self, id: PartnerId) {
@@ -74,4 +84,25 @@ pub fn Plan.schedule(self) -> Draft {
   var draft = @start_draft()
   draft.finish()
   draft
+}
+
+// Files this season away, and begins the next with its balances.
+pub fn Plan.close_season(edit self) {
+  claim if (old @season).next() is some(next) {
+    @season == next and every i, account in (old self).schedule().accounts() {
+      @roster.partners[i].brought_forward == account.balance
+    }
+  }
+
+  next = @season.next() else return
+  schedule = @schedule()
+  @past.push(ClosedSeason {
+    season: @season,
+    prices: @prices,
+    statements: statements(schedule),
+    runs: runs_of(schedule),
+  })
+
+  @roster.carry_forward(schedule.spent)
+  @season = next
 }

@@ -1,5 +1,6 @@
 // The schedule as a list of runs, which is what a visitor books a flight by.
 import fields
+import json { Json }
 import time { Date }
 import ./credits { Credits }
 import ./draft { Draft }
@@ -16,6 +17,8 @@ pub data Run is fields.Fields {
   hours: Hours = 0,
   charged: Credits = 0,
 }
+
+Run is Json
 
 pub fn runs_of(draft: Draft) -> List<Run> {
   var runs = List<Run>()

@@ -1,5 +1,6 @@
 // What each partner got in a season, and what it carries into the next.
 import fields
+import json { Json }
 import ./credits { Credits }
 import ./draft { Draft }
 import ./partner { Color, Partner }
@@ -22,6 +23,8 @@ pub data Statement is fields.Fields {
   spent: Credits,
   balance: Credits,
 }
+
+Statement is Json
 
 pub fn statements(draft: Draft) -> List<Statement> {
   // The balances that are shown add up to zero.

@@ -12,3 +12,9 @@
 
 .bar { position: absolute; inset: 0.25rem auto 0.25rem 50%; background: var(--partner); transition: width 0.15s; }
 .bar.owing { left: auto; right: 50%; }
+
+.zero-sum { flex: 1 1 20rem; }
+
+@media print {
+  .buttons { display: none; }
+}

@@ -4,11 +4,15 @@ import ../statement { Statement, statements }
 import ../words
 import ./state
 
-pub view Balances() {
+// `children` are the buttons under the table.
+pub view Balances(children: view()) {
   live rows = statements(state.schedule)
 
   <StatementTable rows={@rows} label="Balances"/>
-  <p class="muted zero-sum">{zero_sum_sentence(@rows)}</p>
+  <footer class="row">
+    <p class="muted zero-sum">{zero_sum_sentence(@rows)}</p>
+    <div class="row buttons">children()</div>
+  </footer>
 }
 
 fn zero_sum_sentence(rows: [Statement]) -> Text {

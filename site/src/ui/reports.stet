@@ -2,12 +2,14 @@
 import widgets/tabs
 import ../runs { runs_of }
 import ./balances { Balances }
+import ./past_seasons { CloseSeasonButton, PastSeasons }
 import ./run_table { RunTable }
 import ./state
 
 table Report | label: Str {
   balances   | "Balances"
   runs       | "Runs"
+  past       | "Past seasons"
 }
 
 pub view Reports() {
@@ -25,8 +27,9 @@ pub view Reports() {
     </tabs.Tabs>
     <tabs.Panel id="reports" class="stack report">
       match @shown {
-        :balances => <Balances/>
+        :balances => <Balances><CloseSeasonButton/></Balances>
         :runs => <RunTable runs={runs_of(state.finished)} label="This season's runs"/>
+        :past => <PastSeasons/>
       }
     </tabs.Panel>
   </section>
