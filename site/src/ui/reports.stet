@@ -2,6 +2,7 @@
 import widgets/tabs
 import ../runs { runs_of }
 import ./balances { Balances }
+import ./debt { DebtButton }
 import ./past_seasons { CloseSeasonButton, PastSeasons }
 import ./run_table { RunTable }
 import ./state
@@ -27,7 +28,7 @@ pub view Reports() {
     </tabs.Tabs>
     <tabs.Panel id="reports" class="stack report">
       match @shown {
-        :balances => <Balances><CloseSeasonButton/></Balances>
+        :balances => <Balances><DebtButton/><CloseSeasonButton/></Balances>
         :runs => <RunTable runs={runs_of(state.finished)} label="This season's runs"/>
         :past => <PastSeasons/>
       }
