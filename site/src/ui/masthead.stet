@@ -1,6 +1,6 @@
 import icons { Icon }
-import ../words
 import ./moon { Moon }
+import ./settings { SettingsButton }
 import ./state
 
 pub view Masthead() {
@@ -13,7 +13,7 @@ pub view Masthead() {
       </p>
     </hgroup>
     <div class="row">
-      "{state.plan.season.name()} · {words.place(state.plan.site)}"
+      <SettingsButton/>
       <button
         class="ghost icon"
         aria-label="Undo"

@@ -1,0 +1,85 @@
+import icons { Icon }
+import widgets/dialog
+import ../observatory { Observatory }
+import ../season { Season, Year }
+import ../sky { Latitude, Longitude, Site }
+import ../words
+import ./state
+
+pub view SettingsButton() {
+  var is_open = false
+
+  <button class="settings" data-tip="Change the season or the site" on.click={@is_open = true}>
+    <Icon name={icons.telescope}/>"{state.plan.season.name()} · {words.place(state.plan.site)}"
+  </button>
+  if @is_open { <SettingsDialog on.close={@is_open = false}/> }
+}
+
+view SettingsDialog(on.close) {
+  var year: Year? = state.plan.season.year
+  var half = state.plan.season.half
+  var latitude: Latitude? = state.plan.site.latitude
+  var longitude: Longitude? = state.plan.site.longitude
+
+  live site = site_at(@latitude, @longitude)
+  live observatory = if @site is some(site) { Observatory.at(site) } else { none }
+  live is_season_fixed = not state.plan.past.is_empty()
+
+  fn choose(chosen: Observatory?) {
+    @latitude = chosen?.latitude
+    @longitude = chosen?.longitude
+  }
+
+  fn save() {
+    new_site = @site else return
+    season = Season { year: @year else return, half: @half }
+    state.change(plan => {
+      plan.site = new_site
+      if plan.past.is_empty() { plan.season = season }
+    })
+
+    on.close()
+  }
+
+  <dialog.Dialog aria-label="Season and site" on.close={on.close()}>
+    <form on.submit={save()}>
+      <h2>"Season and site"</h2>
+      <div class="pair">
+        <label>
+          "Year"
+          <input inputmode="numeric" required disabled={@is_season_fixed} value={edit @year}/>
+        </label>
+        <label>
+          "Half"
+          <select disabled={@is_season_fixed} value={edit @half}>
+            <option value="a">"A: Feb to Jul"</option>
+            <option value="b">"B: Aug to Jan"</option>
+          </select>
+        </label>
+      </div>
+      if @is_season_fixed {
+        <small class="muted">"This season follows the one that you closed."</small>
+      }
+      <label>
+        "Observatory"
+        <select value={@observatory} on.change={choose(value)}>
+          for known in Observatory.all { <option value={known.name}>{known.label}</option> }
+          <option value="">"Somewhere else"</option>
+        </select>
+      </label>
+      <div class="pair">
+        <label>"Latitude, ° north" <input required value={edit @latitude}/></label>
+        <label>"Longitude, ° east" <input required value={edit @longitude}/></label>
+      </div>
+      <small class="muted">"South and west are negative. Give at most two decimals."</small>
+      <footer>
+        <button type="button" on.click={on.close()}>"Cancel"</button>
+        <button class="primary">"Save"</button>
+      </footer>
+    </form>
+  </dialog.Dialog>
+}
+
+fn site_at(latitude: Latitude?, longitude: Longitude?) -> Site? {
+  Site { latitude: try latitude, longitude: try longitude }
+}
