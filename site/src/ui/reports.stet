@@ -4,11 +4,13 @@ import ../runs { runs_of }
 import ./balances { Balances }
 import ./debt { DebtButton }
 import ./past_seasons { CloseSeasonButton, PastSeasons }
+import ./rate_charts { RateCharts }
 import ./run_table { RunTable }
 import ./state
 
 table Report | label: Str {
   balances   | "Balances"
+  what_if | "What if"
   runs       | "Runs"
   past       | "Past seasons"
 }
@@ -29,6 +31,7 @@ pub view Reports() {
     <tabs.Panel id="reports" class="stack report">
       match @shown {
         :balances => <Balances><DebtButton/><CloseSeasonButton/></Balances>
+        :what_if => <RateCharts/>
         :runs => <RunTable runs={runs_of(state.finished)} label="This season's runs"/>
         :past => <PastSeasons/>
       }

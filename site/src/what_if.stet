@@ -1,0 +1,22 @@
+// Runs the season again at other prices, to show who gains and who loses by the exchange rate.
+import ./credits { Price }
+import ./draft { Draft }
+import ./plan { Plan }
+import ./statement { Statement, statements }
+
+pub const sample_prices: List<Price> = [0.5, 1.0, 1.5, 2.0, 2.5, 3.0, 3.5, 4.0, 4.5, 5.0]
+
+pub data Outcome { dark_price: Price, statements: List<Statement> }
+
+pub fn Outcome.of(schedule: Draft, dark_price: Price) -> Outcome {
+  Outcome { dark_price, statements: statements(schedule) }
+}
+
+pub fn with_dark_price(take plan: Plan, price: Price) -> Plan {
+  plan.prices.dark = price
+  plan
+}
+
+pub fn sample_outcomes(plan: Plan) -> List<Outcome> {
+  sample_prices.map(price => Outcome.of(with_dark_price(plan, price).schedule(), price))
+}
