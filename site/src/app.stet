@@ -30,6 +30,9 @@ fn run_shortcut(event: KeyEvent) {
 view Page() {
   <div class="page dark" on.keydown={run_shortcut(event)}>
     <Masthead/>
+    if state.is_unreadable {
+      <p class="alert warning" role="alert">"The plan that this browser kept can't be read, so this is the example."</p>
+    }
     <main>
       <div class="inputs">
         <PricesPanel/>

@@ -1,4 +1,5 @@
 import icons { Icon }
+import ./files { FileButtons }
 import ./moon { Moon }
 import ./settings { SettingsButton }
 import ./state
@@ -32,6 +33,7 @@ pub view Masthead() {
       >
         <Icon name={icons.redo_2}/>
       </button>
+      <FileButtons/>
     </div>
   </header>
 }

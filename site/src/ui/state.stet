@@ -31,6 +31,7 @@ pub live finished = @plan.schedule()
 // The schedule that's on the page, which is unfinished during a replay.
 pub live schedule = if @picks_shown is some(count) { @plan.draft_after(count) } else { @finished }
 pub live is_replaying = @picks_shown is not none
+pub live is_unreadable = @saved.is_unreadable
 pub live can_undo = @history.can_undo()
 pub live can_redo = @history.can_redo()
 

@@ -1,0 +1,71 @@
+// Ways to take the plan out of the browser, or to replace it.
+import browser
+import icons { Icon }
+import json
+import uploads
+import widgets/menus { Menu, MenuItem }
+import widgets/toasts
+import ../example { example_plan }
+import ../plan { Plan }
+import ../roster { Roster }
+import ../spreadsheet
+import ./state
+
+pub view FileButtons() {
+  <uploads.FileButton
+    class="ghost icon"
+    aria-label="Open a plan"
+    data-tip="Open a plan"
+    accept=".json"
+    multiple={false}
+    on.files={for file in value { open_file(file) }}
+  >
+    <Icon name={icons.folder_open}/>
+  </uploads.FileButton>
+  <Menu class="ghost icon" aria-label="More" data-tip="Save, print or start again">
+    view label() { <Icon name={icons.ellipsis}/> }
+    <MenuItem on.click={download("plan.json", json.encode(state.plan))}>
+      "Save the plan as a file"
+    </MenuItem>
+    <MenuItem on.click={download("nights.csv", spreadsheet.calendar_csv(state.finished))}>
+      "Download the calendar as CSV"
+    </MenuItem>
+    <MenuItem on.click={print()}>"Print"</MenuItem>
+    <MenuItem on.click={start_empty()}>"Start again with no partners"</MenuItem>
+    <MenuItem on.click={replace_plan(example_plan(state.plan.season))}>
+      "Start again from the example"
+    </MenuItem>
+  </Menu>
+}
+
+fn download(name: Str, contents: Text) {
+  Files.download(File([contents], "{state.plan.season.name()}-{name}"))
+}
+
+action print() {
+  skip if running
+
+  state.show_picks(state.finished.picks.size)
+  await next_draw()
+  Window.print()
+}
+
+action open_file(file: File) {
+  queue if running
+
+  if await Files.read_text(file) is some(text) and json.try_decode<Plan>(text) is some(opened) {
+    replace_plan(opened)
+  } else {
+    toasts.show("That file isn't a plan that this page can read.", kind: :error)
+  }
+}
+
+fn start_empty() {
+  replace_plan(Plan { season: state.plan.season, site: state.plan.site, roster: Roster() })
+}
+
+fn replace_plan(replacement: Plan) {
+  if replacement == state.plan { return toasts.show("That's the plan that you already have.") }
+  state.change(plan => plan = replacement)
+  toasts.show("The plan was replaced. Undo brings the old one back.")
+}

@@ -1,0 +1,57 @@
+import csv
+import test_tabs { BrowserTab, css }
+import ./pages { balances, open_plan, small_plan }
+
+with test_tabs
+
+fn choose(tab: BrowserTab, item: Str) {
+  tab.click("More")
+  tab.click(item)
+}
+
+fn open(tab: BrowserTab, contents: Str) {
+  tab.add_file("plan.json", "application/json", contents.bytes)
+  tab.type(css("input[type=file]"), "plan.json")
+}
+
+test "the CSV has every night of the finished schedule, even during a replay" {
+  tab = open_plan(small_plan())
+  tab.type("Picks made", "0")
+  choose(tab, "Download the calendar as CSV")
+  file = tab.downloads()[0]
+  rows = csv.rows(file.text(), ',')
+  expect file.name == "2027A-nights.csv" and rows.size == 182
+  expect rows[36] == ["2027-03-08", "Partner 2", "Dark", "0", "9.6", "19.2"]
+  expect rows[37] == ["2027-03-09", "Nobody", "Dark", "3", "9.6", "0.0"]
+}
+
+test "a saved plan opens again, unless its balances don't add up" {
+  var plan = small_plan()
+  plan.roster.record_debt(2, 1, 30.1)
+  tab = open_plan(plan)
+  choose(tab, "Save the plan as a file")
+  saved = tab.downloads()[0].text()
+  choose(tab, "Start again from the example")
+  open(tab, saved.replace("-30.1", "0.0"))
+  expect tab.is_visible("That file isn't a plan that this page can read.")
+  expect tab.count(css(".partner")) == 5
+  open(tab, saved)
+  expect balances(tab) == "+10.0 −10.0"
+}
+
+test "every report copes with no partners, and Undo brings them back" {
+  tab = open_plan(small_plan())
+  choose(tab, "Start again with no partners")
+  expect tab.is_visible("Add a partner to start sharing out the nights.")
+  expect tab.count(css(".night .nobody")) == 181
+  for report in ["Runs", "Past seasons", "What if"] { tab.click(report) }
+  tab.click("Undo")
+  expect tab.texts(css(".all_nights .now")) == ["P1 5", "P2 1"]
+}
+
+test "the page says so if what the browser kept can't be read" {
+  tab = open_plan(small_plan())
+  tab.store(:unsent, "plan", "damaged")
+  tab.reload()
+  expect tab.is_visible("The plan that this browser kept can't be read, so this is the example.")
+}
