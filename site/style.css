@@ -30,10 +30,12 @@
 
 h1, h2 { font-family: var(--serif); font-weight: 500; letter-spacing: 0; }
 h2 { font-size: 1.3rem; }
+h1, h2, p { margin: 0; }
 
 .panel {
   display: grid;
   grid-template-columns: minmax(0, 1fr);
+  align-content: start;
   gap: 0.9rem;
   padding: 1rem 1.1rem;
   border: 1px solid var(--border);

@@ -8,15 +8,14 @@
   background: none;
 }
 
-.results { display: grid; grid-template-columns: minmax(0, 1fr); align-content: start; gap: 1rem; }
-main { display: grid; grid-template-columns: 19rem minmax(0, 1fr); align-items: start; gap: 1rem; }
+main, .results { display: grid; grid-template-columns: minmax(0, 1fr); align-items: start; gap: 1rem; }
 .inputs { display: grid; grid-template-columns: repeat(auto-fit, minmax(17rem, 1fr)); gap: 1rem; }
 
-@media (width < 76rem) {
-  main { grid-template-columns: minmax(0, 1fr); }
+@media screen and (width >= 76rem) {
+  main { grid-template: auto 1fr / 19rem minmax(0, 1fr); }
+  .results { grid-row: span 2; }
 }
 
 @media print {
-  main { display: block; }
   .inputs { display: none; }
 }

@@ -3,6 +3,7 @@ import widgets/shortcuts { Command }
 import widgets/toasts
 import widgets/tooltips
 import ./ui/calendar { Calendar }
+import ./ui/help { Help }
 import ./ui/masthead { Masthead }
 import ./ui/night_panel { NightPanel }
 import ./ui/partners { PartnersPanel }
@@ -31,7 +32,9 @@ view Page() {
   <div class="page dark" on.keydown={run_shortcut(event)}>
     <Masthead/>
     if state.is_unreadable {
-      <p class="alert warning" role="alert">"The plan that this browser kept can't be read, so this is the example."</p>
+      <p class="alert warning" role="alert">
+        "The plan that this browser kept can't be read, so this is the example."
+      </p>
     }
     <main>
       <div class="inputs">
@@ -43,6 +46,7 @@ view Page() {
         <NightPanel/>
         <Reports/>
       </div>
+      <Help/>
     </main>
     <dialog.ConfirmDialog/>
     <toasts.ToastList/>

@@ -8,7 +8,14 @@ pub fn calendar_csv(schedule: Draft) -> Text {
   writer.write_row(["Night", "Whose", "Darkness", "Moon %", "Hours", "Credits"])
   for slot in schedule.slots {
     night = slot.night
-    writer.write_row(["{night.date}", words.owner(schedule, slot.owner), night.darkness().label, "{night.moon}", "{night.hours}", "{slot.charged()}"])
+    writer.write_row([
+      "{night.date}",
+      words.owner(schedule, slot.owner),
+      night.darkness().label,
+      "{night.moon}",
+      "{night.hours}",
+      "{slot.charged()}",
+    ])
   }
 
   // Excel needs this mark to read accented names.

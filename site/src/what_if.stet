@@ -18,5 +18,5 @@ pub fn with_dark_price(take plan: Plan, price: Price) -> Plan {
 }
 
 pub fn sample_outcomes(plan: Plan) -> List<Outcome> {
-  sample_prices.map(price => Outcome.of(with_dark_price(plan, price).schedule(), price))
+  sample_prices.map(price => Outcome.of(with_dark_price(copy plan, price).schedule(), price))
 }

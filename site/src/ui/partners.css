@@ -1,4 +1,4 @@
-.panel { align-content: start; gap: 0.5rem; outline: none; }
+.panel { gap: 0.5rem; outline: none; }
 ul { margin: 0 -0.6rem -0.4rem; padding: 0; }
 li { position: relative; display: block; margin: 0; }
 

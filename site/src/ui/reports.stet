@@ -10,7 +10,7 @@ import ./state
 
 table Report | label: Str {
   balances   | "Balances"
-  what_if | "What if"
+  what_if    | "What if"
   runs       | "Runs"
   past       | "Past seasons"
 }

@@ -1,0 +1,32 @@
+pub view Help() {
+  <section class="panel" aria-label="How it works">
+    <h2>"How it works"</h2>
+    <details name="help">
+      <summary>"Who picks next?"</summary>
+      <p>
+        "Each partner is due its share of the credits spent so far. The one that's furthest behind picks, unless it can't use any night that's left. "
+        "It takes a night that it needs if it can, then one beside its own, then the darkest."
+      </p>
+    </details>
+    <details name="help">
+      <summary>"What's carried forward?"</summary>
+      <p>
+        "A balance is what a partner brought in, plus what it's due, less what it spent. "
+        "Nobody pays for maintenance or for an empty night."
+      </p>
+    </details>
+    <details name="help">
+      <summary>"What counts as dark?"</summary>
+      <p>
+        "A night is dark if under 25% of the moon is lit at midnight, and bright if over 75% is. "
+        "Its hours are those with the sun 18° below the horizon. Both are approximate."
+      </p>
+    </details>
+    <details name="help">
+      <summary>"What are the corner marks?"</summary>
+      <p>
+        "A pale corner is a night that you reserved or kept empty. A red one is a date that a partner has marked unusable."
+      </p>
+    </details>
+  </section>
+}
