@@ -1,4 +1,5 @@
 import test_tabs { css, open_tab }
+import ./ui/pages { cell, open_example }
 
 with test_tabs
 
@@ -6,4 +7,22 @@ test "a first visit shows a whole season that has been shared out" {
   tab = open_tab("/")
   expect tab.count(css(".night")) >= 181
   expect tab.count(css(".night .nobody")) == 0
+}
+
+test "nothing is cut off, and the panel doesn't cover the night that it describes" {
+  tab = open_example()
+  tab.resize(each(360, 800, 1000, 1280), 720)
+  expect not tab.overflows_horizontally(css("html"))
+  expect not tab.overflows_horizontally(css(".statements"))
+  night = css("#night-2027-07-20")
+  tab.click(night)
+  expect not tab.bounding_box(night).overlaps(tab.bounding_box(css(".night-panel")))
+}
+
+test "clicking and typing at random breaks nothing" {
+  set_time_limit(120s)
+  tab = open_example()
+  tab.click(cell(7))
+  tab.click(each("What if", "Edit Meridian University", "Watch them pick"))
+  tab.run_random_steps(30)
 }

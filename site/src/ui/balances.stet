@@ -24,10 +24,16 @@ fn zero_sum_sentence(rows: [Statement]) -> Text {
 
 pub view StatementTable(rows: List<Statement>, label: Str) {
   live columns = [
-    column("name", "Partner"), column("share", "Share"),
-    column("dark", "Dark"), column("half_lit", "Half-lit"), column("bright", "Bright"),
-    column("hours", "Hours"), column("brought_forward", "Brought in"),
-    column("due", "Due"), column("spent", "Spent"), column("balance", "Balance"),
+    column("name", "Partner", cell_class: "wrap"),
+    column("share", "Share", cell_class: "wide-only"),
+    column("dark", "Dark"),
+    column("half_lit", "Half-lit"),
+    column("bright", "Bright"),
+    column("hours", "Hours"),
+    column("brought_forward", "Brought in", sortable: false),
+    column("due", "Due", sortable: false),
+    column("spent", "Spent", sortable: false),
+    column("balance", "Balance", cell_class: "card-top"),
   ]
   live table = data_table.table(rows, row => "{row.position}", @columns)
 

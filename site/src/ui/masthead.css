@@ -3,3 +3,7 @@ hgroup { flex: 1 1 16rem; }
 h1 { font-size: clamp(1.35rem, 3vw, 1.8rem); line-height: 1.15; }
 p { margin-top: 0.1rem; color: var(--muted-foreground); }
 .row { --gap: 0.25rem; }
+
+@media print {
+  p, .row :global(button.icon) { display: none; }
+}

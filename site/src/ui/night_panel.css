@@ -10,6 +10,7 @@
 }
 
 .summary { --moon-size: 2.8rem; display: grid; grid-template-columns: auto minmax(0, 1fr) auto; gap: 0.9rem; }
+.summary > button { align-self: start; }
 h2 { display: inline-block; margin-right: 0.7rem; }
 .facts { display: inline-block; }
 .controls { display: flex; flex-wrap: wrap; align-items: start; gap: 0.6rem 1.6rem; }

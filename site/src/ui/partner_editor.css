@@ -5,6 +5,11 @@ form { gap: 0.8rem; }
 .needs h3 { margin-bottom: -0.4rem; }
 .remove { margin-right: auto; }
 
+@media (width < 30rem) {
+  .identity { grid-template-columns: repeat(2, minmax(0, 1fr)); }
+  .identity > :first-child { grid-column: span 2; }
+}
+
 .colors { display: flex; gap: 0.5rem; }
 .colors input { width: 1.4rem; height: 1.4rem; border: 0; background: var(--partner); appearance: none; }
 .colors input:checked { box-shadow: 0 0 0 2px var(--popover), 0 0 0 4px var(--partner); }

@@ -56,7 +56,7 @@ view PartnerRow(partner: Partner, position: Size, on.open) {
       <strong>{partner.name}<Icon name={icons.pencil}/></strong>
       <WishThumbnail partner={partner}/>
       <small class="muted">
-        "{statement.percentage(partner, state.partners)}% · {nights.size.with_noun("night", "nights")}, {needed} as needed"
+        "{statement.percentage(partner, state.partners)}% · {nights.size.with_noun("night", "nights")}, {needed} first-choice"
       </small>
     </button>
   </li>

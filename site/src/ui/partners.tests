@@ -11,7 +11,7 @@ test "a partner that needs bright nights picks those first" {
   tab.click("Save")
   expect six_tags(tab) == "P1 P1 P1 P1 P2 P2"
   expect tab.texts(css(".partner small"))
-    == ["75.0% · 4 nights, 0 as needed", "25.0% · 2 nights, 2 as needed"]
+    == ["75.0% · 4 nights, 0 first-choice", "25.0% · 2 nights, 2 first-choice"]
   expect tab.count(css(".thumbnail .needed:nth-child(14)")) == 1
 }
 

@@ -6,6 +6,7 @@ input { flex: 0 1 10rem; width: 8rem; }
 /* The calendar is long on a phone, so these stay above it. */
 @media (width < 54rem) {
   .replay { grid-row: 2; }
+  .commentary { min-height: 3.9em; }
 }
 
 @media print {

@@ -27,6 +27,7 @@ pub fn move_to(date: Date, extend: Bool) {
   anchor = if extend and not @nights.is_empty() { @span?.anchor else date } else { date }
   select(anchor, date)
   Window.focus("night-{date}")
+  Window.scroll_into_view("night-{date}")
 }
 
 pub fn clear() {

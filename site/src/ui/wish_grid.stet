@@ -60,7 +60,7 @@ pub view WishGrid(title: Str, half: Half, edit wishes: Wishes) {
 
 pub view WishKey() {
   <ul class="key">
-    <li><span class="wish needed"><WishIcon wish={:needed}/></span>"Needed: picked first"</li>
+    <li><span class="wish needed"><WishIcon wish={:needed}/></span>"Needed: its first choice"</li>
     <li><span class="wish usable"><WishIcon wish={:usable}/></span>"Usable"</li>
     <li><span class="wish unusable"><WishIcon wish={:unusable}/></span>"Unusable: never given"</li>
   </ul>
