@@ -3,6 +3,7 @@ import browser
 import icons { Icon }
 import json
 import uploads
+import widgets/dialog
 import widgets/menus { Menu, MenuItem }
 import widgets/toasts
 import ../example { example_plan }
@@ -64,8 +65,18 @@ fn start_empty() {
   replace_plan(Plan { season: state.plan.season, site: state.plan.site, roster: Roster() })
 }
 
-fn replace_plan(replacement: Plan) {
-  if replacement == state.plan { return toasts.show("That's the plan that you already have.") }
-  state.change(plan => plan = replacement)
-  toasts.show("The plan was replaced. Undo brings the old one back.")
+// Undo doesn't outlast a reload, and a plan may hold years of balances, so this asks first.
+action replace_plan(replacement: Plan) {
+  skip if running
+
+  detail =
+    "Its partners, balances and past seasons will go. To keep them, save the plan as a file first."
+  if await dialog.confirm(
+    "Replace this plan?",
+    detail: detail,
+    accept: "Replace",
+    is_destructive: true,
+  ) {
+    state.change(plan => plan = replacement)
+  }
 }

@@ -32,16 +32,26 @@ test "a saved plan opens again, unless its balances don't add up" {
   choose(tab, "Save the plan as a file")
   saved = tab.downloads()[0].text()
   choose(tab, "Start again from the example")
+  tab.click("Replace")
   open(tab, saved.replace("-30.1", "0.0"))
   expect tab.is_visible("That file isn't a plan that this page can read.")
   expect tab.count(css(".partner")) == 5
   open(tab, saved)
+  tab.click("Replace")
   expect balances(tab) == "+10.0 −10.0"
+}
+
+test "the plan is kept if the question is declined" {
+  tab = open_plan(small_plan())
+  choose(tab, "Start again from the example")
+  tab.click("Cancel")
+  expect balances(tab) == "−0.9 +0.9"
 }
 
 test "every report copes with no partners, and Undo brings them back" {
   tab = open_plan(small_plan())
   choose(tab, "Start again with no partners")
+  tab.click("Replace")
   expect tab.is_visible("Add a partner to start sharing out the nights.")
   expect tab.count(css(".night .nobody")) == 181
   for report in ["Runs", "Past seasons", "What if"] { tab.click(report) }
