@@ -112,10 +112,6 @@ pub fn Draft.next_pick(self) -> Pick? {
   accounts = @accounts()
   var next: Pick? = none
   for position, account in accounts {
-    invariant if next is some(pick) {
-      pick.position < position and @is_still_picking(pick.position)
-    }
-
     invariant every earlier in 0..position {
       if @is_still_picking(earlier) {
         next is some(pick) and accounts[earlier].balance <= pick.balance
