@@ -27,6 +27,12 @@ test "every night of the example has one tag, which is the schedule's" {
   expect tab.count(css(".night.sky-bright .color-mint")) == 0
 }
 
+test "each month knows its first weekday, for the phone's layout" {
+  tab = open_example()
+  expect tab.attribute(css(".month[aria-label=April]"), "style")?.contains("--first-weekday: 4")
+    == true
+}
+
 test "the legend counts the nights that are drawn with each darkness" {
   tab = open_example()
   counts = ["dark", "half_lit", "bright"].map(name => tab.count(css(".night.sky-{name}")))

@@ -11,6 +11,8 @@ test "maintenance takes a run of nights, and can give them back" {
   expect tab.texts(css(".totals")) == ["181 nights: 3 to partners, 3 to maintenance, 175 to nobody"]
   expect balances(tab) == "+6.3 −6.3"
   expect tab.attribute("Maintenance", "aria-pressed") == "true"
+  tab.type("Through", "Wed 24 Mar")
+  expect tab.attribute("Maintenance", "aria-pressed") == "false"
   tab.click("Whoever picks")
   expect balances(tab) == "−0.9 +0.9"
 }

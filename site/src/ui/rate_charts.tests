@@ -8,6 +8,7 @@ test "the charts show how many nights each price would give" {
   tab.click("What if")
   expect tab.texts(css(".all_nights .now")) == ["P1 5", "P2 1"]
   expect tab.texts(css(".dark_nights .now")) == ["P1 1", "P2 1"]
+  expect tab.texts(css(".all_nights text"))[..6] == ["0", "5", "10", "15", "20", "0.5"]
 
   // The scale runs to 20, so one night is at 152 and two are at 144. P2 gets a second night if a
   // dark one costs under 16.3, which is half of the half-lit night and two bright ones.

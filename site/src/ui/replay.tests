@@ -1,4 +1,4 @@
-import test_tabs { css, wait }
+import test_tabs { css, open_tab, wait }
 import ./pages { balances, open_plan, outcome_of, six_tags, small_plan }
 
 with test_tabs
@@ -39,4 +39,11 @@ test "changing the plan ends a replay" {
   expect six_tags(tab) == "P1 P2 – – – –"
   tab.click("Undo")
   expect balances(tab) == "−0.9 +0.9"
+}
+
+test "another tab's change ends a replay too" {
+  first = open_plan(small_plan())
+  first.type("Picks made", "1")
+  open_tab("/").type("Half-lit price", "1")
+  expect six_tags(first) == "P1 P2 P1 P1 P1 P1"
 }

@@ -8,6 +8,7 @@ test "nights in a row with one owner are listed as a run, and only a partner's a
   var plan = small_plan()
   for day in 9..=13 { plan.holds[march(day)] = :maintenance }
   tab = open_plan(plan)
+  tab.type("Picks made", "1")  // A replay makes no difference to the list.
   tab.click("Runs")
   rows = run_rows(tab)
   expect rows.size == 8
