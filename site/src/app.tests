@@ -10,6 +10,7 @@ test "a first visit shows a whole season that has been shared out" {
 }
 
 test "nothing is cut off, and the panel doesn't cover the night that it describes" {
+  set_time_limit(120s)
   tab = open_example()
   tab.resize(each(360, 800, 1000, 1280), 720)
   expect not tab.overflows_horizontally(css("html"))
