@@ -28,6 +28,8 @@ pub type Share = Int where 1 <= it <= 10_000, "A share is a whole number from 1 
 // The limit is tens of thousands of seasons' worth. It keeps a damaged file from overflowing a sum.
 pub type Balance = Credits where -1_000_000_000 <= it <= 1_000_000_000
 
+pub spec fn is_within_limit(balance: Credits) -> Bool { -1_000_000_000 <= balance <= 1_000_000_000 }
+
 pub data Partner is Json {
   key id: PartnerId,
   name: Text,
@@ -38,6 +40,11 @@ pub data Partner is Json {
   unusable_dates: Set<Date> = Set(),
   prefers_runs: Bool = true,     // Visitors want their nights next to each other.
   brought_forward: Balance = 0,  // This is positive if the others owe it time.
+}
+
+// They have the same id, name, share, marks and all the rest.
+pub spec fn is_same_but_for_balance(a: Partner, b: Partner) -> Bool {
+  identical(a, Partner { ..b, brought_forward: a.brought_forward })
 }
 
 pub fn Partner.wish_for(self, night: Night) -> Wish {

@@ -3,7 +3,7 @@ import json { Json }
 import time { Date }
 import ./credits { Prices }
 import ./draft { Draft }
-import ./partner { PartnerId, has_marked_unusable }
+import ./partner { PartnerId, has_marked_unusable, is_within_limit }
 import ./roster { Roster }
 import ./runs { Run, runs_of }
 import ./season { Season }
@@ -88,14 +88,19 @@ pub fn Plan.schedule(self) -> Draft {
 
 // Files this season away, and begins the next with its balances.
 pub fn Plan.close_season(edit self) {
-  claim if (old @season).next() is some(next) {
-    @season == next and every i, account in (old self).schedule().accounts() {
-      @roster.partners[i].brought_forward == account.balance
-    }
+  spec accounts = (old self).schedule().accounts()
+  claim if succeeds and (old @season).next() is some(next) {
+    @season == next
+      and every i, account in accounts { @roster.partners[i].brought_forward == account.balance }
+  }
+
+  claim if fails {
+    identical(self, old self) and any account in accounts { not is_within_limit(account.balance) }
   }
 
   next = @season.next() else return
   schedule = @schedule()
+  @roster.carry_forward(schedule.spent)
   @past.push(ClosedSeason {
     season: @season,
     prices: @prices,
@@ -103,6 +108,5 @@ pub fn Plan.close_season(edit self) {
     runs: runs_of(schedule),
   })
 
-  @roster.carry_forward(schedule.spent)
   @season = next
 }

@@ -2,7 +2,7 @@
 import json { Json }
 import ./credits { Credits }
 import ./ledger
-import ./partner { Partner, PartnerId }
+import ./partner { Balance, Partner, PartnerId, is_same_but_for_balance, is_within_limit }
 
 // Other files can't write `partners`, and a saved roster that breaks a claim isn't loaded.
 pub type Roster { pub readonly partners: List<Partner> }
@@ -13,6 +13,8 @@ pub type Roster { pub readonly partners: List<Partner> }
   }
 
 pub Roster is Json
+
+pub data BalanceTooLarge {}
 
 pub fn Roster.new() -> Roster { Roster { partners: [] } }
 
@@ -40,28 +42,61 @@ pub fn Roster.update(edit self, partner: Partner) {
 
 // Those who stay take over the leaver's balance, in proportion to their shares.
 pub fn Roster.remove(edit self, id: PartnerId) {
+  claim if fails { identical(self, old self) }
+
   at = @position_of(id) else return
-  leaver = @partners.remove(at)
-  parts = ledger.divide_by_shares(leaver.brought_forward, @partners)
-  for i, part in parts { @partners[i].brought_forward += part }
+  var staying = copy @partners
+  leaver = staying.remove(at)
+  parts = ledger.divide_by_shares(leaver.brought_forward, staying)
+  var balances: List<Credits> = staying.map(partner => partner.brought_forward)
+  for i, part in parts { balances[i] += part }
+  @partners = with_balances(staying, balances)
 }
 
 // Records time that's owed for some other reason, such as a season from before this page was used.
 pub fn Roster.record_debt(edit self, debtor: PartnerId, creditor: PartnerId, amount: Credits) {
+  claim if fails { identical(self, old self) }
+
   from = @position_of(debtor) else return
   to = @position_of(creditor) else return
-  @partners[from].brought_forward -= amount
-  @partners[to].brought_forward += amount
+  var balances: List<Credits> = @partners.map(partner => partner.brought_forward)
+  balances[from] -= amount
+  balances[to] += amount
+  @partners = with_balances(@partners, balances)
 }
 
 // Begins a new season, with the balances that this one's spending leaves.
 pub fn Roster.carry_forward(edit self, spent: [Credits]) {
   require spent.size == @partners.size
+  spec accounts = ledger.settle(old @partners, spent)
+  claim succeeds == every account in accounts { is_within_limit(account.balance) }
+  claim if fails { identical(self, old self) }
   claim @partners.size == old @partners.size
-  claim every i, account in ledger.settle(old @partners, spent) {
-    @partners[i].brought_forward == account.balance
+  claim if succeeds {
+    every i, account in accounts { @partners[i].brought_forward == account.balance }
   }
 
-  accounts = ledger.settle(@partners, spent)
-  for i, account in accounts { @partners[i].brought_forward = account.balance }
+  balances = ledger.settle(@partners, spent).map(account => account.balance)
+  @partners = with_balances(@partners, balances)
+}
+
+// Every change to a balance goes through here.
+fn with_balances(partners: [Partner], balances: [Credits]) -> List<Partner> {
+  proved require balances.size == partners.size
+  claim succeeds == every balance in balances { is_within_limit(balance) }
+  claim if succeeds {
+    result.size == partners.size
+      and result.sum(partner => partner.brought_forward) == balances.sum()
+      and every i, partner in result {
+        partner.brought_forward == balances[i] and is_same_but_for_balance(partner, partners[i])
+      }
+  }
+
+  var changed = List<Partner>()
+  for i, partner in partners {
+    brought_forward = Balance.of(balances[i]) else fail BalanceTooLarge {}
+    changed.push(Partner { ..partner, brought_forward })
+  }
+
+  changed
 }

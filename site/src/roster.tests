@@ -53,3 +53,15 @@ test "a saved roster isn't loaded if its balances don't add up, or an id is used
   expect json.try_decode<Roster>(saved.replace("-12.0", "-11.9")) is none
   expect json.try_decode<Roster>(saved.replace(`"id":3`, `"id":1`)) is none
 }
+
+test "a balance can reach its limit, and a change that would pass it is refused" {
+  var roster = roster_of([member(1, 1), member(2, 1), member(3, 1), member(4, 1)])
+  roster.record_debt(3, 4, 1_000_000_000)
+  roster.record_debt(1, 2, 3)
+  before = copy roster
+  expect roster.record_debt(1, 4, 0.1) fails BalanceTooLarge {}
+  expect roster.record_debt(3, 1, 0.1) fails BalanceTooLarge {}
+  expect roster.remove(1) fails BalanceTooLarge {}
+  expect roster.carry_forward([4, 0, 0, 0]) fails BalanceTooLarge {}
+  expect roster == before
+}

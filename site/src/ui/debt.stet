@@ -2,6 +2,8 @@
 import widgets/dialog
 import ../credits { Credits }
 import ../partner { PartnerId }
+import ../roster { BalanceTooLarge }
+import ./refusals
 import ./state
 
 type Amount = Credits where 0 < it <= 1_000_000, "Enter from 0.1 to 1,000,000 credits."
@@ -20,7 +22,10 @@ view DebtDialog(on.close) {
 
   fn record() {
     (some(from), some(to), some(credits)) = (@debtor, @creditor, @amount) else return
-    state.change(plan => plan.roster.record_debt(from, to, credits))
+    state.change(plan => plan.roster.record_debt(from, to, credits)) catch BalanceTooLarge {} {
+      refusals.show_balance_too_large()
+    }
+
     on.close()
   }
 

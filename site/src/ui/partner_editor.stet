@@ -2,8 +2,10 @@ import unicode
 import widgets/dialog
 import ../naming
 import ../partner { Color, Partner, Share }
+import ../roster { BalanceTooLarge }
 import ../statement
 import ../words
+import ./refusals
 import ./state
 import ./wish_grid { WishGrid, WishKey }
 
@@ -50,7 +52,10 @@ pub view PartnerEditor(original: Partner, is_new: Bool, on.close) {
       accept: "Remove",
       is_destructive: true,
     ) {
-      state.change(plan => plan.remove_partner(original.id))
+      state.change(plan => plan.remove_partner(original.id)) catch BalanceTooLarge {} {
+        refusals.show_balance_too_large()
+      }
+
       await on.close()
     }
   }

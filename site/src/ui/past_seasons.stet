@@ -1,8 +1,10 @@
 import icons { Icon }
 import widgets/dialog
 import widgets/toasts
+import ../roster { BalanceTooLarge }
 import ../season { Season }
 import ./balances { StatementTable }
+import ./refusals
 import ./run_table { RunTable }
 import ./state
 
@@ -33,7 +35,10 @@ action close_season(season: Season, next: Season) {
 
   // Another tab may have closed it meanwhile.
   if state.plan.season != season { return }
-  state.change(plan => plan.close_season())
+  state.change(plan => plan.close_season()) catch BalanceTooLarge {} {
+    return refusals.show_balance_too_large()
+  }
+
   toasts.show("The balances were carried into {next.name()}.", kind: :success)
 }
 

@@ -39,8 +39,8 @@ pub fn show_picks(count: Size) {
   @picks_shown = if count < @finished.picks.size { count } else { none }
 }
 
-// Makes a change as one step for Undo.
-pub fn change(make_change: fn(edit Plan)) {
+// Makes a change as one step for Undo. If it fails, nothing is saved.
+pub fn change<E>(make_change: fn(edit Plan) fails E) {
   var changed = copy @plan
   make_change(edit changed)
   if changed == @plan { return }
