@@ -11,12 +11,21 @@ import ./sky { Night, Site }
 import ./slot { Hold }
 import ./statement { Statement, statements }
 
-pub data ClosedSeason is Json {
-  season: Season,
-  prices: Prices,
-  statements: List<Statement>,
-  runs: List<Run>,
+pub type ClosedSeason {
+  pub readonly season: Season,
+  pub readonly prices: Prices,
+  pub readonly statements: List<Statement>,
+  pub readonly runs: List<Run>,
 }
+  // A saved season that breaks one of these isn't loaded.
+  claim @statements.sum(statement => statement.balance) == 0
+  claim every position, statement in @statements {
+    statement.position == position
+      and statement.balance == statement.brought_forward + statement.due - statement.spent
+      and is_within_limit(statement.balance)
+  }
+
+pub ClosedSeason is Json
 
 pub data Plan is Json {
   season: Season,

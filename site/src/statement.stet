@@ -26,9 +26,25 @@ pub data Statement is fields.Fields {
 
 Statement is Json
 
+// Each partner has one statement, which has its own name and the credits in its own account.
+pub spec fn are_statements_of(all: [Statement], draft: Draft) -> Bool {
+  all.size == draft.roster.partners.size and every position, statement in all {
+    partner = draft.roster.partners[position]
+    account = draft.accounts()[position]
+    statement.position == position
+      and statement.name == partner.name
+      and statement.tag == partner.tag
+      and statement.brought_forward == partner.brought_forward
+      and statement.due == account.due
+      and statement.spent == account.spent
+      and statement.balance == account.balance
+  }
+}
+
 pub fn statements(draft: Draft) -> List<Statement> {
   // The balances that are shown add up to zero.
   claim result.sum(statement => statement.balance) == 0
+  claim are_statements_of(result, draft)
 
   var all = List<Statement>()
   for position, account in draft.accounts() {

@@ -1,8 +1,13 @@
 import csv
+import json
 import test_tabs { BrowserTab, css }
+import ../plan { Plan }
 import ./pages { balances, open_plan, small_plan }
 
 with test_tabs
+
+// The first version of the page wrote this, after a debt, a departure and a season's close.
+const first_version: [u8] = embed "../golden/first_version.json"
 
 fn choose(tab: BrowserTab, item: Str) {
   tab.click("More")
@@ -39,6 +44,40 @@ test "a saved plan opens again, unless its balances don't add up" {
   open(tab, saved)
   tab.click("Replace")
   expect balances(tab) == "+10.0 −10.0"
+}
+
+test "a file that the first version saved opens, and nothing in it is lost" {
+  saved = first_version.trim().utf8_lossy()
+  tab = open_plan(small_plan())
+  open(tab, saved)
+  tab.click("Replace")
+  choose(tab, "Save the plan as a file")
+  expect tab.downloads()[0].text() == saved
+}
+
+// Neither the rules nor the page's build of them will read `damaged`, though both read `sound`.
+fn expect_refused(damaged: Str, sound: Str) {
+  expect json.try_decode<Plan>(damaged) is none and json.try_decode<Plan>(sound) is not none
+  tab = open_plan(small_plan())
+  open(tab, damaged)
+  expect tab.is_visible("That file isn't a plan that this page can read.")
+  expect not tab.is_visible("Replace this plan?")
+  open(tab, sound)
+  expect tab.is_visible("Replace this plan?")
+}
+
+test "a file is refused if a past season's statements don't add up, or can't be shown" {
+  var plan = small_plan()
+  plan.close_season()
+  saved = json.encode(plan)
+  (first, second) = (`"spent":61.4,"balance":-0.9`, `"spent":19.2,"balance":0.9`)
+  total_is_wrong = saved.replace(second, `"spent":19.1,"balance":1.0`)
+  row_is_wrong = saved.replace(second, `"spent":19.1,"balance":0.9`)
+  position_is_repeated = saved.replace(`"position":1`, `"position":0`)
+  is_too_large = saved
+    .replace(first, `"spent":1000000061.4,"balance":-1000000000.9`)
+    .replace(second, `"spent":-999999980.8,"balance":1000000000.9`)
+  expect_refused(each(total_is_wrong, row_is_wrong, position_is_repeated, is_too_large), saved)
 }
 
 test "the plan is kept if the question is declined" {
