@@ -10,7 +10,8 @@ import ./sky { Darkness }
 const all_year: List<Month> = [1, 2, 3, 4, 5, 6, 7, 8, 9, 10, 11, 12]
 
 pub fn example_plan(season: Season) -> Plan {
-  var plan = Plan { season, site: Observatory.cerro_pachon.site(), roster: example_roster() }
+  roster = example_roster() catch _ { panic("the example's names and tags all differ") }
+  var plan = Plan { season, site: Observatory.cerro_pachon.site(), roster }
 
   // The mirror is recoated around a full moon in the middle of the season.
   nights = plan.nights()

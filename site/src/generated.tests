@@ -20,12 +20,11 @@ pub type Change =
 
 pub fn plan_of(season: Season, site: Site, entrants: [Entrant], changes: [Change]) -> Plan {
   dates = season.dates()
-  partners = entrants.map(entrant => Partner {
-    ..member(0, entrant.share),
-    tag: "{entrant.share}",
-    wishes: entrant.wishes,
-    unusable_dates: Set.of(entrant.away.map(day => dates[day])),
-    prefers_runs: entrant.prefers_runs,
+  partners = List.filled_by(entrants.size, i => Partner {
+    ..member(i + 1, entrants[i].share),
+    wishes: entrants[i].wishes,
+    unusable_dates: Set.of(entrants[i].away.map(day => dates[day])),
+    prefers_runs: entrants[i].prefers_runs,
   })
 
   var plan = Plan { season, site, roster: roster_of(partners) }

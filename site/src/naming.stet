@@ -15,8 +15,21 @@ pub fn tag_for(name: Str, typed: Str) -> Text {
   tag
 }
 
+pub fn is_named(name: Str, tag: Str) -> Bool {
+  not unicode.trim(name).is_empty() and not unicode.trim(tag).is_empty()
+}
+
+// Names that differ only in case, or in the spaces around them, are the same name.
+pub fn is_distinct(name: Str, tag: Str, other: Partner) -> Bool {
+  unicode.name_key(name) != unicode.name_key(other.name) and tag != other.tag
+}
+
 pub fn problem_with(name: Str, tag: Str, others: [Partner]) -> Text? {
+  claim (result is none)
+    == (is_named(name, tag) and every other in others { is_distinct(name, tag, other) })
+
   if unicode.trim(name).is_empty() { return "Give the partner a name." }
+  if unicode.trim(tag).is_empty() { return "Give the partner a tag." }
   if others.any(other => unicode.name_key(other.name) == unicode.name_key(name)) {
     return "Another partner has that name."
   }

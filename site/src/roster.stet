@@ -2,21 +2,50 @@
 import json { Json }
 import ./credits { Credits }
 import ./ledger
+import ./naming { is_distinct, is_named }
 import ./partner { Balance, Partner, PartnerId, is_same_but_for_balance, is_within_limit }
 
 // Other files can't write `partners`, and a saved roster that breaks a claim isn't loaded.
 pub type Roster { pub readonly partners: List<Partner> }
   claim @partners.sum(partner => partner.brought_forward) == 0
-  // allow(slow-guard): A telescope has only a handful of partners.
-  claim every later in 0..@partners.size {
-    every earlier in 0..later { @partners[earlier].id != @partners[later].id }
+  claim can_tell_apart(@partners)
+
+// Each partner has its own id, name and tag.
+spec fn can_tell_apart(partners: [Partner]) -> Bool {
+  every later, partner in partners {
+    is_named(partner.name, partner.tag) and every earlier in 0..later {
+      partners[earlier].id != partner.id
+        and is_distinct(partner.name, partner.tag, partners[earlier])
+    }
   }
+}
 
-pub Roster is Json
+// A roster as a file has it, before it has been checked.
+pub data SavedRoster is Json { partners: List<Partner> }
 
+pub Roster is StandIn {
+  fn stand_in(self) -> SavedRoster { SavedRoster { partners: @partners } }
+  fn from_stand_in(take saved: SavedRoster) -> Roster? { Roster.of(saved.partners) }
+}
+
+pub data BadName { problem: Text }
 pub data BalanceTooLarge {}
 
 pub fn Roster.new() -> Roster { Roster { partners: [] } }
+
+fn Roster.of(partners: [Partner]) -> Roster? {
+  claim (result is not none)
+    == (partners.sum(partner => partner.brought_forward) == 0 and can_tell_apart(partners))
+
+  if partners.sum(partner => partner.brought_forward) != 0 { return none }
+  for later, partner in partners {
+    earlier = partners[..later]
+    if earlier.any(other => other.id == partner.id) { return none }
+    if naming.problem_with(partner.name, partner.tag, earlier) is not none { return none }
+  }
+
+  Roster { partners }
+}
 
 pub fn Roster.position_of(self, id: PartnerId) -> Size? {
   @partners.find_where(partner => partner.id == id)
@@ -24,20 +53,39 @@ pub fn Roster.position_of(self, id: PartnerId) -> Size? {
 
 // A newcomer gets an id of its own, and neither owes nor is owed anything.
 pub fn Roster.add(edit self, partner: Partner) {
-  claim @partners.size == old @partners.size + 1
+  claim succeeds
+    == (is_named(partner.name, partner.tag)
+      and every other in old @partners { is_distinct(partner.name, partner.tag, other) })
+
+  claim if fails { identical(self, old self) } else { @partners.size == old @partners.size + 1 }
   claim every i, other in old @partners { identical(@partners[i], other) }
 
+  check_name(partner, @partners)
   last_id = @partners.max_by(other => other.id)?.id else 0
   @partners.push(Partner { ..partner, id: last_id + 1, brought_forward: 0 })
 }
 
 // Replaces the partner that has the same id, if it's still here. Editing never changes a balance.
 pub fn Roster.update(edit self, partner: Partner) {
+  claim if is_named(partner.name, partner.tag) and every other in old @partners {
+    other.id == partner.id or is_distinct(partner.name, partner.tag, other)
+  } {
+    succeeds
+  }
+
+  claim if fails { identical(self, old self) }
   claim @partners.size == old @partners.size
   claim every i, other in old @partners { @partners[i].brought_forward == other.brought_forward }
 
   at = @position_of(partner.id) else return
+  check_name(partner, @partners.filter(other => other.id != partner.id))
   @partners[at] = Partner { ..partner, brought_forward: @partners[at].brought_forward }
+}
+
+fn check_name(partner: Partner, others: [Partner]) {
+  if naming.problem_with(partner.name, partner.tag, others) is some(problem) {
+    fail BadName { problem }
+  }
 }
 
 // Those who stay take over the leaver's balance, in proportion to their shares.

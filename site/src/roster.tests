@@ -34,7 +34,7 @@ test "a leaver's balance is shared by those who stay" {
 
 test "neither adding nor editing a partner can slip a balance in" {
   var roster = three_partners()
-  roster.add(member(1, 7, brought_forward: 99))
+  roster.add(Partner { ..member(4, 7, brought_forward: 99), id: 1 })
   roster.update(member(2, 8, brought_forward: 99))
   expect balances(roster) == [-12, 12, 0, 0]
   expect roster.partners.map(partner => (partner.id, partner.share))
@@ -64,4 +64,13 @@ test "a balance can reach its limit, and a change that would pass it is refused"
   expect roster.remove(1) fails BalanceTooLarge {}
   expect roster.carry_forward([4, 0, 0, 0]) fails BalanceTooLarge {}
   expect roster == before
+}
+
+test "a partner can't be added or renamed without its own name and tag" {
+  (name, tag) = each(("", "X"), ("\u{a0} ", "X"), ("X", " "), (" PARTNER 1", "X"), ("X", "P3"))
+  var roster = three_partners()
+  partner = Partner { ..member(2, 1), name, tag }
+  expect roster.add(partner) fails BadName { .. }
+  expect roster.update(partner) fails BadName { .. }
+  expect roster == three_partners()
 }

@@ -80,6 +80,13 @@ test "a file is refused if a past season's statements don't add up, or can't be 
   expect_refused(each(total_is_wrong, row_is_wrong, position_is_repeated, is_too_large), saved)
 }
 
+test "a file is refused unless each partner has its own name and tag" {
+  saved = json.encode(small_plan())
+  (name, tag) = each(("", "P2"), ("Two", ""), ("partner 1 ", "P2"), ("Two", "P1"))
+  damaged = saved.replace(`"Partner 2"`, json.quote(name)).replace(`"P2"`, json.quote(tag))
+  expect_refused(damaged, saved)
+}
+
 test "the plan is kept if the question is declined" {
   tab = open_plan(small_plan())
   choose(tab, "Start again from the example")
