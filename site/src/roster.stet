@@ -61,8 +61,16 @@ pub fn Roster.add(edit self, partner: Partner) {
   claim every i, other in old @partners { identical(@partners[i], other) }
 
   check_name(partner, @partners)
-  last_id = @partners.max_by(other => other.id)?.id else 0
-  @partners.push(Partner { ..partner, id: last_id + 1, brought_forward: 0 })
+  @partners.push(Partner { ..partner, id: @unused_id(), brought_forward: 0 })
+}
+
+// A file may have used the largest id that there is, so this wraps around.
+fn Roster.unused_id(self) -> PartnerId {
+  claim every partner in @partners { partner.id != result }
+
+  var id = (@partners.max_by(partner => partner.id)?.id else 0) +% 1
+  while @position_of(id) is not none { id = id +% 1 }
+  id
 }
 
 // Replaces the partner that has the same id, if it's still here. Editing never changes a balance.

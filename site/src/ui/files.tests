@@ -87,6 +87,20 @@ test "a file is refused unless each partner has its own name and tag" {
   expect_refused(damaged, saved)
 }
 
+test "a partner can join a file that has used the largest and the smallest ids" {
+  saved = json.encode(small_plan())
+    .replace(`"id":1`, "\"id\":{Int.max_value()}")
+    .replace(`"id":2`, "\"id\":{Int.min_value()}")
+  tab = open_plan(small_plan())
+  open(tab, saved)
+  tab.click("Replace")
+  tab.click("Add partner")
+  tab.type("Name", "Leiden")
+  tab.click("Save")
+  tab.reload()
+  expect tab.texts(css(".partner .tag")) == ["P1", "P2", "LEI"]
+}
+
 test "the plan is kept if the question is declined" {
   tab = open_plan(small_plan())
   choose(tab, "Start again from the example")
