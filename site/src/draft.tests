@@ -74,6 +74,10 @@ test "a reservation can't give a partner a night that it marked unusable" {
   expect owners(finished(roster_of([away, member(2, 1)]), [:dark], holds: holds)) == "B"
 }
 
+test "a night that's reserved for a stranger is left to be picked" {
+  expect owners(finished(equals(), [:dark], holds: [(1, Hold.reserved(9))])) == "A"
+}
+
 test "a draft can have no partners, or no nights" {
   expect owners(finished(Roster(), [:dark, :bright])) == ".."
   expect balances(finished(equals(), [])) == [0, 0]

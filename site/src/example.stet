@@ -11,12 +11,12 @@ const all_year: List<Month> = [1, 2, 3, 4, 5, 6, 7, 8, 9, 10, 11, 12]
 
 pub fn example_plan(season: Season) -> Plan {
   roster = example_roster() catch _ { panic("the example's names and tags all differ") }
-  var plan = Plan { season, site: Observatory.cerro_pachon.site(), roster }
+  var plan = Plan(season, Observatory.cerro_pachon.site(), roster)
 
   // The mirror is recoated around a full moon in the middle of the season.
   nights = plan.nights()
   full_moon = 70 + (nights[70..].find_where(night => night.moon >= 99) else 0)
-  for night in nights[full_moon - 1..full_moon + 3] { plan.holds[night.date] = :maintenance }
+  plan.hold(nights[full_moon - 1..full_moon + 3], :maintenance)
   plan
 }
 

@@ -27,15 +27,16 @@ pub fn plan_of(season: Season, site: Site, entrants: [Entrant], changes: [Change
     prefers_runs: entrants[i].prefers_runs,
   })
 
-  var plan = Plan { season, site, roster: roster_of(partners) }
+  var plan = Plan(season, site, roster_of(partners))
+  nights = plan.nights()
   for change in changes {
     match change {
-      :maintain(day) => plan.holds[dates[day]] = :maintenance
-      :leave_empty(day) => plan.holds[dates[day]] = :empty
-      :reserve(day, id) => plan.holds[dates[day]] = :reserved(id)
+      :maintain(day) => plan.hold([nights[day]], :maintenance)
+      :leave_empty(day) => plan.hold([nights[day]], :empty)
+      :reserve(day, id) => plan.hold([nights[day]], :reserved(id))
       :owe(debtor, creditor, credits) =>
-        plan.roster.record_debt(debtor, creditor, Credits.units(Int(credits) * 10))
-      :leave(id) => plan.roster.remove(id)
+        plan.record_debt(debtor, creditor, Credits.units(Int(credits) * 10))
+      :leave(id) => plan.remove_partner(id)
     }
   }
 

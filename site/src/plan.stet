@@ -1,9 +1,9 @@
 // All that the scheduler has entered. The open season's schedule is worked out from this.
 import json { Json }
 import time { Date }
-import ./credits { Prices }
+import ./credits { Credits, Prices }
 import ./draft { Draft }
-import ./partner { PartnerId, has_marked_unusable, is_within_limit }
+import ./partner { Partner, PartnerId, has_marked_unusable, is_within_limit }
 import ./roster { Roster }
 import ./runs { Run, runs_of }
 import ./season { Season }
@@ -27,13 +27,32 @@ pub type ClosedSeason {
 
 pub ClosedSeason is Json
 
-pub data Plan is Json {
-  season: Season,
-  site: Site,
-  roster: Roster,
-  prices: Prices = Prices {},
-  holds: Map<Date, Hold> = Map(),
-  past: List<ClosedSeason> = [],
+pub type Plan {
+  pub season: Season,
+  pub site: Site,
+  pub readonly roster: Roster,
+  pub prices: Prices = Prices {},
+  pub readonly holds: Map<Date, Hold> = Map(),
+  pub readonly past: List<ClosedSeason> = [],
+}
+  // A night is only reserved for a partner that's here, so a newcomer can't inherit one.
+  // allow(slow-guard): A telescope has only a handful of partners.
+  claim every _, hold in @holds {
+    if hold is :reserved(id) { @roster.has(id) }
+  }
+
+pub Plan is Json
+
+pub fn Plan.new(season: Season, site: Site, roster: Roster) -> Plan {
+  Plan { season, site, roster }
+}
+
+pub fn Plan.add_partner(edit self, partner: Partner) { @roster.add(partner) }
+
+pub fn Plan.update_partner(edit self, partner: Partner) { @roster.update(partner) }
+
+pub fn Plan.record_debt(edit self, debtor: PartnerId, creditor: PartnerId, amount: Credits) {
+  @roster.record_debt(debtor, creditor, amount)
 }
 
 pub fn Plan.remove_partner(edit self, id: PartnerId) {
@@ -43,6 +62,7 @@ pub fn Plan.remove_partner(edit self, id: PartnerId) {
 
 // A hold of none gives the nights back to the draft.
 pub fn Plan.hold(edit self, nights: [Night], hold: Hold?) {
+  if hold is some(:reserved(id)) and not @roster.has(id) { return }
   for night in nights {
     if hold is some(kind) { @holds[night.date] = kind } else { _ = @holds.swap_remove(night.date) }
   }

@@ -80,7 +80,8 @@ test "a season's owners and balances match the model's" (
   changes: List<Change>,
 ) {
   set_time_limit(120s)
-  plan = Plan { ..plan_of(season, site, entrants, changes), prices }
+  var plan = plan_of(season, site, entrants, changes)
+  plan.prices = prices
   schedule = plan.schedule()
   owners = model_owners(plan, plan.nights())
   balances = schedule.accounts().map(account => account.balance.units)

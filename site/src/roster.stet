@@ -51,6 +51,8 @@ pub fn Roster.position_of(self, id: PartnerId) -> Size? {
   @partners.find_where(partner => partner.id == id)
 }
 
+pub fn Roster.has(self, id: PartnerId) -> Bool { @partners.any(partner => partner.id == id) }
+
 // A newcomer gets an id of its own, and neither owes nor is owed anything.
 pub fn Roster.add(edit self, partner: Partner) {
   claim succeeds
@@ -69,7 +71,7 @@ fn Roster.unused_id(self) -> PartnerId {
   claim every partner in @partners { partner.id != result }
 
   var id = (@partners.max_by(partner => partner.id)?.id else 0) +% 1
-  while @position_of(id) is not none { id = id +% 1 }
+  while @has(id) { id = id +% 1 }
   id
 }
 
@@ -98,7 +100,13 @@ fn check_name(partner: Partner, others: [Partner]) {
 
 // Those who stay take over the leaver's balance, in proportion to their shares.
 pub fn Roster.remove(edit self, id: PartnerId) {
-  claim if fails { identical(self, old self) }
+  claim if succeeds and (old self).position_of(id) is some(at) {
+    @partners.size == old @partners.size - 1 and every i, partner in old @partners {
+      i == at or is_same_but_for_balance(@partners[if i < at { i } else { i - 1 }], partner)
+    }
+  } else {
+    identical(self, old self)
+  }
 
   at = @position_of(id) else return
   var staying = copy @partners

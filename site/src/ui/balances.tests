@@ -17,7 +17,7 @@ test "the table has each partner's nights and account" {
 
 test "a debt that's too large to repay is carried on, with a bar to each side" {
   var plan = small_plan()
-  plan.roster.record_debt(2, 1, 30.1)
+  plan.record_debt(2, 1, 30.1)
   tab = open_plan(plan)
   expect statement_rows(tab) == [
     "P1 Partner 1 | 75.0% | 2 | 1 | 3 | 57.6 | +30.1 | 60.5 | 80.6 | +10.0",

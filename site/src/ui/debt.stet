@@ -22,7 +22,7 @@ view DebtDialog(on.close) {
 
   fn record() {
     (some(from), some(to), some(credits)) = (@debtor, @creditor, @amount) else return
-    state.change(plan => plan.roster.record_debt(from, to, credits)) catch BalanceTooLarge {} {
+    state.change(plan => plan.record_debt(from, to, credits)) catch BalanceTooLarge {} {
       refusals.show_balance_too_large()
     }
 

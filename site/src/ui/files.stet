@@ -62,7 +62,7 @@ action open_file(file: File) {
 }
 
 fn start_empty() {
-  replace_plan(Plan { season: state.plan.season, site: state.plan.site, roster: Roster() })
+  replace_plan(Plan(state.plan.season, state.plan.site, Roster()))
 }
 
 // Undo doesn't outlast a reload, and a plan may hold years of balances, so this asks first.

@@ -1,6 +1,7 @@
 import csv
 import json
 import test_tabs { BrowserTab, css }
+import ../fixtures { night }
 import ../plan { Plan }
 import ./pages { balances, open_plan, small_plan }
 
@@ -32,7 +33,7 @@ test "the CSV has every night of the finished schedule, even during a replay" {
 
 test "a saved plan opens again, unless its balances don't add up" {
   var plan = small_plan()
-  plan.roster.record_debt(2, 1, 30.1)
+  plan.record_debt(2, 1, 30.1)
   tab = open_plan(plan)
   choose(tab, "Save the plan as a file")
   saved = tab.downloads()[0].text()
@@ -85,6 +86,13 @@ test "a file is refused unless each partner has its own name and tag" {
   (name, tag) = each(("", "P2"), ("Two", ""), ("partner 1 ", "P2"), ("Two", "P1"))
   damaged = saved.replace(`"Partner 2"`, json.quote(name)).replace(`"P2"`, json.quote(tag))
   expect_refused(damaged, saved)
+}
+
+test "a file is refused if a night is reserved for a partner that it doesn't have" {
+  var plan = small_plan()
+  plan.hold([night(7, :dark)], :reserved(2))
+  saved = json.encode(plan)
+  expect_refused(saved.replace(`"reserved":2`, `"reserved":3`), saved)
 }
 
 test "a partner can join a file that has used the largest and the smallest ids" {

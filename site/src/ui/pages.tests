@@ -31,7 +31,7 @@ pub fn small_plan() -> Plan {
   usable = [7, 8, 14, 21, 22, 23].map(march)
   unusable_dates = Set.of(spring.dates().filter(date => not usable.has(date)))
   partners = [member(1, 3), member(2, 1)].map(partner => Partner { ..partner, unusable_dates })
-  Plan { season: spring, site: Site { latitude: 0, longitude: 0 }, roster: roster_of(partners) }
+  Plan(spring, Site { latitude: 0, longitude: 0 }, roster_of(partners))
 }
 
 // The calendar's tags for the small plan's six nights.

@@ -35,9 +35,9 @@ pub view PartnerEditor(original: Partner, is_new: Bool, on.close) {
     }
 
     state.change(plan => if is_new {
-      plan.roster.add(partner)
+      plan.add_partner(partner)
     } else {
-      plan.roster.update(partner)
+      plan.update_partner(partner)
     })
 
     on.close()

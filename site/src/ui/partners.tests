@@ -1,5 +1,5 @@
 import test_tabs { css, open_tab }
-import ../fixtures { march }
+import ../fixtures { night }
 import ./pages { balances, open_plan, six_tags, small_plan }
 
 with test_tabs
@@ -75,8 +75,8 @@ test "an edit that's abandoned leaves nothing behind" {
 
 test "a partner that leaves hands on its balance, and a newcomer doesn't get its reservations" {
   var plan = small_plan()
-  plan.roster.record_debt(2, 1, 5)
-  plan.holds[march(7)] = :reserved(2)
+  plan.record_debt(2, 1, 5)
+  plan.hold([night(7, :dark)], :reserved(2))
   tab = open_plan(plan)
   tab.click("Edit Partner 2")
   tab.click("Remove…")

@@ -6,11 +6,11 @@ with test_tabs
 
 test "a season's close, a debt or a departure is refused if a balance would pass its limit" {
   var plan = small_plan()
-  plan.roster.add(member(3, 1))
+  plan.add_partner(member(3, 1))
   plan.mark_dates(2, plan.nights(), true)
-  plan.roster.record_debt(1, 2, 1_000_000_000)
-  plan.roster.add(member(4, 1))
-  plan.roster.record_debt(3, 4, 50)
+  plan.record_debt(1, 2, 1_000_000_000)
+  plan.add_partner(member(4, 1))
+  plan.record_debt(3, 4, 50)
   tab = open_plan(plan)
   match each("close", "debt", "departure") {
     "close" => for button in ["Carry into 2027B", "Close the season"] { tab.click(button) }

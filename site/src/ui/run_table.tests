@@ -1,12 +1,12 @@
 import test_tabs
-import ../fixtures { march }
+import ../fixtures { night }
 import ./pages { open_plan, run_rows, small_plan }
 
 with test_tabs
 
 test "nights in a row with one owner are listed as a run, and only a partner's are charged" {
   var plan = small_plan()
-  for day in 9..=13 { plan.holds[march(day)] = :maintenance }
+  for day in 9..=13 { plan.hold([night(day, :dark)], :maintenance) }
   tab = open_plan(plan)
   tab.type("Picks made", "1")  // A replay makes no difference to the list.
   tab.click("Runs")
