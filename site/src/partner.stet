@@ -15,6 +15,12 @@ pub fn Wishes.get(self, month: Month, darkness: Darkness) -> Wish {
 
 pub fn Wishes.set(edit self, month: Month, darkness: Darkness, wish: Wish) {
   claim @get(month, darkness) == wish
+  claim every other_month: Month {
+    every other: Darkness {
+      (other_month == month and other == darkness)
+        or @get(other_month, other) == (old self).get(other_month, other)
+    }
+  }
 
   @months[month - 1][Int(darkness)] = wish
 }

@@ -1,6 +1,7 @@
 // All that the scheduler has entered. The open season's schedule is worked out from this.
 import json { Json }
 import time { Date }
+import ./changes { is_arrival, is_carried_forward, is_debt, is_departure, is_update }
 import ./credits { Credits, Prices }
 import ./draft { Draft }
 import ./partner { Partner, PartnerId, has_marked_unusable, is_within_limit }
@@ -9,7 +10,7 @@ import ./runs { Run, runs_of }
 import ./season { Season }
 import ./sky { Night, Site }
 import ./slot { Hold }
-import ./statement { Statement, statements }
+import ./statement { Statement, are_statements_of, statements }
 
 pub type ClosedSeason {
   pub readonly season: Season,
@@ -47,21 +48,60 @@ pub fn Plan.new(season: Season, site: Site, roster: Roster) -> Plan {
   Plan { season, site, roster }
 }
 
-pub fn Plan.add_partner(edit self, partner: Partner) { @roster.add(partner) }
+pub fn Plan.add_partner(edit self, partner: Partner) {
+  claim identical(self, Plan { ..old self, roster: @roster })
+  claim if succeeds { is_arrival(old @roster.partners, @roster.partners, partner) }
 
-pub fn Plan.update_partner(edit self, partner: Partner) { @roster.update(partner) }
+  @roster.add(partner)
+}
+
+pub fn Plan.update_partner(edit self, partner: Partner) {
+  claim identical(self, Plan { ..old self, roster: @roster })
+  claim if succeeds { is_update(old @roster.partners, @roster.partners, partner) }
+
+  @roster.update(partner)
+}
 
 pub fn Plan.record_debt(edit self, debtor: PartnerId, creditor: PartnerId, amount: Credits) {
+  claim identical(self, Plan { ..old self, roster: @roster })
+  claim if succeeds and (old @roster).has(debtor) and (old @roster).has(creditor) {
+    is_debt(old @roster.partners, @roster.partners, debtor, creditor, amount)
+  }
+
   @roster.record_debt(debtor, creditor, amount)
 }
 
 pub fn Plan.remove_partner(edit self, id: PartnerId) {
+  claim identical(self, Plan { ..old self, roster: @roster, holds: @holds })
+  claim if fails { identical(self, old self) }
+  claim if succeeds and (old @roster).position_of(id) is some(at) {
+    is_departure(old @roster.partners, @roster.partners, at)
+  }
+
+  // Only the leaver's reservations go.
+  claim every date, hold in old @holds { hold == :reserved(id) or @holds.get(date) == hold }
+  claim every date, hold in @holds { (old @holds).get(date) == hold }
+
   @roster.remove(id)
   @holds.retain((_, hold) => hold != :reserved(id))
 }
 
+spec fn is_among(date: Date, nights: [Night]) -> Bool {
+  any night in nights { night.date == date }
+}
+
 // A hold of none gives the nights back to the draft.
 pub fn Plan.hold(edit self, nights: [Night], hold: Hold?) {
+  claim identical(self, Plan { ..old self, holds: @holds })
+  spec is_for_stranger = hold is some(:reserved(id)) and not (old @roster).has(id)
+  claim every date: Date {
+    if is_among(date, nights) and not is_for_stranger {
+      @holds.get(date) == hold
+    } else {
+      @holds.get(date) == (old @holds).get(date)
+    }
+  }
+
   if hold is some(:reserved(id)) and not @roster.has(id) { return }
   for night in nights {
     if hold is some(kind) { @holds[night.date] = kind } else { _ = @holds.swap_remove(night.date) }
@@ -69,9 +109,31 @@ pub fn Plan.hold(edit self, nights: [Night], hold: Hold?) {
 }
 
 pub fn Plan.mark_dates(edit self, id: PartnerId, nights: [Night], is_unusable: Bool) {
+  claim identical(self, Plan { ..old self, roster: @roster })
+  claim @roster.partners.size == old @roster.partners.size
+  claim every i, before in old @roster.partners {
+    after = @roster.partners[i]
+    identical(after, Partner { ..before, unusable_dates: after.unusable_dates })
+  }
+
+  // Those dates are marked or cleared for that partner, and no other mark changes.
+  claim every i, before in old @roster.partners {
+    every date: Date {
+      is_chosen = before.id == id and is_among(date, nights)
+      @roster.partners[i].unusable_dates.has(date)
+        == if is_chosen { is_unusable } else { before.unusable_dates.has(date) }
+    }
+  }
+
   position = @roster.position_of(id) else return
   var partner = copy @roster.partners[position]
-  for night in nights {
+  for done, night in nights {
+    invariant every date: Date {
+      was_marked = @roster.partners[position].unusable_dates.has(date)
+      partner.unusable_dates.has(date)
+        == if is_among(date, nights[..done]) { is_unusable } else { was_marked }
+    }
+
     if is_unusable {
       partner.unusable_dates.add(night.date)
     } else {
@@ -119,12 +181,19 @@ pub fn Plan.schedule(self) -> Draft {
 pub fn Plan.close_season(edit self) {
   spec accounts = (old self).schedule().accounts()
   claim if succeeds and (old @season).next() is some(next) {
-    @season == next
-      and every i, account in accounts { @roster.partners[i].brought_forward == account.balance }
+    identical(self, Plan { ..old self, season: next, roster: @roster, past: @past })
+      and is_carried_forward(old @roster.partners, @roster.partners, accounts)
+      and @past.last() is some(closed)
+      and @past == old @past + [closed]
+      and closed.season == old @season
+      and closed.prices == @prices
+      and are_statements_of(closed.statements, (old self).schedule())
+  } else {
+    identical(self, old self)
   }
 
   claim if fails {
-    identical(self, old self) and any account in accounts { not is_within_limit(account.balance) }
+    any account in accounts { not is_within_limit(account.balance) }
   }
 
   next = @season.next() else return

@@ -1,5 +1,8 @@
 // The partners, with the balances that they brought into the season.
 import json { Json }
+import ./changes {
+  balance_after_debt, is_arrival, is_carried_forward, is_debt, is_departure, is_update,
+}
 import ./credits { Credits }
 import ./ledger
 import ./naming { is_distinct, is_named }
@@ -48,10 +51,13 @@ fn Roster.of(partners: [Partner]) -> Roster? {
 }
 
 pub fn Roster.position_of(self, id: PartnerId) -> Size? {
+  claim (result is none) == every partner in @partners { partner.id != id }
+  claim if result is some(at) { @partners.get(at)?.id == id }
+
   @partners.find_where(partner => partner.id == id)
 }
 
-pub fn Roster.has(self, id: PartnerId) -> Bool { @partners.any(partner => partner.id == id) }
+pub fn Roster.has(self, id: PartnerId) -> Bool { @position_of(id) is not none }
 
 // A newcomer gets an id of its own, and neither owes nor is owed anything.
 pub fn Roster.add(edit self, partner: Partner) {
@@ -59,8 +65,11 @@ pub fn Roster.add(edit self, partner: Partner) {
     == (is_named(partner.name, partner.tag)
       and every other in old @partners { is_distinct(partner.name, partner.tag, other) })
 
-  claim if fails { identical(self, old self) } else { @partners.size == old @partners.size + 1 }
-  claim every i, other in old @partners { identical(@partners[i], other) }
+  claim if fails {
+    identical(self, old self)
+  } else {
+    is_arrival(old @partners, @partners, partner)
+  }
 
   check_name(partner, @partners)
   @partners.push(Partner { ..partner, id: @unused_id(), brought_forward: 0 })
@@ -83,9 +92,7 @@ pub fn Roster.update(edit self, partner: Partner) {
     succeeds
   }
 
-  claim if fails { identical(self, old self) }
-  claim @partners.size == old @partners.size
-  claim every i, other in old @partners { @partners[i].brought_forward == other.brought_forward }
+  claim if fails { identical(self, old self) } else { is_update(old @partners, @partners, partner) }
 
   at = @position_of(partner.id) else return
   check_name(partner, @partners.filter(other => other.id != partner.id))
@@ -101,11 +108,16 @@ fn check_name(partner: Partner, others: [Partner]) {
 // Those who stay take over the leaver's balance, in proportion to their shares.
 pub fn Roster.remove(edit self, id: PartnerId) {
   claim if succeeds and (old self).position_of(id) is some(at) {
-    @partners.size == old @partners.size - 1 and every i, partner in old @partners {
-      i == at or is_same_but_for_balance(@partners[if i < at { i } else { i - 1 }], partner)
-    }
+    is_departure(old @partners, @partners, at)
   } else {
     identical(self, old self)
+  }
+
+  claim every partner in old @partners { partner.id == id or @has(partner.id) }
+  claim if fails {
+    @position_of(id) is some(at) and any partner in @partners.without(at) {
+      not is_within_limit(partner.brought_forward + @partners[at].brought_forward)
+    }
   }
 
   at = @position_of(id) else return
@@ -119,7 +131,17 @@ pub fn Roster.remove(edit self, id: PartnerId) {
 
 // Records time that's owed for some other reason, such as a season from before this page was used.
 pub fn Roster.record_debt(edit self, debtor: PartnerId, creditor: PartnerId, amount: Credits) {
-  claim if fails { identical(self, old self) }
+  claim if succeeds and (old self).has(debtor) and (old self).has(creditor) {
+    is_debt(old @partners, @partners, debtor, creditor, amount)
+  } else {
+    identical(self, old self)
+  }
+
+  claim if fails {
+    any partner in @partners {
+      not is_within_limit(balance_after_debt(partner, debtor, creditor, amount))
+    }
+  }
 
   from = @position_of(debtor) else return
   to = @position_of(creditor) else return
@@ -135,10 +157,7 @@ pub fn Roster.carry_forward(edit self, spent: [Credits]) {
   spec accounts = ledger.settle(old @partners, spent)
   claim succeeds == every account in accounts { is_within_limit(account.balance) }
   claim if fails { identical(self, old self) }
-  claim @partners.size == old @partners.size
-  claim if succeeds {
-    every i, account in accounts { @partners[i].brought_forward == account.balance }
-  }
+  claim if succeeds { is_carried_forward(old @partners, @partners, accounts) }
 
   balances = ledger.settle(@partners, spent).map(account => account.balance)
   @partners = with_balances(@partners, balances)
