@@ -32,8 +32,22 @@ pub fn Prices.exchange_rate(self) -> Ratio {
   Ratio.from_ratio(@dark.units, @bright.units, :half_up) else panic("every price is positive")
 }
 
+// `cost` is the night's hours times the price for its moon, to the nearest tenth.
+pub spec fn is_cost_of(cost: Credits, night: Night, prices: Prices) -> Bool {
+  price = match night.moon {
+    0..=24 => prices.dark
+    25..=75 => prices.half_lit
+    else => prices.bright
+  }
+
+  hundredths = night.hours.units * price.units
+  hundredths - 5 < 10 * cost.units <= hundredths + 5
+}
+
 // A night's cost is rounded to a tenth of a credit, so that the figures on the page add up exactly.
 pub fn Prices.cost(self, night: Night) -> Credits {
+  claim is_cost_of(result, night, self)
+
   // Nobody observes for free.
   claim if night.is_long_enough() { result > 0 }
 

@@ -1,7 +1,7 @@
 // The partners pick nights one at a time, and whoever is furthest behind its share goes next.
 import time { Date }
 import ./choice { best_night, can_pick }
-import ./credits { Credits, Prices }
+import ./credits { Credits, Prices, is_cost_of }
 import ./ledger { Account }
 import ./partner { has_marked_unusable }
 import ./roster { Roster }
@@ -32,6 +32,14 @@ pub type Draft {
   claim every slot in @slots {
     if slot.hold == some(:empty) { slot.owner == :nobody }
   }
+  // A partner has every night that was reserved for it, if it can use that night.
+  claim every slot in @slots {
+    every position, partner in @roster.partners {
+      if slot.hold == some(:reserved(partner.id)) and partner.can_use(slot.night) {
+        slot.owner == :partner(position)
+      }
+    }
+  }
   // Each partner pays for its own nights, and for no others.
   claim @spent.size == @roster.partners.size
   claim every position, spent in @spent { spent == @slots.sum(slot => charge(slot, position)) }
@@ -44,7 +52,9 @@ spec fn charge(slot: Slot, position: Size) -> Credits {
 pub fn Draft.new(roster: Roster, nights: [Night], prices: Prices, holds: Map<Date, Hold>) -> Draft {
   claim identical(result.roster, roster) and result.slots.size == nights.size
   claim every at, slot in result.slots {
-    slot.night == nights[at] and slot.hold == holds.get(slot.night.date)
+    slot.night == nights[at]
+      and slot.hold == holds.get(slot.night.date)
+      and is_cost_of(slot.cost, slot.night, prices)
   }
 
   slots = nights.map(night => {
@@ -74,6 +84,7 @@ fn first_owner(roster: Roster, night: Night, hold: Hold?) -> Owner {
 pub fn Draft.accounts(self) -> List<Account> {
   claim result.size == @roster.partners.size
   claim result.sum(account => account.balance) == 0
+  claim result == ledger.settle(@roster.partners, @spent)
 
   ledger.settle(@roster.partners, @spent)
 }
@@ -130,6 +141,7 @@ pub fn Draft.next_pick(self) -> Pick? {
 spec fn only_fills(before: [Slot], after: [Slot]) -> Bool {
   after.size == before.size and every at, slot in before {
     after[at].night == slot.night
+      and after[at].cost == slot.cost
       and after[at].hold == slot.hold
       and (slot.is_open() or after[at].owner == slot.owner)
   }
@@ -153,6 +165,8 @@ fn Draft.take_turn(edit self) -> Bool {
 }
 
 pub fn Draft.take_turns(edit self, count: Size) {
+  claim identical(@roster, old @roster) and only_fills(old @slots, @slots)
+
   for _ in 0..count {
     if not @take_turn() { return }
   }

@@ -2,7 +2,7 @@
 import json { Json }
 import time { Date }
 import ./changes { is_arrival, is_carried_forward, is_debt, is_departure, is_update }
-import ./credits { Credits, Prices }
+import ./credits { Credits, Prices, is_cost_of }
 import ./draft { Draft }
 import ./partner { Partner, PartnerId, has_marked_unusable, is_within_limit }
 import ./roster { Roster }
@@ -144,12 +144,35 @@ pub fn Plan.mark_dates(edit self, id: PartnerId, nights: [Night], is_unusable: B
   @roster.update(partner)
 }
 
-pub fn Plan.nights(self) -> List<Night> { @season.dates().map(date => Night.at(@site, date)) }
+pub fn Plan.nights(self) -> List<Night> {
+  // There's one for each date from the season's first to its last, in order.
+  spec first = @season.first_date().day_number()
+  claim result.size == @season.last_date().day_number() - first + 1
+  claim every at, night in result {
+    night.date.day_number() == first + at and night == Night.at(@site, night.date)
+  }
+
+  @season.dates().map(date => Night.at(@site, date))
+}
+
+// The draft has this plan's partners, holds and prices. Every night of the season has one slot,
+// and so one owner.
+spec fn Plan.is_source_of(self, draft: Draft) -> Bool {
+  identical(draft.roster, @roster)
+    and draft.slots.size == @nights().size
+    and every at, slot in draft.slots {
+      slot.night == @nights()[at]
+        and slot.hold == @holds.get(slot.night.date)
+        and is_cost_of(slot.cost, slot.night, @prices)
+    }
+}
 
 // The season as it stands before the first pick.
 pub fn Plan.start_draft(self) -> Draft { Draft(@roster, @nights(), @prices, @holds) }
 
 pub fn Plan.draft_after(self, picks: Size) -> Draft {
+  claim @is_source_of(result)
+
   var draft = @start_draft()
   draft.take_turns(picks)
   draft
@@ -157,13 +180,7 @@ pub fn Plan.draft_after(self, picks: Size) -> Draft {
 
 // The season once every pick has been made.
 pub fn Plan.schedule(self) -> Draft {
-  claim identical(result.roster, @roster)
-
-  // Every night of the season has one slot, and so one owner.
-  claim result.slots.size == @nights().size
-  claim every at, slot in result.slots {
-    slot.night == @nights()[at] and slot.hold == @holds.get(slot.night.date)
-  }
+  claim @is_source_of(result)
 
   // The telescope never stands idle on a night that someone could use, unless it was told to.
   claim every slot in result.slots {

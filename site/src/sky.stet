@@ -40,6 +40,8 @@ pub fn Night.at(site: Site, date: Date) -> Night {
 
 // These limits put about a third of each month's nights in each class.
 pub fn Night.darkness(self) -> Darkness {
+  claim (result == :dark) == (@moon < 25) and (result == :bright) == (@moon > 75)
+
   if @moon < 25 { :dark } else if @moon <= 75 { :half_lit } else { :bright }
 }
 
