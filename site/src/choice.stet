@@ -13,6 +13,33 @@ spec fn has_open_need(partner: Partner, slots: [Slot]) -> Bool {
   }
 }
 
+// A partner wants a night that it needs, then one beside its own if it prefers runs, and then the
+// darkest, the longest and the earliest. So no two nights rank the same.
+spec fn rank(
+  partner: Partner,
+  position: Size,
+  slots: [Slot],
+  at: Size,
+) -> (Bool, Bool, Int, Int, Int) {
+  require at < slots.size
+
+  night = slots[at].night
+  follows_own = at > 0 and slots[at - 1].owner == :partner(position)
+  precedes_own = at + 1 < slots.size and slots[at + 1].owner == :partner(position)
+  is_needed = partner.wishes.get(night.date.month, night.darkness()) == :needed
+  is_in_run = partner.prefers_runs and (follows_own or precedes_own)
+  (is_needed, is_in_run, -night.moon, night.hours.units, -at)
+}
+
+// The partner can pick the night at `at`, and can pick none that it would rather have.
+pub spec fn is_best_night(partner: Partner, position: Size, slots: [Slot], at: Size) -> Bool {
+  at < slots.size and can_pick(partner, slots[at]) and every other, slot in slots {
+    if can_pick(partner, slot) {
+      rank(partner, position, slots, other) <= rank(partner, position, slots, at)
+    }
+  }
+}
+
 // The first field that differs decides which of two nights is better.
 data Appeal { is_needed: Bool, extends_run: Bool, moon_unlit: Int, hours: Hours }
 Appeal is Ordered
@@ -20,7 +47,7 @@ Appeal is Ordered
 // Returns the place in `slots` of the night that the partner at `position` would most like.
 pub fn best_night(partner: Partner, position: Size, slots: [Slot]) -> Size? {
   claim (result is none) == (every slot in slots { not can_pick(partner, slot) })
-  claim if result is some(at) { at < slots.size and can_pick(partner, slots[at]) }
+  claim if result is some(at) { is_best_night(partner, position, slots, at) }
 
   // It never settles for a night that's only usable while one that it needs is open.
   claim if result is some(at) and has_open_need(partner, slots) {
@@ -34,6 +61,19 @@ pub fn best_night(partner: Partner, position: Size, slots: [Slot]) -> Size? {
     }
 
     invariant if best?.1.is_needed != some(true) { not has_open_need(partner, slots[..at]) }
+
+    invariant if best is some((chosen, top)) {
+      chosen < at
+        and rank(partner, position, slots, chosen)
+          == (top.is_needed, top.extends_run, top.moon_unlit - 100, top.hours.units, -chosen)
+    }
+
+    invariant every earlier in 0..at {
+      if can_pick(partner, slots[earlier]) {
+        best is some((chosen, _))
+          and rank(partner, position, slots, earlier) <= rank(partner, position, slots, chosen)
+      }
+    }
 
     if not can_pick(partner, slot) { continue }
     appeal = Appeal {

@@ -1,6 +1,6 @@
 // The partners pick nights one at a time, and whoever is furthest behind its share goes next.
 import time { Date }
-import ./choice { best_night, can_pick }
+import ./choice { best_night, can_pick, is_best_night }
 import ./credits { Credits, Prices, is_cost_of }
 import ./ledger { Account }
 import ./partner { has_marked_unusable }
@@ -108,8 +108,7 @@ pub fn Draft.next_pick(self) -> Pick? {
   claim (result is none) == @is_over()
   claim if result is some(pick) {
     pick.position < @roster.partners.size
-      and pick.at < @slots.size
-      and can_pick(@roster.partners[pick.position], @slots[pick.at])
+      and is_best_night(@roster.partners[pick.position], pick.position, @slots, pick.at)
       and pick.balance == @accounts()[pick.position].balance
   }
 
