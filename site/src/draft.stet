@@ -7,6 +7,7 @@ import ./partner { has_marked_unusable }
 import ./roster { Roster }
 import ./sky { Night }
 import ./slot { Hold, Owner, Slot }
+import ./turns { Stage, is_fair_history, is_fair_turn, is_given, is_spending_of }
 
 // The partner at `position` takes the night at `at`. `balance` is its balance just before.
 pub data Pick { position: Size, at: Size, balance: Credits }
@@ -17,6 +18,7 @@ pub type Draft {
   pub readonly slots: List<Slot>,
   pub readonly spent: List<Credits>,
   pub readonly picks: List<Pick> = [],
+  stages: ProofOnly<List<Stage>>,
 }
   // No partner has a night that it marked unusable.
   claim every slot in @slots {
@@ -41,12 +43,10 @@ pub type Draft {
     }
   }
   // Each partner pays for its own nights, and for no others.
-  claim @spent.size == @roster.partners.size
-  claim every position, spent in @spent { spent == @slots.sum(slot => charge(slot, position)) }
-
-spec fn charge(slot: Slot, position: Size) -> Credits {
-  if slot.owner == :partner(position) { slot.cost } else { 0 }
-}
+  claim is_spending_of(@spent, @roster.partners, @slots)
+  // The schedule is what the reservations and then the picks made, and every pick was a fair turn.
+  claim is_fair_history(@roster.partners, @stages, @picks)
+  claim @stages.last() == Stage { slots: @slots, spent: @spent }
 
 // A draft in which nobody has picked yet.
 pub fn Draft.new(roster: Roster, nights: [Night], prices: Prices, holds: Map<Date, Hold>) -> Draft {
@@ -66,7 +66,7 @@ pub fn Draft.new(roster: Roster, nights: [Night], prices: Prices, holds: Map<Dat
     slots.sum(slot => if slot.owner == :partner(position) { slot.cost } else { 0 })
   })
 
-  Draft { roster, slots, spent }
+  Draft { roster, slots, spent, stages: proof_only([Stage { slots, spent }]) }
 }
 
 // Even the scheduler can't force a night on a partner, so such a reservation is passed over.
@@ -84,7 +84,6 @@ fn first_owner(roster: Roster, night: Night, hold: Hold?) -> Owner {
 pub fn Draft.accounts(self) -> List<Account> {
   claim result.size == @roster.partners.size
   claim result.sum(account => account.balance) == 0
-  claim result == ledger.settle(@roster.partners, @spent)
 
   ledger.settle(@roster.partners, @spent)
 }
@@ -106,11 +105,7 @@ pub spec fn Draft.is_over(self) -> Bool {
 // Of two partners that are equally far behind, the one that's listed first goes first.
 pub fn Draft.next_pick(self) -> Pick? {
   claim (result is none) == @is_over()
-  claim if result is some(pick) {
-    pick.position < @roster.partners.size
-      and is_best_night(@roster.partners[pick.position], pick.position, @slots, pick.at)
-      and pick.balance == @accounts()[pick.position].balance
-  }
+  claim if result is some(pick) { is_fair_turn(@roster.partners, @slots, @spent, pick) }
 
   // Nobody who could have picked is further behind.
   claim if result is some(pick) {
@@ -122,9 +117,17 @@ pub fn Draft.next_pick(self) -> Pick? {
   accounts = @accounts()
   var next: Pick? = none
   for position, account in accounts {
+    invariant if next is some(pick) {
+      pick.position < position
+        and pick.balance == accounts[pick.position].balance
+        and is_best_night(@roster.partners[pick.position], pick.position, @slots, pick.at)
+    }
+
     invariant every earlier in 0..position {
       if @is_still_picking(earlier) {
-        next is some(pick) and accounts[earlier].balance <= pick.balance
+        next is some(pick)
+          and accounts[earlier].balance <= pick.balance
+          and (earlier >= pick.position or accounts[earlier].balance < pick.balance)
       }
     }
 
@@ -151,20 +154,23 @@ fn Draft.take_turn(edit self) -> Bool {
   claim identical(@roster, old @roster) and only_fills(old @slots, @slots)
   claim result or @is_over()
   claim if (old self).next_pick() is some(pick) {
-    @picks == old @picks + [pick]
-      and @slots[pick.at].owner == :partner(pick.position)
-      and every at, slot in old @slots { at == pick.at or @slots[at] == slot }
+    result and @picks == old @picks + [pick] and is_given(old @slots, @slots, pick)
+  } else {
+    not result and @picks == old @picks
   }
 
   pick = @next_pick() else return false
   @slots[pick.at].owner = :partner(pick.position)
   @spent[pick.position] += @slots[pick.at].cost
   @picks.push(pick)
+  @stages = proof_only(@stages + [Stage { slots: @slots, spent: @spent }])
   true
 }
 
 pub fn Draft.take_turns(edit self, count: Size) {
   claim identical(@roster, old @roster) and only_fills(old @slots, @slots)
+  claim @picks.size <= old @picks.size + count
+  claim @picks.size == old @picks.size + count or @is_over()
 
   for _ in 0..count {
     if not @take_turn() { return }

@@ -172,13 +172,14 @@ pub fn Plan.start_draft(self) -> Draft { Draft(@roster, @nights(), @prices, @hol
 
 pub fn Plan.draft_after(self, picks: Size) -> Draft {
   claim @is_source_of(result)
+  claim result.picks.size == picks or (result.picks.size < picks and result.is_over())
 
   var draft = @start_draft()
   draft.take_turns(picks)
   draft
 }
 
-// The season once every pick has been made.
+// The season once every pick has been made. Like any Draft, it came from fair turns.
 pub fn Plan.schedule(self) -> Draft {
   claim @is_source_of(result)
 

@@ -1,0 +1,62 @@
+// What makes a turn fair, and a schedule the result of fair turns. This is for claims.
+import ./choice { can_pick, is_best_night }
+import ./credits { Credits }
+import ./draft { Pick }
+import ./ledger
+import ./partner { Partner }
+import ./slot { Slot }
+
+// How a draft stood between two turns.
+pub data Stage { slots: List<Slot>, spent: List<Credits> }
+
+spec fn charge(slot: Slot, position: Size) -> Credits {
+  if slot.owner == :partner(position) { slot.cost } else { 0 }
+}
+
+pub spec fn is_spending_of(spent: [Credits], partners: [Partner], slots: [Slot]) -> Bool {
+  spent.size == partners.size
+    and every position, credits in spent { credits == slots.sum(slot => charge(slot, position)) }
+}
+
+// Nobody who could have picked is further behind, or as far behind and listed earlier. The partner
+// that picks takes its best night.
+pub spec fn is_fair_turn(partners: [Partner], slots: [Slot], spent: [Credits], pick: Pick) -> Bool {
+  if not is_spending_of(spent, partners, slots) { return false }
+  accounts = ledger.settle(partners, spent)
+  accounts.size == partners.size
+    and pick.position < partners.size
+    and pick.balance == accounts[pick.position].balance
+    and is_best_night(partners[pick.position], pick.position, slots, pick.at)
+    and every position, partner in partners {
+      if slots.any(slot => can_pick(partner, slot)) {
+        balance = accounts[position].balance
+        balance < pick.balance or (balance == pick.balance and position >= pick.position)
+      }
+    }
+}
+
+// The pick's night has gone to its partner, and no other has changed.
+pub spec fn is_given(before: [Slot], after: [Slot], pick: Pick) -> Bool {
+  after.size == before.size and every at, slot in before {
+    after[at] == if at == pick.at { Slot { ..slot, owner: :partner(pick.position) } } else { slot }
+  }
+}
+
+// Before the first turn, a partner has only the nights that were reserved for it.
+pub spec fn is_opening(partners: [Partner], slots: [Slot]) -> Bool {
+  every slot in slots {
+    if slot.owner is :partner(position) {
+      position < partners.size and slot.hold == some(:reserved(partners[position].id))
+    }
+  }
+}
+
+// Each pick was a fair turn, which led from one stage to the next.
+pub spec fn is_fair_history(partners: [Partner], stages: [Stage], picks: [Pick]) -> Bool {
+  stages.size == picks.size + 1
+    and is_opening(partners, stages[0].slots)
+    and every turn, pick in picks {
+      is_fair_turn(partners, stages[turn].slots, stages[turn].spent, pick)
+        and is_given(stages[turn].slots, stages[turn + 1].slots, pick)
+    }
+}
