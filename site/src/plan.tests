@@ -90,3 +90,23 @@ test "a season's owners and balances match the model's" (
   expect balances == model_balances(plan, plan.nights(), owners)
   expect balances.sum() == 0
 }
+
+test "a replay shows the schedule as it was after that many of its picks" (
+  season: Season,
+  site: Site,
+  prices: Prices,
+  entrants: [Entrant; 3],
+  changes: List<Change>,
+  count: u8,
+) {
+  set_time_limit(120s)
+  var plan = plan_of(season, site, entrants, changes)
+  plan.prices = prices
+  schedule = plan.schedule()
+  made = min(Int(count), schedule.picks.size)
+  var slots = copy schedule.slots
+  for pick in schedule.picks[made..] { slots[pick.at].owner = :nobody }
+  replay = plan.draft_after(count)
+  expect replay.picks == schedule.picks[..made]
+  expect replay.slots == slots
+}

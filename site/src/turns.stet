@@ -60,3 +60,35 @@ pub spec fn is_fair_history(partners: [Partner], stages: [Stage], picks: [Pick])
         and is_given(stages[turn].slots, stages[turn + 1].slots, pick)
     }
 }
+
+// The rules leave nothing to chance: from one opening, fair turns always go the same way.
+pub proof fn fair_histories_agree(
+  partners: [Partner],
+  stages: [Stage],
+  picks: [Pick],
+  other_stages: [Stage],
+  other_picks: [Pick],
+  turns: Size,
+) {
+  require is_fair_history(partners, stages, picks)
+  require is_fair_history(partners, other_stages, other_picks)
+  require stages[0].slots == other_stages[0].slots
+  require turns <= picks.size and turns <= other_picks.size
+  claim stages[turns].slots == other_stages[turns].slots
+  claim every turn in 0..turns { picks[turn] == other_picks[turn] }
+
+  if turns > 0 {
+    fair_histories_agree(partners, stages, picks, other_stages, other_picks, turns - 1)
+    stage = stages[turns - 1]
+    prove stage.spent == other_stages[turns - 1].spent
+    one_turn_is_fair(partners, stage, picks[turns - 1], other_picks[turns - 1])
+  }
+}
+
+proof fn one_turn_is_fair(partners: [Partner], stage: Stage, pick: Pick, other: Pick) {
+  require is_fair_turn(partners, stage.slots, stage.spent, pick)
+  require is_fair_turn(partners, stage.slots, stage.spent, other)
+  claim pick == other
+
+  prove pick.position == other.position
+}
