@@ -1,7 +1,7 @@
 import test_tabs { css }
 import ../example { example_plan }
 import ../generated { random_plan }
-import ./pages { balances, open_example, open_plan, six_tags, small_plan, spring }
+import ./pages { balances, open_example, open_plan, six_tags, small_plan, spring, tags_of }
 
 with test_tabs
 
@@ -57,14 +57,8 @@ test "the page comes to the same schedule as the rules do" {
   set_time_limit(120s)
   plan = random_plan(each(1..=10))
   schedule = plan.schedule()
-  tags: List<Text> = schedule.slots.map(slot => match slot.owner {
-    :partner(position) => plan.roster.partners[position].tag
-    :maintenance => ""
-    :nobody => "–"
-  })
-
   tab = open_plan(plan)
-  expect tab.texts(css(".night .tag")) == tags
+  expect tab.texts(css(".night .tag")) == tags_of(schedule)
   expect balances(tab)
     == schedule.accounts().map(account => words.signed(account.balance)).join(" ")
 }

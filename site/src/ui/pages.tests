@@ -1,6 +1,7 @@
 // Ways to open the page on a known plan, and to read it back.
 import json
 import test_tabs { BrowserTab, css, open_tab }
+import ../draft { Draft }
 import ../example { example_plan }
 import ../fixtures { march, member, roster_of }
 import ../partner { Partner }
@@ -37,6 +38,15 @@ pub fn small_plan() -> Plan {
 // The calendar's tags for the small plan's six nights.
 pub fn six_tags(tab: BrowserTab) -> Text {
   [7, 8, 14, 21, 22, 23].flat_map(day => tab.texts(css("#night-{march(day)} .tag"))).join(" ")
+}
+
+// The tags that the calendar should show.
+pub fn tags_of(draft: Draft) -> List<Text> {
+  draft.slots.map(slot => match slot.owner {
+    :partner(position) => draft.roster.partners[position].tag
+    :maintenance => ""
+    :nobody => "–"
+  })
 }
 
 pub fn balances(tab: BrowserTab) -> Text { tab.texts(css(".balance")).join(" ") }

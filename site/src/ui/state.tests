@@ -1,0 +1,143 @@
+// The page runs a different build of the rules from the one that's proved and that the other tests
+// call. So this takes the same steps by the page's controls and on a Plan, and compares the two.
+import json
+import random
+import test_tabs { BrowserTab, css }
+import ../credits { Credits }
+import ../draft { Draft }
+import ../fixtures { member }
+import ../generated { random_plan }
+import ../naming
+import ../partner { Partner }
+import ../sky { Night }
+import ../spreadsheet
+import ../statement { Statement, statements }
+import ../words
+import ./pages { open_plan, statement_rows, tags_of }
+
+with test_tabs
+
+type Step = reprice | hold | reserve | mark | owe | reshare | join | leave
+
+// Selects a run of nights. They're all early in the season, so that steps often overlap.
+fn select_nights(tab: BrowserTab, model: Plan, first: Int) -> List<Night> {
+  nights = model.nights()[first..first + 8]
+  tab.click(css("#night-{nights[0].date}"))
+  tab.type("Through", words.day(nights[7].date))
+  nights
+}
+
+fn take_step(tab: BrowserTab, edit model: Plan, step: Step, seed: Int) {
+  var rng = random.new(seed), shuffled = copy model.roster.partners
+  rng.shuffle(edit shuffled)
+  (partner, other) = (shuffled[0], shuffled[1])
+  match step {
+    :reprice => for darkness in Darkness.all {
+      price = Credits.units(5 + rng.below(46))
+      tab.type("{darkness.label} price", "{price}")
+      model.prices.set(darkness, price)
+    }
+    :hold => for label in ["Whoever picks", "Maintenance", "Nobody"] {
+      nights = select_nights(tab, model, rng.below(20))
+      tab.click(label)
+      model.hold(nights, match label {
+        "Maintenance" => some(:maintenance)
+        "Nobody" => some(:empty)
+        else => none
+      })
+    }
+    :reserve => for holder in [partner, other] {
+      nights = select_nights(tab, model, rng.below(20))
+      tab.click("Reserve for {holder.name}")
+      model.hold(nights.filter(night => holder.can_use(night)), :reserved(holder.id))
+    }
+    :mark => for _ in 0..=rng.below(2) {
+      nights = select_nights(tab, model, seed % 20)
+      marker =
+        model.roster.partners.first_where(one => one.id == partner.id) else panic("it's here")
+      tab.click("Unusable for {partner.name}")
+      model.mark_dates(partner.id, nights, nights.any(night => marker.wish_for(night) != :unusable))
+    }
+    :owe => {
+      amount = Credits.units(1 + rng.below(3000))
+      tab.click("Record a debt")
+      tab.type("Owed by", partner.name)
+      tab.type("Owed to", other.name)
+      tab.type("Credits", "{amount}")
+      tab.click("Record")
+      model.record_debt(partner.id, other.id, amount)
+    }
+    :reshare => {
+      share = 1 + rng.below(60)
+      tab.click("Edit {partner.name}")
+      tab.type("Shares", "{share}")
+      tab.click("Save")
+      model.update_partner(Partner { ..partner, share })
+    }
+    :join => {
+      color = naming.least_used_color(model.roster.partners)
+      newcomer = Partner { ..member(10 + model.past.size, 1 + rng.below(60)), color }
+      tab.click("Add partner")
+      tab.type("Name", newcomer.name)
+      tab.type("Tag", newcomer.tag)
+      tab.type("Shares", "{newcomer.share}")
+      tab.click("Save")
+      model.add_partner(newcomer)
+    }
+    :leave => {
+      for button in ["Edit {partner.name}", "Remove…", "Remove"] { tab.click(button) }
+      model.remove_partner(partner.id)
+    }
+  }
+}
+
+fn row_of(row: Statement) -> Text {
+  "{row.tag} {row.name} | {row.share}% | {row.dark} | {row.half_lit} | {row.bright} | {row.hours} | "
+    + "{words.signed(row.brought_forward)} | {row.due} | {row.spent} | {words.signed(row.balance)}"
+}
+
+fn expect_statements(tab: BrowserTab, expected: [Statement]) {
+  expect statement_rows(tab).map(row => row.replace(",", "")) == expected.map(row_of)
+}
+
+fn expect_shown(tab: BrowserTab, draft: Draft) {
+  expect tab.texts(css(".night .tag")) == tags_of(draft)
+  expect_statements(tab, statements(draft))
+}
+
+fn expect_same(tab: BrowserTab, model: Plan) {
+  expect tab.stored(:unsent, "plan") == json.encode(model)
+  expect_shown(tab, model.schedule())
+}
+
+test "the page agrees with the rules through three seasons, with every kind of change in each" {
+  set_time_limit(300s)
+  seed = each(1..=3)
+  var model = random_plan(seed), rng = random.new(seed), steps: List<Step> = Step.all
+  tab = open_plan(model)
+  for _ in 0..3 {
+    rng.shuffle(edit steps)
+    for step in steps {
+      take_step(tab, edit model, step, rng.below(1_000_000))
+      expect_same(tab, model)
+    }
+
+    picks = rng.below(model.schedule().picks.size)
+    tab.type("Picks made", "{picks}")
+    expect_shown(tab, model.draft_after(picks))
+    for button in ["Skip to the end", "More", "Download the calendar as CSV"] { tab.click(button) }
+    expect tab.downloads().last()?.text() == spreadsheet.calendar_csv(model.schedule())
+
+    model.close_season()
+    for button in ["Carry into {model.season.name()}", "Close the season"] { tab.click(button) }
+    expect_same(tab, model)
+  }
+
+  tab.reload()
+  expect_same(tab, model)
+  tab.click("Past seasons")
+  for closed in model.past {
+    tab.click(closed.season.name())
+    expect_statements(tab, closed.statements)
+  }
+}
