@@ -6,7 +6,7 @@ import ./credits { Credits, Prices, is_cost_of }
 import ./draft { Draft }
 import ./partner { Partner, PartnerId, has_marked_unusable, is_within_limit }
 import ./roster { Roster }
-import ./runs { Run, runs_of }
+import ./runs { Run, covers, runs_of }
 import ./season { Season }
 import ./sky { Night, Site }
 import ./slot { Hold }
@@ -19,6 +19,7 @@ pub type ClosedSeason {
   pub readonly runs: List<Run>,
 }
   // A saved season that breaks one of these isn't loaded.
+  claim covers(@runs, @season.first_date(), @season.last_date())
   claim @statements.sum(statement => statement.balance) == 0
   claim every position, statement in @statements {
     statement.position == position

@@ -20,9 +20,30 @@ pub data Run is fields.Fields {
 
 Run is Json
 
+// Each night from `first` to `last` is in just one run, and no other night is in any.
+pub fn covers(runs: [Run], first: Date, last: Date) -> Bool {
+  runs.first()?.first == first and runs.last()?.last == last and every i, run in runs {
+    run.first.day_number() <= run.last.day_number()
+      and (i == 0 or run.first.day_number() == runs[i - 1].last.day_number() + 1)
+  }
+}
+
 pub fn runs_of(draft: Draft) -> List<Run> {
+  spec has_no_gaps = every at in 1..draft.slots.size {
+    draft.slots[at].night.date.day_number() == draft.slots[at - 1].night.date.day_number() + 1
+  }
+
+  claim if has_no_gaps and draft.slots.first() is some(first) and draft.slots.last() is some(last) {
+    covers(result, first.night.date, last.night.date)
+  }
+
   var runs = List<Run>()
   for at, slot in draft.slots {
+    invariant if at == 0 { runs.is_empty() }
+    invariant if at > 0 and has_no_gaps {
+      covers(runs, draft.slots[0].night.date, draft.slots[at - 1].night.date)
+    }
+
     date = slot.night.date
     if draft.slots.get(at - 1)?.owner != slot.owner {
       runs.push(Run { owner: words.owner(draft, slot.owner), first: date, last: date })

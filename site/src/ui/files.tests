@@ -81,6 +81,13 @@ test "a file is refused if a past season's statements don't add up, or can't be 
   expect_refused(each(total_is_wrong, row_is_wrong, position_is_repeated, is_too_large), saved)
 }
 
+test "a file is refused if a night of a past season has two owners, or is missing" {
+  saved = first_version.utf8_lossy()
+  (date, moved) =
+    each(("06-20", "06-21"), ("06-20", "06-19"), ("02-01", "02-02"), ("07-31", "07-30"))
+  expect_refused(saved.replace(date, moved), saved)
+}
+
 test "a file is refused unless each partner has its own name and tag" {
   saved = json.encode(small_plan())
   (name, tag) = each(("", "P2"), ("Two", ""), ("partner 1 ", "P2"), ("Two", "P1"))
