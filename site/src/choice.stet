@@ -1,9 +1,16 @@
 // How a partner chooses a night when its turn comes.
-import ./partner { Partner }
+import ./partner { Partner, has_marked_unusable }
 import ./sky { Hours }
 import ./slot { Owner, Slot }
 
 pub fn can_pick(partner: Partner, slot: Slot) -> Bool {
+  // The claims about turns rely on this, so here it is without its helpers.
+  claim result
+    == (slot.owner == :nobody
+      and slot.hold != some(:empty)
+      and slot.night.hours >= 1.0
+      and not has_marked_unusable(partner, slot.night))
+
   slot.is_open() and partner.can_use(slot.night)
 }
 

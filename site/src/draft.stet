@@ -2,7 +2,7 @@
 import time { Date }
 import ./choice { best_night, can_pick, is_best_night }
 import ./credits { Credits, Prices, is_cost_of }
-import ./ledger { Account }
+import ./ledger { Account, is_fair_part }
 import ./partner { has_marked_unusable }
 import ./roster { Roster }
 import ./sky { Night }
@@ -26,6 +26,10 @@ pub type Draft {
       position < @roster.partners.size
         and not has_marked_unusable(@roster.partners[position], slot.night)
     }
+  }
+  // Nobody pays for a night that's too short to use, even by a reservation.
+  claim every slot in @slots {
+    if slot.owner is :partner(_) { slot.night.hours >= 1.0 }
   }
   // Maintenance has just the nights that were set aside for it, and an empty night stays empty.
   claim every slot in @slots {
@@ -84,6 +88,12 @@ fn first_owner(roster: Roster, night: Night, hold: Hold?) -> Owner {
 pub fn Draft.accounts(self) -> List<Account> {
   claim result.size == @roster.partners.size
   claim result.sum(account => account.balance) == 0
+  claim every position, account in result {
+    partner = @roster.partners[position]
+    account.spent == @spent[position]
+      and is_fair_part(account.due.units, @spent.sum().units, partner, @roster.partners)
+      and account.balance == partner.brought_forward + account.due - account.spent
+  }
 
   ledger.settle(@roster.partners, @spent)
 }
