@@ -1,6 +1,7 @@
 // Compares whole seasons with a slow, plain model, which shares no code with the draft.
-import ./generated { Change, Entrant, plan_of }
-import ./partner { Partner, Wish }
+import ./generated { Change, Entrant, SomeId, plan_of }
+import ./partner { Balance, Partner, Wish }
+import ./roster { BalanceTooLarge }
 import ./slot { Owner }
 
 fn model_class(night: Night) -> Int {
@@ -109,4 +110,24 @@ test "a replay shows the schedule as it was after that many of its picks" (
   replay = plan.draft_after(count)
   expect replay.picks == schedule.picks[..made]
   expect replay.slots == slots
+}
+
+// The proofs say nothing of a panic, so this tries the largest balances that a file can have.
+test "with any balances, a change is made or refused, and the plan reads back" (
+  season: Season,
+  site: Site,
+  entrants: [Entrant; 3],
+  debts: [(SomeId, SomeId, Balance); 4],
+  leaver: SomeId,
+) {
+  set_time_limit(120s)
+  var plan = plan_of(season, site, entrants, [])
+  for (debtor, creditor, amount) in debts {
+    plan.record_debt(debtor, creditor, amount) catch BalanceTooLarge {} {}
+  }
+
+  plan.close_season() catch BalanceTooLarge {} {}
+  plan.remove_partner(leaver) catch BalanceTooLarge {} {}
+  expect statements(plan.schedule()).sum(statement => statement.balance) == 0
+  expect json.try_decode<Plan>(json.encode(plan)) == plan
 }
