@@ -71,6 +71,7 @@ pub fn best_night(partner: Partner, position: Size, slots: [Slot]) -> Size? {
 
     invariant if best is some((chosen, top)) {
       chosen < at
+        and can_pick(partner, slots[chosen])
         and rank(partner, position, slots, chosen)
           == (top.is_needed, top.extends_run, top.moon_unlit - 100, top.hours.units, -chosen)
     }
