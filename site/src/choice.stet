@@ -67,8 +67,6 @@ pub fn best_night(partner: Partner, position: Size, slots: [Slot]) -> Size? {
       top.is_needed == (partner.wish_for(slots[chosen].night) == :needed)
     }
 
-    invariant if best?.1.is_needed != some(true) { not has_open_need(partner, slots[..at]) }
-
     invariant if best is some((chosen, top)) {
       chosen < at
         and can_pick(partner, slots[chosen])

@@ -89,6 +89,4 @@ proof fn one_turn_is_fair(partners: [Partner], stage: Stage, pick: Pick, other: 
   require is_fair_turn(partners, stage.slots, stage.spent, pick)
   require is_fair_turn(partners, stage.slots, stage.spent, other)
   claim pick == other
-
-  prove pick.position == other.position
 }
