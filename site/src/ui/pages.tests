@@ -17,6 +17,11 @@ pub fn open_plan(plan: Plan) -> BrowserTab {
   tab
 }
 
+// The plan as the browser has kept it.
+pub fn kept_plan(tab: BrowserTab) -> Plan {
+  json.decode<Plan>(tab.stored(:unsent, "plan") else panic("no plan was kept"))
+}
+
 pub fn open_example() -> BrowserTab { open_plan(example_plan(spring)) }
 
 // A plan that's small enough to work out by hand. Two partners, with shares of 3 and 1, can use
