@@ -1,7 +1,7 @@
 // Several tabs share one plan, and none of them may erase what another has done.
 import json
-import test_tabs
-import ../fixtures { march, night }
+import test_tabs { BrowserTab, css }
+import ../fixtures { march, member, night }
 import ./pages { cell, kept_plan, open_plan, small_plan }
 
 with test_tabs
@@ -14,4 +14,72 @@ test "a tab that was asleep can't erase what another tab has marked unusable" {
   tab.click(cell(21))
   tab.click("Maintenance")
   expect kept_plan(tab).roster.partners[1].unusable_dates.has(march(8))
+}
+
+// Every way to change the plan with a button.
+type Change =
+  | hold
+  | reserve
+  | mark
+  | join
+  | reshare
+  | leave
+  | owe
+  | move_site
+  | move_season
+  | close
+  | start_again
+  | undo
+  | redo
+
+// Takes all but the last step of a change, and returns the button that would finish it.
+fn begin(tab: BrowserTab, change: Change) -> Text {
+  match change {
+    :hold | :reserve | :mark => tab.click(cell(21))
+    :join => fill_in(tab, "Add partner", "Name", "Leiden")
+    :reshare => fill_in(tab, "Edit Partner 2", "Shares", "7")
+    :leave => for button in ["Edit Partner 2", "Remove…"] { tab.click(button) }
+    :owe => fill_in(tab, "Record a debt", "Credits", "5")
+    :move_site => fill_in(tab, css(".settings"), "Observatory", "Hanle, India")
+    :move_season => fill_in(tab, css(".settings"), "Year", "2030")
+    :close => tab.click("Carry into 2027B")
+    :start_again => for button in ["More", "Start again with no partners"] { tab.click(button) }
+    :undo | :redo => for button in [cell(22), "Nobody", "Maintenance", "Undo"] { tab.click(button) }
+  }
+
+  last_button(change)
+}
+
+table last_button(change: Change) -> Str {
+  :hold        => "Maintenance"
+  :reserve     => "Reserve for Partner 2"
+  :mark        => "Unusable for Partner 2"
+  :join or :reshare or :move_site or :move_season => "Save"
+  :leave       => "Remove"
+  :owe         => "Record"
+  :close       => "Close the season"
+  :start_again => "Replace"
+  :undo        => "Undo"
+  :redo        => "Redo"
+}
+
+fn fill_in(tab: BrowserTab, button: Str, field: Str, text: Str) {
+  tab.click(button)
+  tab.type(field, text)
+}
+
+test "no change is saved over a plan that the tab hasn't seen" {
+  set_time_limit(120s)
+  tab = open_plan(small_plan())
+  button = begin(tab, Change.all[each(0..Change.all.size)])
+  var theirs = small_plan()
+  theirs.add_partner(member(3, 1))
+  tab.store(:unsent, "plan", json.encode(theirs), is_heard: false)
+  tab.click(button)
+  expect kept_plan(tab) == theirs
+  expect tab.count(css(".partner")) == 3
+  expect tab.count(css(".toast")) == 1 and tab.has_text(css(".toast"), "in another tab")
+
+  // A form stays open, with what was typed in it.
+  if button is "Save" | "Record" { expect tab.is_visible(button) }
 }
