@@ -22,11 +22,12 @@ view DebtDialog(on.close) {
 
   fn record() {
     (some(from), some(to), some(credits)) = (@debtor, @creditor, @amount) else return
-    state.change(plan => plan.record_debt(from, to, credits)) catch BalanceTooLarge {} {
+    is_saved = state.change(plan => plan.record_debt(from, to, credits)) catch BalanceTooLarge {} {
       refusals.show_balance_too_large()
+      return on.close()
     }
 
-    on.close()
+    if is_saved { on.close() }
   }
 
   <dialog.Dialog aria-label="New debt" on.close={on.close()}>

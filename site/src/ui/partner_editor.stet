@@ -34,13 +34,13 @@ pub view PartnerEditor(original: Partner, is_new: Bool, on.close) {
       share: @share else return,
     }
 
-    state.change(plan => if is_new {
+    is_saved = state.change(plan => if is_new {
       plan.add_partner(partner)
     } else {
       plan.update_partner(partner)
     })
 
-    on.close()
+    if is_saved { on.close() }
   }
 
   action remove() {

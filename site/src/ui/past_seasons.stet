@@ -35,11 +35,11 @@ action close_season(season: Season, next: Season) {
 
   // Another tab may have closed it meanwhile.
   if state.plan.season != season { return }
-  state.change(plan => plan.close_season()) catch BalanceTooLarge {} {
+  is_saved = state.change(plan => plan.close_season()) catch BalanceTooLarge {} {
     return refusals.show_balance_too_large()
   }
 
-  toasts.show("The balances were carried into {next.name()}.", kind: :success)
+  if is_saved { toasts.show("The balances were carried into {next.name()}.", kind: :success) }
 }
 
 pub view PastSeasons() {

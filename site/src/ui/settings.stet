@@ -33,12 +33,12 @@ view SettingsDialog(on.close) {
   fn save() {
     new_site = @site else return
     season = Season { year: @year else return, half: @half }
-    state.change(plan => {
+    is_saved = state.change(plan => {
       plan.site = new_site
       if plan.past.is_empty() { plan.season = season }
     })
 
-    on.close()
+    if is_saved { on.close() }
   }
 
   <dialog.Dialog aria-label="Season and site" on.close={on.close()}>

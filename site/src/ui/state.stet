@@ -2,6 +2,7 @@
 import storage
 import time
 import extra/undo { History }
+import widgets/toasts
 import ../credits { Price }
 import ../example { example_plan }
 import ../plan { Plan }
@@ -39,13 +40,16 @@ pub fn show_picks(count: Size) {
   @picks_shown = if count < @finished.picks.size { count } else { none }
 }
 
-// Makes a change as one step for Undo. If it fails, nothing is saved.
-pub fn change<E>(make_change: fn(edit Plan) fails E) {
-  var changed = copy @plan
+// Makes a change as one step for Undo. If it fails, nothing is saved. If another tab got there
+// first, this says so and returns false.
+pub fn change<E>(make_change: fn(edit Plan) fails E) -> ignorable Bool {
+  before = copy @plan
+  var changed = copy before
   make_change(edit changed)
-  if changed == @plan { return }
-  @history.record(@plan)
-  save(changed)
+  if changed == before { return true }
+  if not save(changed) { return false }
+  @history.record(before)
+  true
 }
 
 // A whole drag of one slider is a single step for Undo.
@@ -67,10 +71,26 @@ pub fn redo() {
   if @history.redo(edit later) { save(later) }
 }
 
-fn save(changed: Plan) {
-  @saved.set(changed)
+data Outdated {}
+
+// A tab may not have heard of another's save yet, so this only replaces the plan that it shows.
+fn save(changed: Plan) -> ignorable Bool {
+  shown = copy @plan
+  @saved.change(newest => {
+    if newest != shown { fail Outdated {} }
+    newest = copy changed
+  }) catch Outdated {} {
+    toasts.show(
+      "The plan had changed in another tab, so that wasn't done. Check it, and try again.",
+      kind: :warning,
+    )
+
+    return false
+  }
+
   @picks_shown = none
   @last_repriced = none
+  true
 }
 
 // Undo mustn't erase what another tab has done.

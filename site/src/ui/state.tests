@@ -2,7 +2,7 @@
 // call. So this takes the same steps by the page's controls and on a Plan, and compares the two.
 import json
 import random
-import test_tabs { BrowserTab, css }
+import test_tabs { BrowserTab, css, open_tab }
 import ../credits { Credits }
 import ../draft { Draft }
 import ../fixtures { member }
@@ -13,7 +13,7 @@ import ../sky { Night }
 import ../spreadsheet
 import ../statement { Statement, statements }
 import ../words
-import ./pages { open_plan, statement_rows, tags_of }
+import ./pages { cell, kept_plan, open_plan, small_plan, statement_rows, tags_of }
 
 with test_tabs
 
@@ -140,4 +140,21 @@ test "the page agrees with the rules through three seasons, with every kind of c
     tab.click(closed.season.name())
     expect_statements(tab, closed.statements)
   }
+}
+
+test "changes that a full browser couldn't keep stay on the page, and are saved with the next" {
+  tab = open_plan(small_plan())
+  for day in [7, 8, 14] {
+    tab.set_storage_full(day != 14)
+    for button in [cell(day), "Maintenance"] { tab.click(button) }
+  }
+
+  expect kept_plan(tab).holds.size == 3
+}
+
+test "the first change to the example is kept" {
+  tab = open_tab("/")
+  for button in [css("#night-2027-08-01"), "Nobody"] { tab.click(button) }
+  tab.reload()
+  expect tab.count(css(".night .nobody")) == 1
 }
