@@ -1,6 +1,6 @@
 // Several tabs share one plan, and none of them may erase what another has done.
 import json
-import test_tabs { BrowserTab, css }
+import test_tabs { BrowserTab, css, open_tab }
 import ../fixtures { march, member, night }
 import ./pages { cell, kept_plan, open_plan, small_plan }
 
@@ -82,4 +82,13 @@ test "no change is saved over a plan that the tab hasn't seen" {
 
   // A form stays open, with what was typed in it.
   if button is "Save" | "Record" { expect tab.is_visible(button) }
+}
+
+test "removing a partner that has already left doesn't remove the newcomer that has its id" {
+  first = open_plan(small_plan())
+  second = open_tab("/")
+  button = begin(first, :leave)
+  for change in [Change.leave, :join] { second.click(begin(second, change)) }
+  first.click(button)
+  expect first.texts(css(".partner .tag")) == ["P1", "LEI"]
 }
