@@ -2,6 +2,7 @@
 import json
 import test_tabs { BrowserTab, css, open_tab }
 import ../fixtures { march, member, night }
+import ../observatory { Observatory }
 import ./pages { cell, kept_plan, open_plan, small_plan }
 
 with test_tabs
@@ -91,4 +92,23 @@ test "removing a partner that has already left doesn't remove the newcomer that 
   for change in [Change.leave, :join] { second.click(begin(second, change)) }
   first.click(button)
   expect first.texts(css(".partner .tag")) == ["P1", "LEI"]
+}
+
+test "a dialog that was left open changes only what it was opened and edited for" {
+  set_time_limit(120s)
+  change = each(Change.move_season, :move_site, :owe, :reshare, :leave, :close)
+  first = open_plan(small_plan())
+  second = open_tab("/")
+  button = begin(first, change)
+  for other in [Change.leave, :join, :move_site] { second.click(begin(second, other)) }
+  fill_in(second, css(".settings"), "Half", "B: Aug to Jan")
+  second.type("Latitude, ° north", "10")
+  second.click("Save")
+
+  // The partner or the season that the rest were about has gone, so they have nothing to change.
+  var expected = kept_plan(second)
+  if change == :move_season { expected.season.year = 2030 }
+  if change == :move_site { expected.site = Observatory.hanle.site() }
+  first.click(button)
+  expect kept_plan(first) == expected
 }
