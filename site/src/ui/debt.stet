@@ -16,12 +16,13 @@ pub view DebtButton() {
 }
 
 view DebtDialog(on.close) {
-  var debtor = state.partners.get(0)?.id
-  var creditor = state.partners.get(1)?.id
+  // These are names, since another tab may give a leaver's id to a newcomer.
+  var debtor: Text? = state.partners.get(0)?.name
+  var creditor: Text? = state.partners.get(1)?.name
   var amount: Amount? = none
 
   fn record() {
-    (some(from), some(to), some(credits)) = (@debtor, @creditor, @amount) else return
+    (some(from), some(to), some(credits)) = (id_of(@debtor), id_of(@creditor), @amount) else return
     is_saved = state.change(plan => plan.record_debt(from, to, credits)) catch BalanceTooLarge {} {
       refusals.show_balance_too_large()
       return on.close()
@@ -36,8 +37,8 @@ view DebtDialog(on.close) {
       <p class="muted">
         "Use this for time that's owed from an earlier season, or from a swap. It changes what both partners bring in."
       </p>
-      <PartnerField label="Owed by" id={edit @debtor}/>
-      <PartnerField label="Owed to" id={edit @creditor}/>
+      <PartnerField label="Owed by" name={edit @debtor}/>
+      <PartnerField label="Owed to" name={edit @creditor}/>
       <label>"Credits" <input inputmode="decimal" required value={edit @amount}/></label>
       if @debtor == @creditor {
         <p class="alert warning" role="alert">"Choose two different partners."</p>
@@ -50,11 +51,15 @@ view DebtDialog(on.close) {
   </dialog.Dialog>
 }
 
-view PartnerField(label: Str, edit id: PartnerId?) {
+fn id_of(name: Text?) -> PartnerId? {
+  state.partners.first_where(partner => partner.name == name)?.id
+}
+
+view PartnerField(label: Str, edit name: Text?) {
   <label>
     {label}
-    <select required value={edit @id}>
-      for partner in state.partners { <option value="{partner.id}">{partner.name}</option> }
+    <select required value={edit @name}>
+      for partner in state.partners { <option value={partner.name}>{partner.name}</option> }
     </select>
   </label>
 }

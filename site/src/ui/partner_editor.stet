@@ -18,7 +18,8 @@ pub view PartnerEditor(original: Partner, is_new: Bool, on.close) {
   live title = if is_new { "New partner" } else { "Edit partner" }
   live others = state.partners.filter(other => is_new or other.id != original.id)
   live tag = naming.tag_for(@edited.name, @edited.tag)
-  live problem: Text? = if is_new or state.partners.has(original) {
+  live is_up_to_date = is_new or state.partners.has(original)
+  live problem: Text? = if @is_up_to_date {
     naming.problem_with(@edited.name, @tag, @others)
   } else {
     "This partner has changed in another tab. Cancel, and open it again."
@@ -52,6 +53,8 @@ pub view PartnerEditor(original: Partner, is_new: Bool, on.close) {
       accept: "Remove",
       is_destructive: true,
     ) {
+      @has_tried_to_save = true
+      if not @is_up_to_date { return }
       state.change(plan => plan.remove_partner(original.id)) catch BalanceTooLarge {} {
         refusals.show_balance_too_large()
       }

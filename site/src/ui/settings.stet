@@ -16,6 +16,8 @@ pub view SettingsButton() {
 }
 
 view SettingsDialog(on.close) {
+  var first_season = state.plan.season
+  var first_site = state.plan.site
   var year: Year? = state.plan.season.year
   var half = state.plan.season.half
   var latitude: Latitude? = state.plan.site.latitude
@@ -30,11 +32,15 @@ view SettingsDialog(on.close) {
     @longitude = chosen?.longitude
   }
 
+  // This saves just what was edited, since another tab may have changed the rest.
   fn save() {
     new_site = @site else return
-    season = Season { year: @year else return, half: @half }
+    new_year = @year else return
+    var season = state.plan.season
+    if new_year != @first_season.year { season.year = new_year }
+    if @half != @first_season.half { season.half = @half }
     is_saved = state.change(plan => {
-      plan.site = new_site
+      if new_site != @first_site { plan.site = new_site }
       if plan.past.is_empty() { plan.season = season }
     })
 
