@@ -1,4 +1,4 @@
-import test_tabs { css, open_tab }
+import test_tabs { css, open_tab, role }
 import ./ui/pages { cell, open_example }
 
 with test_tabs
@@ -26,4 +26,22 @@ test "clicking and typing at random breaks nothing" {
   tab.click(cell(7))
   tab.click(each("What if", "Edit Meridian University", "Watch them pick"))
   tab.run_random_steps(30)
+}
+
+test "a stray click beside a form doesn't lose what was typed in it" {
+  set_time_limit(120s)
+  tab = open_example()
+  forms: List<(Text, Text)> = [
+    ("Add partner", "Name"), ("Record a debt", "Credits"), (css(".settings"), "Year"),
+  ]
+  for (button, field) in forms {
+    tab.click(button)
+    tab.type(field, "2030")
+    tab.point_at(css("dialog"), -40.0, 40.0)
+    tab.pointer_down()
+    tab.pointer_up()
+    expect tab.count(role(:dialog)) == 1 and tab.value(field) == "2030"
+    tab.press("escape")
+    expect tab.count(role(:dialog)) == 0
+  }
 }
