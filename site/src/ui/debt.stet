@@ -31,7 +31,7 @@ view DebtDialog(on.close) {
     if is_saved { on.close() }
   }
 
-  <dialog.Dialog aria-label="New debt" on.close={on.close()}>
+  <dialog.AlertDialog aria-label="New debt" on.close={on.close()}>
     <form on.submit={record()}>
       <h2>"Record a debt"</h2>
       <p class="muted">
@@ -48,7 +48,7 @@ view DebtDialog(on.close) {
         <button class="primary" disabled={@debtor == @creditor}>"Record"</button>
       </footer>
     </form>
-  </dialog.Dialog>
+  </dialog.AlertDialog>
 }
 
 fn id_of(name: Text?) -> PartnerId? {

@@ -63,7 +63,7 @@ pub view PartnerEditor(original: Partner, is_new: Bool, on.close) {
     }
   }
 
-  <dialog.Dialog
+  <dialog.AlertDialog
     class="editor color-{@edited.color.name}"
     aria-label={@title}
     on.close={on.close()}
@@ -112,7 +112,7 @@ pub view PartnerEditor(original: Partner, is_new: Bool, on.close) {
         <button class="primary">"Save"</button>
       </footer>
     </form>
-  </dialog.Dialog>
+  </dialog.AlertDialog>
 }
 
 fn removal_detail(partner: Partner) -> Text {

@@ -47,7 +47,7 @@ view SettingsDialog(on.close) {
     if is_saved { on.close() }
   }
 
-  <dialog.Dialog aria-label="Season and site" on.close={on.close()}>
+  <dialog.AlertDialog aria-label="Season and site" on.close={on.close()}>
     <form on.submit={save()}>
       <h2>"Season and site"</h2>
       <div class="pair">
@@ -83,7 +83,7 @@ view SettingsDialog(on.close) {
         <button class="primary">"Save"</button>
       </footer>
     </form>
-  </dialog.Dialog>
+  </dialog.AlertDialog>
 }
 
 fn site_at(latitude: Latitude?, longitude: Longitude?) -> Site? {
