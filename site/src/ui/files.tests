@@ -140,3 +140,12 @@ test "the page says so if what the browser kept can't be read" {
   tab.reload()
   expect tab.is_visible("The plan that this browser kept can't be read, so this is the example.")
 }
+
+test "a kept plan that can't be read can still be saved as a file" {
+  damaged = first_version.utf8_lossy().replace("06-20", "06-21")
+  tab = open_plan(small_plan())
+  tab.store(:unsent, "plan", damaged)
+  tab.reload()
+  choose(tab, "Save the plan that couldn't be read")
+  expect tab.downloads()[0].text() == damaged
+}
