@@ -1,6 +1,6 @@
 import csv
 import json
-import test_tabs { BrowserTab, css }
+import test_tabs { BrowserTab, css, open_tab }
 import ../fixtures { night }
 import ../plan { Plan }
 import ./pages { balances, open_plan, small_plan }
@@ -148,4 +148,30 @@ test "a kept plan that can't be read can still be saved as a file" {
   tab.reload()
   choose(tab, "Save the plan that couldn't be read")
   expect tab.downloads()[0].text() == damaged
+}
+
+test "nothing that's done to the example loses the plan that couldn't be read" {
+  set_time_limit(120s)
+  damaged = json.encode(small_plan()).first_bytes(999)
+  tab = open_plan(small_plan())
+  tab.click("More")
+  expect not tab.is_visible("Save the plan that couldn't be read")
+  tab.store(:unsent, "plan", damaged)
+  tab.reload()
+  match each("price", "close", "open", "other tab") {
+    "price" => tab.type("Dark price", "3")
+    "close" => for button in ["Carry into 2028A", "Close the season", "Undo"] { tab.click(button) }
+    "open" => {
+      open(tab, json.encode(small_plan()))
+      tab.click("Replace")
+    }
+    else => open_tab("/").type("Dark price", "3")
+  }
+
+  for _ in 0..2 {
+    choose(tab, "Save the plan that couldn't be read")
+    tab.reload()
+  }
+
+  expect tab.downloads().map(file => file.text()) == [damaged, damaged]
 }
