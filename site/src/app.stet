@@ -33,7 +33,8 @@ view Page() {
     <Masthead/>
     if state.is_unreadable {
       <p class="alert warning" role="alert">
-        "The plan that this browser kept can't be read, so this is the example."
+        "The plan that this browser kept can't be read, so this is the example. "
+        "You can save that plan as a file from the ⋯ menu."
       </p>
     }
     <main>

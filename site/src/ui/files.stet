@@ -28,6 +28,11 @@ pub view FileButtons() {
     <MenuItem on.click={download("plan.json", json.encode(state.plan))}>
       "Save the plan as a file"
     </MenuItem>
+    if state.unreadable_text is some(text) {
+      <MenuItem on.click={Files.download(File([text], "unreadable-plan.json"))}>
+        "Save the plan that couldn't be read"
+      </MenuItem>
+    }
     <MenuItem on.click={download("nights.csv", spreadsheet.calendar_csv(state.finished))}>
       "Download the calendar as CSV"
     </MenuItem>

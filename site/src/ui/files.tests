@@ -138,7 +138,10 @@ test "the page says so if what the browser kept can't be read" {
   tab = open_plan(small_plan())
   tab.store(:unsent, "plan", "damaged")
   tab.reload()
-  expect tab.is_visible("The plan that this browser kept can't be read, so this is the example.")
+  expect tab.is_visible(
+    "The plan that this browser kept can't be read, so this is the example. "
+      + "You can save that plan as a file from the ⋯ menu."
+  )
 }
 
 test "a kept plan that can't be read can still be saved as a file" {

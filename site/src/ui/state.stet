@@ -25,6 +25,13 @@ live saved = storage.slot(
   on.outside_change: forget_history(),
 )
 
+// A plan that can't be read stays in its slot until the next save, which moves it to "plan.unread".
+live saved_text = storage.slot<Text>("plan", "", from_text: read_as_is, area: :unsent)
+live set_aside = storage.slot<Text>("plan.unread", "", from_text: read_as_is, area: :unsent)
+pub live unreadable_text = if @saved.is_unreadable { @saved_text.found } else { @set_aside.found }
+
+fn read_as_is(text: Str) -> Text? { copy text }
+
 pub live plan = @saved.value
 pub live partners = @plan.roster.partners
 pub live finished = @plan.schedule()
