@@ -178,3 +178,9 @@ test "nothing that's done to the example loses the plan that couldn't be read" {
 
   expect tab.downloads().map(file => file.text()) == [damaged, damaged]
 }
+
+test "a file is refused if a field's name is damaged, and doesn't open without that field" {
+  saved = first_version.utf8_lossy()
+  field = each("unusable_dates", "wishes", "brought_forward", "holds", "past")
+  expect_refused(saved.replace("\"{field}\"", "\"{field}_\""), saved)
+}
