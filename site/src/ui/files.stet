@@ -59,11 +59,16 @@ action print() {
 action open_file(file: File) {
   queue if running
 
-  if await Files.read_text(file) is some(text) and json.try_decode<Plan>(text) is some(opened) {
+  if await Files.read_text(file) is some(text) and read_plan(text) is some(opened) {
     replace_plan(opened)
   } else {
     toasts.show("That file isn't a plan that this page can read.", kind: :error)
   }
+}
+
+// A field that's misspelled would otherwise be skipped, along with the marks or seasons in it.
+fn read_plan(text: Str) -> Plan? {
+  json.decode_strict<Plan>(text) catch json.Error(_) { return none }
 }
 
 fn start_empty() {
