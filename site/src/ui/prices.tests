@@ -1,4 +1,4 @@
-import test_tabs { css, open_tab }
+import test_tabs { BrowserTab, css, open_tab }
 import ./pages { balances, open_plan, six_tags, small_plan }
 
 with test_tabs
@@ -30,6 +30,23 @@ test "Undo takes back one slider's whole drag, and Redo restores it" {
   expect tab.is_disabled("Undo")
   tab.press("ctrl+shift+z")
   expect tab.texts(css(".price b")) == ["3.0", "1.4", "1.0"]
+}
+
+fn drag(tab: BrowserTab, slider: Str, x: F64) {
+  tab.point_at(slider, x, 5.0)
+  tab.pointer_down()
+  tab.point_at(slider, x + 10.0, 5.0)
+  tab.pointer_up()
+}
+
+test "Undo takes back only the last of two drags of one slider" {
+  set_time_limit(120s)
+  tab = open_plan(small_plan())
+  drag(tab, "Dark price", 100.0)
+  agreed = tab.texts(css(".price b"))
+  drag(tab, "Dark price", 20.0)
+  tab.click("Undo")
+  expect tab.texts(css(".price b")) == agreed
 }
 
 test "a drag that follows an Undo is a step of its own" {
