@@ -49,6 +49,27 @@ test "Undo takes back only the last of two drags of one slider" {
   expect tab.texts(css(".price b")) == agreed
 }
 
+test "Undo stops at every price that a slider was left at, by the pointer or by keys" {
+  set_time_limit(120s)
+  tab = open_plan(small_plan())
+  var stops = List<List<Text>>()
+
+  // Each way of moving the slider follows both itself and the other.
+  for turn, is_drag in [false, false, true, true, false] {
+    stops.push(tab.texts(css(".price b")))
+    if is_drag {
+      drag(tab, "Bright price", 30.0 * F64(turn))
+    } else {
+      for key in ["right", "right", "tab"] { tab.press_in("Bright price", key) }
+    }
+  }
+
+  for stop in reverse stops {
+    tab.press("ctrl+z")
+    expect tab.texts(css(".price b")) == stop
+  }
+}
+
 test "a drag that follows an Undo is a step of its own" {
   tab = open_plan(small_plan())
   tab.type("Dark price", "3")
