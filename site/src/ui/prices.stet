@@ -20,6 +20,9 @@ pub view PricesPanel() {
           aria-label="{darkness.label} price"
           value={prices.of(darkness)}
           on.input={state.set_price(darkness, value)}
+          on.pointerdown={state.end_drag()}
+          on.pointerup={state.end_drag()}
+          on.blur={state.end_drag()}
         />
         <b class="number">"{prices.of(darkness)}"</b>
       </div>

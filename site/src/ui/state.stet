@@ -12,7 +12,7 @@ import ../sky { Darkness }
 var coming_season = Season.after(time.date(Clock.now())) else Season { year: 2027, half: :a }
 var history = History<Plan>.new(max_steps: 200)
 
-// The price that the latest step changed, if that's what it did.
+// The price whose slider is being moved, if the latest step has changed it.
 var last_repriced: Darkness? = none
 
 // How far a replay has got, if there is one.
@@ -67,6 +67,8 @@ pub fn set_price(darkness: Darkness, price: Price) {
   @picks_shown = none
   @last_repriced = darkness
 }
+
+pub fn end_drag() { @last_repriced = none }
 
 pub fn undo() {
   var earlier = copy @plan
