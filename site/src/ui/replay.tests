@@ -47,3 +47,11 @@ test "another tab's change ends a replay too" {
   open_tab("/").type("Half-lit price", "1")
   expect six_tags(first) == "P1 P2 P1 P1 P1 P1"
 }
+
+test "a replay that's printed by the browser's own command says that it's unfinished" {
+  set_time_limit(120s)
+  tab = open_plan(small_plan())
+  tab.type("Picks made", "1")
+  tab.set_printing(true)
+  expect tab.is_visible("This schedule is unfinished. It shows 1 of 6 picks.")
+}
