@@ -48,10 +48,15 @@ test "another tab's change ends a replay too" {
   expect six_tags(first) == "P1 P2 P1 P1 P1 P1"
 }
 
-test "a replay that's printed by the browser's own command says that it's unfinished" {
+test "what the browser's own command prints is the finished schedule, or says that it isn't" {
   set_time_limit(120s)
   tab = open_plan(small_plan())
-  tab.type("Picks made", "1")
-  tab.set_printing(true)
-  expect tab.is_visible("This schedule is unfinished. It shows 1 of 6 picks.")
+  finished = six_tags(tab)
+  for picks in 0..=6 {
+    tab.type("Picks made", "{picks}")
+    tab.set_printing(true)
+    warning = "This schedule is unfinished. It shows {picks} of 6 picks."
+    expect tab.is_visible(warning) == (six_tags(tab) != finished)
+    tab.set_printing(false)
+  }
 }
