@@ -9,6 +9,9 @@ input { flex: 0 1 10rem; width: 8rem; }
   .commentary { min-height: 3.9em; }
 }
 
+.unfinished { display: none; }
+
 @media print {
   .replay { display: none; }
+  .unfinished { display: block; grid-row: 2; font-weight: 700; }
 }

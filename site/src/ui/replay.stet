@@ -59,4 +59,7 @@ pub view Replay() {
       <button class="small ghost" on.click={pause_at(@pick_count)}>"Skip to the end"</button>
     }
   </div>
+  if state.is_replaying {
+    <p class="unfinished">"This schedule is unfinished. It shows {made} of {@pick_count} picks."</p>
+  }
 }
