@@ -61,6 +61,14 @@ test "a partner isn't saved without its own name and tag, and a share" {
   expect tab.count(css(".partner")) == 2
 }
 
+test "a partner can't be named Maintenance" {
+  tab = open_plan(small_plan())
+  tab.click("Add partner")
+  tab.type("Name", "Maintenance")
+  tab.click("Save")
+  expect tab.count(css(".partner")) == 2
+}
+
 test "an edit that's abandoned leaves nothing behind" {
   tab = open_plan(small_plan())
   tab.click("Edit Partner 1")
