@@ -1,6 +1,7 @@
 import test_tabs { css, open_tab }
 import ../fixtures { night }
-import ./pages { balances, open_plan, six_tags, small_plan }
+import ../runs { runs_of }
+import ./pages { balances, open_plan, six_tags, small_plan, tags_of }
 
 with test_tabs
 
@@ -67,6 +68,40 @@ test "a partner can't be named Maintenance" {
   tab.type("Name", "Maintenance")
   tab.click("Save")
   expect tab.count(css(".partner")) == 2
+}
+
+// Texts that a reader would take for `text`. Pasting from a document often makes them.
+fn lookalikes(text: Str) -> List<Text> {
+  [
+    text.upper_ascii(),
+    text.replace(" ", "  "),
+    text.replace(" ", "\u{a0}"),
+    "{text}\u{200b}",
+    "\u{ad}{text}",
+  ]
+}
+
+test "no name or tag is accepted that looks blank, or like that of any owner of a night" {
+  set_time_limit(120s)
+  var plan = small_plan()
+  plan.hold([night(9, :dark)], :maintenance)
+  (field, shown) = each(
+    ("Name", runs_of(plan.schedule()).map(run => run.owner)),
+    ("Tag", tags_of(plan.schedule())),
+  )
+  tab = open_plan(plan)
+  tab.click("Add partner")
+  for label in ["Name", "Tag"] { tab.type(label, "New") }
+  for text in Set.of(shown.flat_map(lookalikes)) {
+    if text.is_empty() { continue }  // An empty tag is filled in from the name.
+    tab.type(field, text)
+    tab.click("Save")
+    expect tab.count(css(".partner")) == 2 and tab.count(css("dialog .alert")) == 1
+  }
+
+  tab.type(field, "P1b")
+  tab.click("Save")
+  expect tab.count(css(".partner")) == 3
 }
 
 test "an edit that's abandoned leaves nothing behind" {
