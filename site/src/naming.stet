@@ -1,6 +1,7 @@
 // Keeps partners easy to tell apart.
 import unicode
 import ./partner { Color, Partner }
+import ./words
 
 pub const max_tag_length = 3
 
@@ -36,6 +37,28 @@ pub fn problem_with(name: Str, tag: Str, others: [Partner]) -> Text? {
 
   twin = try others.first_where(other => other.tag == tag)
   "{twin.name} already has the tag {tag}."
+}
+
+// What's typed is held to more than a saved plan is, since refusing that would lock its owner out.
+pub fn problem_with_typed(name: Str, tag: Str, others: [Partner]) -> Text? {
+  (seen_name, seen_tag) = (as_seen(name), as_seen(tag))
+  for word in [words.maintenance, words.nobody] {
+    if unicode.equals_no_case(seen_name, word) { return "The calendar uses the name {word}." }
+  }
+
+  if seen_tag == words.nobody_tag { return "The calendar uses that tag for nobody." }
+  seen = others.map(other => Partner { ..other, name: as_seen(other.name), tag: as_seen(other.tag) })
+  problem_with(seen_name, seen_tag, seen)
+}
+
+// Leaves out the differences that a reader can't see.
+fn as_seen(text: Str) -> Text {
+  var visible = ""
+  for letter in text.chars {
+    if not unicode.is_default_ignorable(letter) { visible.push_char(letter) }
+  }
+
+  unicode.nfc(unicode.words(visible).join(" "))
 }
 
 pub fn least_used_color(partners: [Partner]) -> Color {

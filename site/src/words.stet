@@ -14,6 +14,11 @@ const month_names = [
 
 pub const weekdays = ["Mon", "Tue", "Wed", "Thu", "Fri", "Sat", "Sun"]
 
+// These stand where a partner's name or tag would.
+pub const maintenance = "Maintenance"
+pub const nobody = "Nobody"
+pub const nobody_tag = "–"
+
 pub fn month(number: Month) -> Text { month_names[number - 1] }
 pub fn short_month(number: Month) -> Text { month_names[number - 1].first_bytes(3) }
 
@@ -42,8 +47,8 @@ pub fn signed(amount: Credits) -> Text {
 pub fn owner(draft: Draft, whose: Owner) -> Text {
   match whose {
     :partner(position) => draft.roster.partners[position].name
-    :maintenance => "Maintenance"
-    :nobody => "Nobody"
+    :maintenance => maintenance
+    :nobody => nobody
   }
 }
 

@@ -20,7 +20,7 @@ pub view PartnerEditor(original: Partner, is_new: Bool, on.close) {
   live tag = naming.tag_for(@edited.name, @edited.tag)
   live is_up_to_date = is_new or state.partners.has(original)
   live problem: Text? = if @is_up_to_date {
-    naming.problem_with(@edited.name, @tag, @others)
+    naming.problem_with_typed(@edited.name, @tag, @others)
   } else {
     "This partner has changed in another tab. Cancel, and open it again."
   }

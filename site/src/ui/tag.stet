@@ -1,6 +1,7 @@
 import icons { Icon }
 import ../partner { Partner }
 import ../slot { Owner }
+import ../words
 import ./state
 
 pub view PartnerTag(partner: Partner) {
@@ -13,6 +14,6 @@ pub view OwnerTag(owner: Owner) {
       <PartnerTag partner={partner}/>
     }
     :maintenance => <span class="tag maintenance"><Icon name={icons.wrench}/></span>
-    :nobody => <span class="tag nobody">"–"</span>
+    :nobody => <span class="tag nobody">{words.nobody_tag}</span>
   }
 }
