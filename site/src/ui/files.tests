@@ -92,6 +92,18 @@ test "a file is refused if a night of a past season has two owners, or is missin
   expect_refused(saved.replace(date, moved), saved)
 }
 
+test "a file is refused if it would charge a season twice, or has them out of order" {
+  var plan = small_plan()
+  for _ in 0..2 { plan.close_season() }
+  saved = json.encode(plan)
+  (season, changed) = each(
+    (`"year":2028`, `"year":2027`),
+    (`"year":2028`, `"year":2026`),
+    (json.encode(plan.past[1]), json.encode(plan.past[0])),
+  )
+  expect_refused(saved.replace(season, changed), saved)
+}
+
 test "a file is refused unless each partner has its own name and tag" {
   saved = json.encode(small_plan())
   (name, tag) = each(("", "P2"), ("Two", ""), ("partner 1 ", "P2"), ("Two", "P1"))
