@@ -47,7 +47,8 @@ pub fn problem_with_typed(name: Str, tag: Str, others: [Partner]) -> Text? {
   }
 
   if seen_tag == words.nobody_tag { return "The calendar uses that tag for nobody." }
-  seen = others.map(other => Partner { ..other, name: as_seen(other.name), tag: as_seen(other.tag) })
+  seen =
+    others.map(other => Partner { ..other, name: as_seen(other.name), tag: as_seen(other.tag) })
   problem_with(seen_name, seen_tag, seen)
 }
 

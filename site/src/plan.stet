@@ -30,7 +30,7 @@ pub type ClosedSeason {
 pub ClosedSeason is Json
 
 pub type Plan {
-  pub season: Season,
+  pub readonly season: Season,
   pub site: Site,
   pub readonly roster: Roster,
   pub prices: Prices = Prices {},
@@ -42,11 +42,24 @@ pub type Plan {
   claim every _, hold in @holds {
     if hold is :reserved(id) { @roster.has(id) }
   }
+  // Seasons only move forward, so none is charged twice.
+  // allow(slow-guard): There are only two seasons a year.
+  claim every later, closed in @past {
+    closed.season.is_before(@season)
+      and every earlier in 0..later { @past[earlier].season.is_before(closed.season) }
+  }
 
 pub Plan is Json
 
 pub fn Plan.new(season: Season, site: Site, roster: Roster) -> Plan {
   Plan { season, site, roster }
+}
+
+// Once a season has been closed, only another close moves the plan on.
+pub fn Plan.choose_season(edit self, season: Season) {
+  claim identical(self, if old @past.is_empty() { Plan { ..old self, season } } else { old self })
+
+  if @past.is_empty() { @season = season }
 }
 
 pub fn Plan.add_partner(edit self, partner: Partner) {

@@ -27,7 +27,18 @@ pub fn Season.after(today: Date) -> Season? {
   Season { year: try Year.of(today.year), half: if today.month == 1 { :a } else { :b } }
 }
 
-pub fn Season.next(self) -> Season? { Season.after(@first_date()) }
+pub fn Season.is_before(self, other: Season) -> Bool {
+  @year < other.year or (@year == other.year and @half == :a and other.half == :b)
+}
+
+pub fn Season.next(self) -> Season? {
+  claim (result is none) == (@year == 2200 and @half == :b)
+  claim if result is some(next) {
+    next.half != @half and next.year == if @half == :a { @year } else { @year + 1 }
+  }
+
+  Season.after(@first_date())
+}
 
 pub fn Season.name(self) -> Text { "{@year}{@half.name.upper_ascii()}" }
 

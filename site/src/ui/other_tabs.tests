@@ -3,6 +3,7 @@ import json
 import test_tabs { BrowserTab, css, open_tab }
 import ../fixtures { march, member, night }
 import ../observatory { Observatory }
+import ../season { Season }
 import ./pages { cell, kept_plan, open_plan, small_plan }
 
 with test_tabs
@@ -107,7 +108,7 @@ test "a dialog that was left open changes only what it was opened and edited for
 
   // The partner or the season that the rest were about has gone, so they have nothing to change.
   var expected = kept_plan(second)
-  if change == :move_season { expected.season.year = 2030 }
+  if change == :move_season { expected.choose_season(Season { year: 2030, half: :b }) }
   if change == :move_site { expected.site = Observatory.hanle.site() }
   first.click(button)
   expect kept_plan(first) == expected

@@ -39,7 +39,9 @@ action close_season(season: Season, next: Season) {
     return refusals.show_balance_too_large()
   }
 
-  if is_saved { toasts.show("The balances were carried into {next.name()}.", kind: :success) }
+  if is_saved {
+    toasts.show("The balances were carried into {next.name()}.", kind: :success)
+  }
 }
 
 pub view PastSeasons() {

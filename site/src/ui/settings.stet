@@ -36,12 +36,12 @@ view SettingsDialog(on.close) {
   fn save() {
     new_site = @site else return
     new_year = @year else return
-    var season = state.plan.season
+    var season = copy state.plan.season
     if new_year != @first_season.year { season.year = new_year }
     if @half != @first_season.half { season.half = @half }
     is_saved = state.change(plan => {
       if new_site != @first_site { plan.site = new_site }
-      if plan.past.is_empty() { plan.season = season }
+      plan.choose_season(season)
     })
 
     if is_saved { on.close() }
