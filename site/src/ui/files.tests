@@ -92,6 +92,18 @@ test "a file is refused if a night of a past season has two owners, or is missin
   expect_refused(saved.replace(date, moved), saved)
 }
 
+test "a file is refused if what a past season brought in doesn't add up, or can't be shown" {
+  saved = first_version.utf8_lossy()
+  damaged = each(
+    `"brought_forward":27.4,"due":1819.2,"spent":1964.4`,
+    `"brought_forward":-922337203685477580.8,"due":922337203685477580.7,"spent":117.7`,
+  )
+  expect_refused(
+    saved.replace(`"brought_forward":-22.6,"due":1869.2,"spent":1964.4`, damaged),
+    saved,
+  )
+}
+
 test "a file is refused if it would charge a season twice, or has them out of order" {
   var plan = small_plan()
   for _ in 0..2 { plan.close_season() }
