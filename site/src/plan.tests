@@ -131,3 +131,35 @@ test "with any balances, a change is made or refused, and the plan reads back" (
   expect statements(plan.schedule()).sum(statement => statement.balance) == 0
   expect json.try_decode<Plan>(json.encode(plan)) == plan
 }
+
+type Damage = brought_in(Balance) | owner(Text) | nights(i32)
+
+test "a past season isn't read with credits from nowhere, or nights that aren't anyone's" (
+  season: Season,
+  site: Site,
+  entrants: [Entrant; 2],
+  place: u8,
+  damage: Damage,
+) {
+  set_time_limit(120s)
+  var plan = plan_of(season, site, entrants, [])
+  plan.close_season()
+  closed = plan.past.last() else return
+  row = closed.statements[place % 2]
+  run = closed.runs[Int(place) % closed.runs.size]
+  (sound, damaged) = match damage {
+    :brought_in(extra) => (
+      json.encode(row),
+      json.encode(Statement {
+        ..row,
+        brought_forward: row.brought_forward + extra,
+        due: row.due - extra,
+      }),
+    )
+    :owner(extra) => (json.encode(run), json.encode(Run { ..run, owner: run.owner + extra }))
+    :nights(extra) => (json.encode(run), json.encode(Run { ..run, nights: run.nights + extra }))
+  }
+
+  opened = json.try_decode<Plan>(json.encode(plan).replace(sound, damaged))
+  expect (opened is not none) == (damaged == sound)
+}
