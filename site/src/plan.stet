@@ -11,6 +11,7 @@ import ./season { Season }
 import ./sky { Night, Site }
 import ./slot { Hold }
 import ./statement { Statement, are_statements_of, statements }
+import ./words
 
 pub type ClosedSeason {
   pub readonly season: Season,
@@ -20,10 +21,19 @@ pub type ClosedSeason {
 }
   // A saved season that breaks one of these isn't loaded.
   claim covers(@runs, @season.first_date(), @season.last_date())
+  // allow(slow-guard): A telescope has only a handful of partners.
+  claim every run in @runs {
+    run.nights == run.last.day_number() - run.first.day_number() + 1
+      and (run.owner == words.maintenance
+        or run.owner == words.nobody
+        or any statement in @statements { statement.name == run.owner })
+  }
+  claim @statements.sum(statement => statement.brought_forward) == 0
   claim @statements.sum(statement => statement.balance) == 0
   claim every position, statement in @statements {
     statement.position == position
       and statement.balance == statement.brought_forward + statement.due - statement.spent
+      and is_within_limit(statement.brought_forward)
       and is_within_limit(statement.balance)
   }
 

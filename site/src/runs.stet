@@ -37,6 +37,16 @@ pub fn runs_of(draft: Draft) -> List<Run> {
     covers(result, first.night.date, last.night.date)
   }
 
+  claim if has_no_gaps {
+    every run in result {
+      run.nights == run.last.day_number() - run.first.day_number() + 1
+    }
+  }
+
+  claim every run in result {
+    any slot in draft.slots { run.owner == words.owner(draft, slot.owner) }
+  }
+
   var runs = List<Run>()
   for at, slot in draft.slots {
     invariant if at == 0 { runs.is_empty() }

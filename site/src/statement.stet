@@ -43,6 +43,7 @@ pub spec fn are_statements_of(all: [Statement], draft: Draft) -> Bool {
 
 pub fn statements(draft: Draft) -> List<Statement> {
   // The balances that are shown add up to zero.
+  claim result.sum(statement => statement.brought_forward) == 0
   claim result.sum(statement => statement.balance) == 0
   claim are_statements_of(result, draft)
 
