@@ -6,7 +6,7 @@ import ./credits { Credits, Prices, is_cost_of }
 import ./draft { Draft }
 import ./partner { Partner, PartnerId, has_marked_unusable, is_within_limit }
 import ./roster { Roster }
-import ./runs { Run, covers, runs_of }
+import ./runs { Run, covers, has_true_owners, runs_of }
 import ./season { Season }
 import ./sky { Night, Site }
 import ./slot { Hold }
@@ -230,6 +230,7 @@ pub fn Plan.close_season(edit self) {
       and closed.season == old @season
       and closed.prices == @prices
       and are_statements_of(closed.statements, (old self).schedule())
+      and has_true_owners(closed.runs, (old self).schedule())
   } else {
     identical(self, old self)
   }

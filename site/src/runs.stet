@@ -5,6 +5,7 @@ import time { Date }
 import ./credits { Credits }
 import ./draft { Draft }
 import ./sky { Hours }
+import ./slot { Slot }
 import ./words
 
 // Nights in a row that have the same owner.
@@ -28,6 +29,23 @@ pub fn covers(runs: [Run], first: Date, last: Date) -> Bool {
   }
 }
 
+// Every night in a run belongs to the owner that the run names.
+pub spec fn has_true_owners(runs: [Run], draft: Draft) -> Bool {
+  every run in runs {
+    every slot in draft.slots { is_true_of(run, slot, draft) }
+  }
+}
+
+spec fn is_true_of(run: Run, slot: Slot, draft: Draft) -> Bool {
+  if run.first.day_number() <= slot.night.date.day_number() <= run.last.day_number() {
+    match slot.owner {
+      :partner(position) => draft.roster.partners.get(position)?.name == run.owner
+      :maintenance => run.owner == "Maintenance"
+      :nobody => run.owner == "Nobody"
+    }
+  }
+}
+
 pub fn runs_of(draft: Draft) -> List<Run> {
   spec has_no_gaps = every at in 1..draft.slots.size {
     draft.slots[at].night.date.day_number() == draft.slots[at - 1].night.date.day_number() + 1
@@ -47,11 +65,29 @@ pub fn runs_of(draft: Draft) -> List<Run> {
     any slot in draft.slots { run.owner == words.owner(draft, slot.owner) }
   }
 
+  claim if has_no_gaps { has_true_owners(result, draft) }
+
   var runs = List<Run>()
   for at, slot in draft.slots {
     invariant if at == 0 { runs.is_empty() }
     invariant if at > 0 and has_no_gaps {
       covers(runs, draft.slots[0].night.date, draft.slots[at - 1].night.date)
+    }
+
+    invariant if at > 0 {
+      runs.last()?.owner == words.owner(draft, draft.slots[at - 1].owner)
+    }
+
+    invariant if at > 0 and has_no_gaps {
+      latest = draft.slots[at - 1].night.date.day_number()
+      (every run in runs { run.last.day_number() <= latest })
+        and every earlier in 0..at { draft.slots[earlier].night.date.day_number() <= latest }
+    }
+
+    invariant if has_no_gaps {
+      every run in runs {
+        every earlier in 0..at { is_true_of(run, draft.slots[earlier], draft) }
+      }
     }
 
     date = slot.night.date
