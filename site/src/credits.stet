@@ -18,6 +18,10 @@ pub fn Prices.of(self, darkness: Darkness) -> Price {
 }
 
 pub fn Prices.set(edit self, darkness: Darkness, price: Price) {
+  claim @dark == if darkness == :dark { price } else { old @dark }
+  claim @half_lit == if darkness == :half_lit { price } else { old @half_lit }
+  claim @bright == if darkness == :bright { price } else { old @bright }
+
   match darkness {
     :dark => @dark = price
     :half_lit => @half_lit = price

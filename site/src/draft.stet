@@ -99,6 +99,11 @@ pub fn Draft.accounts(self) -> List<Account> {
 }
 
 pub fn Draft.nights_of(self, owner: Owner) -> List<Night> {
+  claim result.size == @slots.count(slot => slot.owner == owner)
+  claim every slot in @slots {
+    if slot.owner == owner { result.has(slot.night) }
+  }
+
   @slots.filter(slot => slot.owner == owner).map(slot => slot.night)
 }
 

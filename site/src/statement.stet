@@ -26,7 +26,20 @@ pub data Statement is fields.Fields {
 
 Statement is Json
 
-// Each partner has one statement, which has its own name and the credits in its own account.
+// The statement counts the nights that the partner at `position` has, and no others.
+spec fn counts_own_nights(statement: Statement, position: Size, draft: Draft) -> Bool {
+  nights = draft.nights_of(:partner(position))
+  statement.dark == nights.count(night => night.moon < 25)
+    and statement.half_lit == nights.count(night => 25 <= night.moon <= 75)
+    and statement.bright == nights.count(night => night.moon > 75)
+    and statement.hours == draft.slots.sum(slot => if slot.owner == :partner(position) {
+      slot.night.hours
+    } else {
+      0
+    })
+}
+
+// Each partner has one statement, which has its own name, nights and credits.
 pub spec fn are_statements_of(all: [Statement], draft: Draft) -> Bool {
   all.size == draft.roster.partners.size and every position, statement in all {
     partner = draft.roster.partners[position]
@@ -34,6 +47,7 @@ pub spec fn are_statements_of(all: [Statement], draft: Draft) -> Bool {
     statement.position == position
       and statement.name == partner.name
       and statement.tag == partner.tag
+      and counts_own_nights(statement, position, draft)
       and statement.brought_forward == partner.brought_forward
       and statement.due == account.due
       and statement.spent == account.spent
@@ -49,8 +63,17 @@ pub fn statements(draft: Draft) -> List<Statement> {
 
   var all = List<Statement>()
   for position, account in draft.accounts() {
+    invariant every done, statement in all { counts_own_nights(statement, done, draft) }
+
     partner = draft.roster.partners[position]
     nights = draft.nights_of(:partner(position))
+    prove nights.sum(night => night.hours)
+      == draft.slots.sum(slot => if slot.owner == :partner(position) {
+        slot.night.hours
+      } else {
+        0
+      })
+
     all.push(Statement {
       position,
       name: partner.name,
@@ -66,6 +89,8 @@ pub fn statements(draft: Draft) -> List<Statement> {
       spent: account.spent,
       balance: account.balance,
     })
+
+    prove counts_own_nights(all[position], position, draft)
   }
 
   all
