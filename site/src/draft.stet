@@ -195,6 +195,7 @@ pub fn Draft.take_turns(edit self, count: Size) {
 pub fn Draft.finish(edit self) {
   claim identical(@roster, old @roster) and only_fills(old @slots, @slots)
   claim @is_over()
+  claim terminates
 
-  while @take_turn() {}
+  while @take_turn() { decreases @slots.count(slot => slot.is_open()) }
 }

@@ -1,9 +1,12 @@
 // All that the scheduler has entered. The open season's schedule is worked out from this.
 import json { Json }
 import time { Date }
-import ./changes { is_arrival, is_carried_forward, is_debt, is_departure, is_update }
+import ./changes {
+  balance_after_debt, is_arrival, is_carried_forward, is_debt, is_departure, is_update,
+}
 import ./credits { Credits, Prices, is_cost_of }
 import ./draft { Draft }
+import ./naming { is_distinct, is_named }
 import ./partner { Partner, PartnerId, has_marked_unusable, is_within_limit }
 import ./roster { Roster }
 import ./runs { Run, covers, has_true_owners, runs_of }
@@ -75,6 +78,8 @@ pub fn Plan.choose_season(edit self, season: Season) {
 pub fn Plan.add_partner(edit self, partner: Partner) {
   claim identical(self, Plan { ..old self, roster: @roster })
   claim if succeeds { is_arrival(old @roster.partners, @roster.partners, partner) }
+  claim if fails { identical(self, old self) }
+  claim succeeds == (naming.problem_with(partner.name, partner.tag, old @roster.partners) is none)
 
   @roster.add(partner)
 }
@@ -82,6 +87,12 @@ pub fn Plan.add_partner(edit self, partner: Partner) {
 pub fn Plan.update_partner(edit self, partner: Partner) {
   claim identical(self, Plan { ..old self, roster: @roster })
   claim if succeeds { is_update(old @roster.partners, @roster.partners, partner) }
+  claim if fails {
+    identical(self, old self)
+      and (not is_named(partner.name, partner.tag) or any other in @roster.partners {
+        other.id != partner.id and not is_distinct(partner.name, partner.tag, other)
+      })
+  }
 
   @roster.update(partner)
 }
@@ -90,6 +101,14 @@ pub fn Plan.record_debt(edit self, debtor: PartnerId, creditor: PartnerId, amoun
   claim identical(self, Plan { ..old self, roster: @roster })
   claim if succeeds and (old @roster).has(debtor) and (old @roster).has(creditor) {
     is_debt(old @roster.partners, @roster.partners, debtor, creditor, amount)
+  } else {
+    identical(self, old self)
+  }
+
+  claim if fails {
+    any partner in @roster.partners {
+      not is_within_limit(balance_after_debt(partner, debtor, creditor, amount))
+    }
   }
 
   @roster.record_debt(debtor, creditor, amount)
@@ -100,6 +119,14 @@ pub fn Plan.remove_partner(edit self, id: PartnerId) {
   claim if fails { identical(self, old self) }
   claim if succeeds and (old @roster).position_of(id) is some(at) {
     is_departure(old @roster.partners, @roster.partners, at)
+  } else {
+    identical(@roster, old @roster)
+  }
+
+  claim if fails {
+    @roster.position_of(id) is some(at) and any partner in @roster.partners.without(at) {
+      not is_within_limit(partner.brought_forward + @roster.partners[at].brought_forward)
+    }
   }
 
   // Only the leaver's reservations go.
@@ -133,6 +160,7 @@ pub fn Plan.hold(edit self, nights: [Night], hold: Hold?) {
 }
 
 pub fn Plan.mark_dates(edit self, id: PartnerId, nights: [Night], is_unusable: Bool) {
+  claim succeeds
   claim identical(self, Plan { ..old self, roster: @roster })
   claim @roster.partners.size == old @roster.partners.size
   claim every i, before in old @roster.partners {
