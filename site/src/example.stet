@@ -15,7 +15,9 @@ pub fn example_plan(season: Season) -> Plan {
 
   // The mirror is recoated around a full moon in the middle of the season.
   nights = plan.nights()
-  full_moon = 70 + (nights[70..].find_where(night => night.moon >= 99) else 0)
+  wait =
+    nights[70..100].find_where(night => night.moon >= 99) else panic("30 nights have a full moon")
+  full_moon = 70 + wait
   plan.hold(nights[full_moon - 1..full_moon + 3], :maintenance)
   plan
 }
