@@ -3,8 +3,18 @@
 A web page that divides a telescope's half year among its partners. Everyone wants the moonless nights, so you set what they cost, and whichever partner is furthest behind its share picks next. It has no server, and keeps its plan in your browser. It's written in Stet, whose pages are experimental.
 
     stet run --watch    # serves it at http://127.0.0.1:8080, with Node 22.15 or later
-    stet test           # two of the tests need Chromium, and --scripts adds the one in test/
+    stet test           # some of the tests need Chromium, and --scripts adds the one in test/
     stet prove
+
+## Open questions
+
+The brief doesn't settle these, and each could hurt a partner. The figures are from the example, in 2027A.
+
+1. **Should a partner that's ahead have to take, and pay for, nights that nobody else can use?** It does. If the other four rule out bright time, the 10% partner gets all 55 bright nights and no dark one, and owes 504.6 credits, nearly two seasons of its share. It could pass, or have them free.
+2. **Should a need come before another partner's turn?** It's only a first choice, so 19 nights go to a partner that can merely use them while another needs them.
+3. **Should a schedule stay put once it's announced?** Any change shares out the whole season again, unless you reserve the nights. One more night of maintenance typically moves 8 nights, and at worst 56.
+4. **Should a debt keep its worth in hours when prices change?** It's kept in credits, so doubling every price halves what it buys.
+5. **Should the others take over a leaver's debt?** They do, by their shares, so it can leave without repaying. It could have to settle first.
 
 ## Using it
 
@@ -22,30 +32,37 @@ These are proved for every plan, for calls that return.
 
 | Rule | In site/src |
 |-|-|
-| Each night from the season's first date to its last has one owner: a partner, maintenance or nobody. In a past season, each night is in just one run. | plan.stet, runs.stet |
+| Each night from the season's first date to its last has one owner: a partner, maintenance or nobody. In a past season, each night is in just one run, which names its owner. | plan.stet, runs.stet |
 | A partner never has a night that it marked unusable, by date or by month and darkness, even if it was reserved for it. Nor does it have one with under an hour of darkness. It has every other night that was reserved for it. | draft.stet |
+| No season is closed twice, and a close leads to the very next half year. | plan.stet, season.stet |
 | The balances add up to exactly zero: after every pick, after they're carried forward, after a debt is recorded or a partner joins or leaves, and in each past season. | draft.stet, roster.stet, plan.stet |
-| The finished schedule, and each step of a replay, is just what the nights that you decided and then the picks made. At every one of those picks, no partner that could still pick was further behind, or as far behind and listed earlier. | draft.stet, turns.stet |
+| The finished schedule, and each step of a replay, is just what the nights that you decided and then the picks made. At every one of those picks, no partner that could still pick was further behind, or as far behind and listed earlier. The picking always ends. | draft.stet, turns.stet |
 | Each pick takes that partner's best open night, in the order that's given below. | choice.stet, turns.stet |
 | In the finished schedule, a night is left to nobody only if you kept it empty, it has under an hour of darkness, or every partner ruled it out. Maintenance has just the nights that were set aside for it. | plan.stet, draft.stet |
 | A night costs its hours times the plan's price for its darkness, to the nearest tenth of a credit. | credits.stet, plan.stet |
-| Each partner pays for its own nights and no others. Its balance is what it brought in, plus its share of all that was spent (to within a tenth), less what it spent. Its statement has those figures, and the next season begins with that balance. | draft.stet, statement.stet, plan.stet |
-| Marking dates, setting a wish, deciding a night by hand, and adding or editing a partner record what they're given, and change nothing else in the plan. | plan.stet, partner.stet, changes.stet |
+| Each partner pays for its own nights and no others. Its balance is what it brought in, plus its share of all that was spent (to within a tenth), less what it spent. Its statement has those figures, with its own nights and hours, and the next season begins with that balance. | draft.stet, statement.stet, plan.stet |
+| Marking dates, setting a wish or a price, deciding a night by hand, and adding or editing a partner record what they're given, and change nothing else in the plan. | plan.stet, partner.stet, credits.stet, changes.stet |
 | A debt moves just its amount, and a leaver's balance is divided by shares (to within a tenth). Neither they nor a season's close change anything else about those who stay, such as their shares, marks and reservations. | plan.stet, changes.stet |
+| A change is refused only for a blank or repeated name or tag, or for a balance's limit, and then leaves the plan as it was. The page has two more reasons, which are only tested: a lookalike name, and another tab's change. | plan.stet |
 | Each partner has its own name and tag, and neither is blank. A night is only reserved for a partner that's in the plan. | roster.stet, plan.stet |
 
 These are checked each time that a plan is read, from a file or from the browser, and one that breaks any is refused.
 
-- The balances that were brought in add up to zero, the names and tags are as above, and each reservation has its partner.
-- In each past season, the balances add up to zero, each follows from its row, and each night is in one run. Nothing checks that a past season was shared out fairly, or that one led to the next.
+- The balances that were brought in add up to zero, the names and tags are as above, each reservation has its partner, and the seasons are in order.
+- In each past season, the balances in and out add up to zero, and each follows from its row. Each night is in one run, which has its true count of nights and belongs to one of that season's partners, to maintenance or to nobody.
+- A file has no field that the page doesn't know.
+
+So what's proved of a past season holds if this page closed it. Nothing checks that one in a file was shared out fairly, that its runs match its statements, or that its balances led to the next season's. A plan doesn't keep the old wishes, debts and departures.
 
 The proofs stop at these, which are only tested.
 
-- A season's first and last dates, which season is next, the moon and the length of a night. The moon is checked against eclipses.
+- A season's first and last dates, the moon and the length of a night. The moon is checked against eclipses.
 - Who gets an odd tenth of a credit. Whole seasons are compared with a slow model in plan.tests.
 - That a replay's picks are the first of the finished schedule's.
-- A statement's share and its counts of nights and hours, and a run's owner and totals.
-- That nothing panics or runs forever, even with the largest balances, and that a saved plan reads back.
+- A statement's share, and a run's dark nights, hours and credits.
+- That a typed name or tag doesn't just look blank, or like another's.
+- That tabs don't erase each other's work. A browser has no lock, so one of two saves within a few milliseconds can still be lost.
+- That nothing panics, and nothing else runs forever, even with the largest balances, and that a saved plan reads back.
 - All that the page draws, saves and exports, and that its controls ask for the change that you meant.
 
 The proofs are about the source, and trust the compiler. One comparison is built wrongly for the browser, and slot.stet says how it's avoided. So ui/state.tests takes the page through three seasons of new prices, holds, marks, debts, arrivals and departures, and compares it with the rules after each change. A script in test/ also runs the rules' own tests as JavaScript.
@@ -54,14 +71,14 @@ The proofs are about the source, and trust the compiler. One comparison is built
 
 - Season A is February to July, and B is August to January.
 - A night lasts while the sun is 18° below the horizon. It's dark if under 25% of the moon is lit at midnight, and bright if over 75% is. Moonrise and weather are ignored, so don't plan an exposure by it.
-- Prices are by the hour, from 0.5 to 5 credits. Balances are carried in credits, and aren't revalued when prices change.
+- Prices are by the hour, from 0.5 to 5 credits.
 - Shares are relative. Nobody pays for maintenance or an empty night, so everyone loses it by their shares.
 - A partner picks a night that it needs, then one beside its own if it prefers runs, then the darkest, the longest and the earliest. Of two partners that are equally far behind, the first listed picks.
-- A partner that's ahead still takes, and pays for, nights that those behind can't use. It can mark them unusable to avoid that.
-- Any change shares out the whole season again. Reserve the nights that you've already promised.
-- Those who stay take over a leaver's balance, by their shares.
+- A partner can't be named Maintenance or Nobody, or given a name or tag that differs from another's only invisibly. A saved plan that has one still opens.
+- Tabs share one plan. If a tab has missed another's change, it catches up and asks you to try again.
+- Only Cancel or Escape abandons a form.
 - A balance that's brought into a season is at most 1,000,000,000 credits either way. A debt, a departure or a season's close that would pass that is refused, and changes nothing.
-- A damaged plan is refused whole, and isn't repaired.
+- A damaged plan is refused whole, and isn't repaired. If it's the one that the browser kept, the ⋯ menu saves it as a file.
 
 ## The code
 
