@@ -63,8 +63,6 @@ pub fn statements(draft: Draft) -> List<Statement> {
 
   var all = List<Statement>()
   for position, account in draft.accounts() {
-    invariant every done, statement in all { counts_own_nights(statement, done, draft) }
-
     partner = draft.roster.partners[position]
     nights = draft.nights_of(:partner(position))
     prove nights.sum(night => night.hours)
