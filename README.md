@@ -43,7 +43,7 @@ These are proved for every plan, for calls that return.
 | Each partner pays for its own nights and no others. Its balance is what it brought in, plus its share of all that was spent (to within a tenth), less what it spent. Its statement has those figures, with its own nights and hours, and the next season begins with that balance. | draft.stet, statement.stet, plan.stet |
 | Marking dates, setting a wish or a price, deciding a night by hand, and adding or editing a partner record what they're given, and change nothing else in the plan. | plan.stet, partner.stet, credits.stet, changes.stet |
 | A debt moves just its amount, and a leaver's balance is divided by shares (to within a tenth). Neither they nor a season's close change anything else about those who stay, such as their shares, marks and reservations. | plan.stet, changes.stet |
-| A change is refused only for a blank or repeated name or tag, or for a balance's limit, and then leaves the plan as it was. The page has two more reasons, which are only tested: a lookalike name, and another tab's change. | plan.stet |
+| An arrival, an edit, a departure, a debt or a close fails only for a blank or repeated name or tag, or for a balance's limit, and then leaves the plan as it was. The page has two more reasons, which are only tested: a lookalike name, and another tab's change. | plan.stet |
 | Each partner has its own name and tag, and neither is blank. A night is only reserved for a partner that's in the plan. | roster.stet, plan.stet |
 
 These are checked each time that a plan is read, from a file or from the browser, and one that breaks any is refused.
@@ -76,7 +76,7 @@ The proofs are about the source, and trust the compiler. One comparison is built
 - A partner picks a night that it needs, then one beside its own if it prefers runs, then the darkest, the longest and the earliest. Of two partners that are equally far behind, the first listed picks.
 - A partner can't be named Maintenance or Nobody, or given a name or tag that differs from another's only invisibly. A saved plan that has one still opens.
 - Tabs share one plan. If a tab has missed another's change, it catches up and asks you to try again.
-- Only Cancel or Escape abandons a form.
+- Cancel or Escape abandons a form, but a click beside it doesn't.
 - A balance that's brought into a season is at most 1,000,000,000 credits either way. A debt, a departure or a season's close that would pass that is refused, and changes nothing.
 - A damaged plan is refused whole, and isn't repaired. If it's the one that the browser kept, the ⋯ menu saves it as a file.
 
