@@ -6,16 +6,6 @@ A web page that divides a telescope's half year among its partners. Everyone wan
     stet test           # some of the tests need Chromium, and --scripts adds the one in test/
     stet prove
 
-## Open questions
-
-The brief doesn't settle these, and each could hurt a partner. The figures are from the example, in 2027A.
-
-1. **Should a partner that's ahead have to take, and pay for, nights that nobody else can use?** It does. If the other four rule out bright time, the 10% partner gets all 55 bright nights and no dark one, and owes 504.6 credits, nearly two seasons of its share. It could pass, or have them free.
-2. **Should a need come before another partner's turn?** It's only a first choice, so 19 nights go to a partner that can merely use them while another needs them.
-3. **Should a schedule stay put once it's announced?** Any change shares out the whole season again, unless you reserve the nights. One more night of maintenance typically moves 8 nights, and at worst 56.
-4. **Should a debt keep its worth in hours when prices change?** It's kept in credits, so doubling every price halves what it buys.
-5. **Should the others take over a leaver's debt?** They do, by their shares, so it can leave without repaying. It could have to settle first.
-
 ## Using it
 
 It opens on an example with five invented partners.
@@ -25,6 +15,16 @@ It opens on an example with five invented partners.
 - **Select a night** to see why it went where it did. You can give it to maintenance, to nobody or to a partner, or mark it unusable for one. The arrow keys move, and Shift or *Through* selects a run.
 - **Carry the balances** into the next season when you're done. *Record a debt* enters time that was already owed.
 - The top bar has the season and the site, Undo (Ctrl+Z), plan files, CSV and printing.
+
+## Passing on nights
+
+A partner's editor has a switch, *Passes on nights it doesn't need while it's ahead*. It's off for a new partner, in the example, and in plans that were saved before it existed.
+
+- A partner is ahead when its balance just before a pick is below zero, counting what it brought in and its reserved nights. Exactly zero isn't ahead.
+- While it's ahead, a partner with the switch on picks only nights that it needs. If none is open, the turn goes to the furthest behind of those who can pick. This is judged afresh at each pick.
+- A night that's reserved for it is still its own, and it pays for it.
+- The picking ends when nobody can pick. A night that's left, though some partner can use it and you didn't keep it empty, was *passed on*. It goes to nobody, and nobody pays for it.
+- The finished schedule says how many nights were passed on, and selecting one names who passed. Partway through a replay it's only "Not picked yet", since a partner may still come back for it.
 
 ## The rules that it keeps
 
@@ -74,11 +74,17 @@ The proofs are about the source, and trust the compiler. One comparison is built
 - Prices are by the hour, from 0.5 to 5 credits.
 - Shares are relative. Nobody pays for maintenance or an empty night, so everyone loses it by their shares.
 - A partner picks a night that it needs, then one beside its own if it prefers runs, then the darkest, the longest and the earliest. Of two partners that are equally far behind, the first listed picks.
+- A need is only a first choice, and never comes before another partner's turn.
+- Any change shares out the open season again, apart from the nights that you decided.
+- Balances stay in credits, and aren't revalued when prices change.
+- A leaver's balance goes to the others, by their shares.
 - A partner can't be named Maintenance or Nobody, or given a name or tag that differs from another's only invisibly. A saved plan that has one still opens.
 - Tabs share one plan. If a tab has missed another's change, it catches up and asks you to try again.
 - Cancel or Escape abandons a form, but a click beside it doesn't.
 - A balance that's brought into a season is at most 1,000,000,000 credits either way. A debt, a departure or a season's close that would pass that is refused, and changes nothing.
 - A damaged plan is refused whole, and isn't repaired. If it's the one that the browser kept, the ⋯ menu saves it as a file.
+
+The owner has accepted these limits: a damaged plan is refused whole, a file's past seasons aren't checked for fairness or for following one another, two saves within milliseconds may lose one, and moonrise is ignored.
 
 ## The code
 
