@@ -1,22 +1,25 @@
 // How a partner chooses a night when its turn comes.
-import ./partner { Partner, has_marked_unusable }
+import ./credits { Credits }
+import ./partner { Partner, has_marked_needed, has_marked_unusable }
 import ./sky { Hours }
 import ./slot { Owner, Slot }
 
-pub fn can_pick(partner: Partner, slot: Slot) -> Bool {
+// `balance` is the partner's, just before the pick.
+pub fn can_pick(partner: Partner, balance: Credits, slot: Slot) -> Bool {
   // The claims about turns rely on this, so here it is without its helpers.
   claim result
     == (slot.owner == :nobody
       and slot.hold != some(:empty)
       and slot.night.hours >= 1.0
-      and not has_marked_unusable(partner, slot.night))
+      and not has_marked_unusable(partner, slot.night)
+      and (not partner.passes_when_ahead or balance >= 0 or has_marked_needed(partner, slot.night)))
 
-  slot.is_open() and partner.can_use(slot.night)
+  slot.is_open() and partner.can_use(slot.night) and not partner.passes_on(slot.night, balance)
 }
 
-spec fn has_open_need(partner: Partner, slots: [Slot]) -> Bool {
+spec fn has_open_need(partner: Partner, balance: Credits, slots: [Slot]) -> Bool {
   any slot in slots {
-    can_pick(partner, slot) and partner.wish_for(slot.night) == :needed
+    can_pick(partner, balance, slot) and partner.wish_for(slot.night) == :needed
   }
 }
 
@@ -39,9 +42,15 @@ spec fn rank(
 }
 
 // The partner can pick the night at `at`, and can pick none that it would rather have.
-pub spec fn is_best_night(partner: Partner, position: Size, slots: [Slot], at: Size) -> Bool {
-  at < slots.size and can_pick(partner, slots[at]) and every other, slot in slots {
-    if can_pick(partner, slot) {
+pub spec fn is_best_night(
+  partner: Partner,
+  position: Size,
+  balance: Credits,
+  slots: [Slot],
+  at: Size,
+) -> Bool {
+  at < slots.size and can_pick(partner, balance, slots[at]) and every other, slot in slots {
+    if can_pick(partner, balance, slot) {
       rank(partner, position, slots, other) <= rank(partner, position, slots, at)
     }
   }
@@ -52,12 +61,12 @@ data Appeal { is_needed: Bool, extends_run: Bool, moon_unlit: Int, hours: Hours 
 Appeal is Ordered
 
 // Returns the place in `slots` of the night that the partner at `position` would most like.
-pub fn best_night(partner: Partner, position: Size, slots: [Slot]) -> Size? {
-  claim (result is none) == (every slot in slots { not can_pick(partner, slot) })
-  claim if result is some(at) { is_best_night(partner, position, slots, at) }
+pub fn best_night(partner: Partner, position: Size, balance: Credits, slots: [Slot]) -> Size? {
+  claim (result is none) == (every slot in slots { not can_pick(partner, balance, slot) })
+  claim if result is some(at) { is_best_night(partner, position, balance, slots, at) }
 
   // It never settles for a night that's only usable while one that it needs is open.
-  claim if result is some(at) and has_open_need(partner, slots) {
+  claim if result is some(at) and has_open_need(partner, balance, slots) {
     partner.wish_for(slots[at].night) == :needed
   }
 
@@ -69,19 +78,19 @@ pub fn best_night(partner: Partner, position: Size, slots: [Slot]) -> Size? {
 
     invariant if best is some((chosen, top)) {
       chosen < at
-        and can_pick(partner, slots[chosen])
+        and can_pick(partner, balance, slots[chosen])
         and rank(partner, position, slots, chosen)
           == (top.is_needed, top.extends_run, top.moon_unlit - 100, top.hours.units, -chosen)
     }
 
     invariant every earlier in 0..at {
-      if can_pick(partner, slots[earlier]) {
+      if can_pick(partner, balance, slots[earlier]) {
         best is some((chosen, _))
           and rank(partner, position, slots, earlier) <= rank(partner, position, slots, chosen)
       }
     }
 
-    if not can_pick(partner, slot) { continue }
+    if not can_pick(partner, balance, slot) { continue }
     appeal = Appeal {
       is_needed: partner.wish_for(slot.night) == :needed,
       extends_run: partner.prefers_runs and has_neighbor(position, slots, at),

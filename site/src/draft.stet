@@ -3,7 +3,7 @@ import time { Date }
 import ./choice { best_night, can_pick, is_best_night }
 import ./credits { Credits, Prices, is_cost_of }
 import ./ledger { Account, is_fair_part }
-import ./partner { has_marked_unusable }
+import ./partner { has_marked_needed, has_marked_unusable }
 import ./roster { Roster }
 import ./sky { Night }
 import ./slot { Hold, Owner, Slot }
@@ -51,6 +51,14 @@ pub type Draft {
   // The schedule is what the reservations and then the picks made, and every pick was a fair turn.
   claim is_fair_history(@roster.partners, @stages, @picks)
   claim @stages.last() == Stage { slots: @slots, spent: @spent }
+  // A partner that asked to pass never picks a night that it doesn't need while it's ahead.
+  claim every pick in @picks {
+    pick.position < @roster.partners.size
+      and pick.at < @slots.size
+      and if @roster.partners[pick.position].passes_when_ahead and pick.balance < 0 {
+        has_marked_needed(@roster.partners[pick.position], @slots[pick.at].night)
+      }
+  }
 
 // A draft in which nobody has picked yet.
 pub fn Draft.new(roster: Roster, nights: [Night], prices: Prices, holds: Map<Date, Hold>) -> Draft {
@@ -107,10 +115,11 @@ pub fn Draft.nights_of(self, owner: Owner) -> List<Night> {
   @slots.filter(slot => slot.owner == owner).map(slot => slot.night)
 }
 
-// Whether there's a night left that the partner at `position` can use.
+// Whether there's a night left that the partner at `position` can use, and wouldn't pass on now.
 pub fn Draft.is_still_picking(self, position: Size) -> Bool {
   partner = @roster.partners[position]
-  @slots.any(slot => can_pick(partner, slot))
+  balance = @accounts()[position].balance
+  @slots.any(slot => can_pick(partner, balance, slot))
 }
 
 pub spec fn Draft.is_over(self) -> Bool {
@@ -135,7 +144,13 @@ pub fn Draft.next_pick(self) -> Pick? {
     invariant if next is some(pick) {
       pick.position < position
         and pick.balance == accounts[pick.position].balance
-        and is_best_night(@roster.partners[pick.position], pick.position, @slots, pick.at)
+        and is_best_night(
+          @roster.partners[pick.position],
+          pick.position,
+          pick.balance,
+          @slots,
+          pick.at,
+        )
     }
 
     invariant every earlier in 0..position {
@@ -147,7 +162,7 @@ pub fn Draft.next_pick(self) -> Pick? {
     }
 
     if next is some(pick) and account.balance <= pick.balance { continue }
-    at = best_night(@roster.partners[position], position, @slots) else continue
+    at = best_night(@roster.partners[position], position, account.balance, @slots) else continue
     next = Pick { position, at, balance: account.balance }
   }
 

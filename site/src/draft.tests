@@ -1,4 +1,5 @@
 import ./fixtures { march, member, night, roster_of }
+import ./partner { Partner }
 import ./sky { Darkness }
 
 // Each night is ten hours long, so at the usual prices a dark one costs 20 and a bright one 10.
@@ -76,6 +77,19 @@ test "a reservation can't give a partner a night that it marked unusable" {
 
 test "a night that's reserved for a stranger is left to be picked" {
   expect owners(finished(equals(), [:dark], holds: [(1, Hold.reserved(9))])) == "A"
+}
+
+test "a debt or a reservation can put a partner ahead, so that it passes on its first turn" {
+  var choosy = member(2, 1)
+  choosy.wishes.set(3, :bright, :unusable)
+  var roster = roster_of([Partner { ..member(1, 1), passes_when_ahead: true }, choosy])
+  classes = [Darkness.bright; 3]
+  expect owners(finished(roster, classes)) == "A.."
+  expect owners(finished(roster, classes, holds: [(3, Hold.reserved(1))])) == "..A"
+  roster.record_debt(1, 2, 0.1)
+  expect owners(finished(roster, classes)) == "..."
+  reserved = finished(roster, classes, holds: [(3, Hold.reserved(1))])
+  expect owners(reserved) == "..A" and balances(reserved) == [-5.1, 5.1]
 }
 
 test "a draft can have no partners, or no nights" {

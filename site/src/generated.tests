@@ -9,7 +9,14 @@ import ./sky { Darkness, Degrees, Site }
 
 pub type Day = Int where 0 <= it <= 180
 pub type SomeId = Int where 1 <= it <= 3
-pub data Entrant { share: Share, wishes: Wishes, away: List<Day>, prefers_runs: Bool }
+
+pub data Entrant {
+  share: Share,
+  wishes: Wishes,
+  away: List<Day>,
+  prefers_runs: Bool,
+  passes_when_ahead: Bool,
+}
 
 pub type Change =
   | maintain(Day)
@@ -25,6 +32,7 @@ pub fn plan_of(season: Season, site: Site, entrants: [Entrant], changes: [Change
     wishes: entrants[i].wishes,
     unusable_dates: Set.of(entrants[i].away.map(day => dates[day])),
     prefers_runs: entrants[i].prefers_runs,
+    passes_when_ahead: entrants[i].passes_when_ahead,
   })
 
   var plan = Plan(season, site, roster_of(partners))
@@ -58,6 +66,7 @@ pub fn random_plan(seed: Int) -> Plan {
       wishes,
       away,
       prefers_runs: tens != 2,
+      passes_when_ahead: tens == seed,
     })
   }
 

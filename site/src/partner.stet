@@ -46,6 +46,7 @@ pub data Partner is Json {
   unusable_dates: Set<Date> = Set(),
   prefers_runs: Bool = true,     // Visitors want their nights next to each other.
   brought_forward: Balance = 0,  // This is positive if the others owe it time.
+  passes_when_ahead: Bool = false,
 }
 
 // They have the same id, name, share, marks and all the rest.
@@ -62,6 +63,16 @@ pub fn Partner.wish_for(self, night: Night) -> Wish {
 pub spec fn has_marked_unusable(partner: Partner, night: Night) -> Bool {
   partner.unusable_dates.has(night.date)
     or partner.wishes.get(night.date.month, night.darkness()) == :unusable
+}
+
+pub spec fn has_marked_needed(partner: Partner, night: Night) -> Bool {
+  partner.wishes.get(night.date.month, night.darkness()) == :needed
+    and not partner.unusable_dates.has(night.date)
+}
+
+// Whether the partner would turn the night down, when it has this balance.
+pub fn Partner.passes_on(self, night: Night, balance: Credits) -> Bool {
+  @passes_when_ahead and balance < 0 and @wish_for(night) != :needed
 }
 
 pub fn Partner.can_use(self, night: Night) -> Bool {

@@ -7,7 +7,7 @@ import ./changes {
 import ./credits { Credits, Prices, is_cost_of }
 import ./draft { Draft }
 import ./naming { is_distinct, is_named }
-import ./partner { Partner, PartnerId, has_marked_unusable, is_within_limit }
+import ./partner { Partner, PartnerId, has_marked_needed, has_marked_unusable, is_within_limit }
 import ./roster { Roster }
 import ./runs { Run, covers, has_true_owners, runs_of }
 import ./season { Season }
@@ -235,10 +235,16 @@ pub fn Plan.draft_after(self, picks: Size) -> Draft {
 pub fn Plan.schedule(self) -> Draft {
   claim @is_source_of(result)
 
-  // The telescope never stands idle on a night that someone could use, unless it was told to.
+  // The telescope never stands idle on a night that someone could use, unless it was told to, or
+  // all who could use it asked to pass, end the season ahead and don't need it.
   claim every slot in result.slots {
     if slot.owner == :nobody and slot.hold != some(:empty) and slot.night.hours >= 1.0 {
-      every partner in @roster.partners { has_marked_unusable(partner, slot.night) }
+      every position, partner in @roster.partners {
+        has_marked_unusable(partner, slot.night)
+          or (partner.passes_when_ahead
+            and result.accounts()[position].balance < 0
+            and not has_marked_needed(partner, slot.night))
+      }
     }
   }
 

@@ -46,6 +46,7 @@ fn model_pick(plan: Plan, nights: [Night], owners: [Owner]) -> (Size, Size)? {
     for position, partner in plan.roster.partners {
       wish = model_wish(partner, night)
       if wish == :unusable { continue }
+      if partner.passes_when_ahead and balances[position] < 0 and wish == :usable { continue }
       around = owners[max(at - 1, 0)..min(at + 2, owners.size)]
       is_run = partner.prefers_runs and around.has(:partner(position))
       rank =

@@ -26,10 +26,10 @@ pub spec fn is_fair_turn(partners: [Partner], slots: [Slot], spent: [Credits], p
   accounts.size == partners.size
     and pick.position < partners.size
     and pick.balance == accounts[pick.position].balance
-    and is_best_night(partners[pick.position], pick.position, slots, pick.at)
+    and is_best_night(partners[pick.position], pick.position, pick.balance, slots, pick.at)
     and every position, partner in partners {
-      if slots.any(slot => can_pick(partner, slot)) {
-        balance = accounts[position].balance
+      balance = accounts[position].balance
+      if slots.any(slot => can_pick(partner, balance, slot)) {
         balance < pick.balance or (balance == pick.balance and position >= pick.position)
       }
     }

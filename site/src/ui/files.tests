@@ -53,7 +53,12 @@ test "a file that the first version saved opens, and nothing in it is lost" {
   open(tab, saved)
   tab.click("Replace")
   choose(tab, "Save the plan as a file")
-  expect tab.downloads()[0].text() == saved
+
+  // Each partner gains the switch for passing, which is off.
+  expect tab.downloads()[0].text()
+    == saved
+      .replace(`"brought_forward":-117.8}`, `"brought_forward":-117.8,"passes_when_ahead":false}`)
+      .replace(`"brought_forward":117.8}`, `"brought_forward":117.8,"passes_when_ahead":false}`)
 }
 
 // Neither the rules nor the page's build of them will read `damaged`, though both read `sound`.
