@@ -2,6 +2,7 @@ import csv
 import json
 import test_tabs { BrowserTab, css, open_tab }
 import ../fixtures { night }
+import ../passing_cases { bright_left_to_val }
 import ../plan { Plan }
 import ./pages { balances, open_plan, small_plan }
 
@@ -45,6 +46,16 @@ test "a saved plan opens again, unless its balances don't add up" {
   open(tab, saved)
   tab.click("Replace")
   expect balances(tab) == "+10.0 −10.0"
+}
+
+test "a partner that passes still does when its plan is opened from a file" {
+  tab = open_plan(bright_left_to_val(true))
+  choose(tab, "Save the plan as a file")
+  choose(tab, "Start again from the example")
+  tab.click("Replace")
+  open(tab, tab.downloads()[0].text())
+  tab.click("Replace")
+  expect balances(tab) == "+6.7 −0.1 +4.1 −2.9 −7.8"
 }
 
 test "a file that the first version saved opens, and nothing in it is lost" {

@@ -10,6 +10,7 @@ import ../season { Season }
 import ../sky { Site }
 
 pub const spring = Season { year: 2027, half: :a }
+pub const pass_switch = "Passes on nights it doesn't need while it's ahead"
 
 pub fn open_plan(plan: Plan) -> BrowserTab {
   tab = open_tab("/")

@@ -101,6 +101,10 @@ pub view PartnerEditor(original: Partner, is_new: Bool, on.close) {
         <input type="checkbox" role="switch" checked={edit @edited.prefers_runs}/>
         "Prefers nights in a row, for visitors"
       </label>
+      <label>
+        <input type="checkbox" role="switch" checked={edit @edited.passes_when_ahead}/>
+        "Passes on nights it doesn't need while it's ahead"
+      </label>
       if @has_tried_to_save and @problem is some(problem) {
         <p class="alert danger" role="alert">{problem}</p>
       }

@@ -13,11 +13,11 @@ import ../sky { Night }
 import ../spreadsheet
 import ../statement { Statement, statements }
 import ../words
-import ./pages { cell, kept_plan, open_plan, small_plan, statement_rows, tags_of }
+import ./pages { cell, kept_plan, open_plan, pass_switch, small_plan, statement_rows, tags_of }
 
 with test_tabs
 
-type Step = reprice | hold | reserve | mark | owe | reshare | join | leave
+type Step = reprice | hold | reserve | mark | owe | reshare | switch | join | leave
 
 // Selects a run of nights. They're all early in the season, so that steps often overlap.
 fn select_nights(tab: BrowserTab, model: Plan, first: Int) -> List<Night> {
@@ -73,6 +73,10 @@ fn take_step(tab: BrowserTab, edit model: Plan, step: Step, seed: Int) {
       tab.type("Shares", "{share}")
       tab.click("Save")
       model.update_partner(Partner { ..partner, share })
+    }
+    :switch => {
+      for button in ["Edit {partner.name}", pass_switch, "Save"] { tab.click(button) }
+      model.update_partner(Partner { ..partner, passes_when_ahead: not partner.passes_when_ahead })
     }
     :join => {
       color = naming.least_used_color(model.roster.partners)
