@@ -1,13 +1,15 @@
 // Says why a night went where it did.
 import ./draft { Draft, Pick }
+import ./passing
 import ./slot { Slot }
+import ./words
 
 pub fn outcome(draft: Draft, at: Size) -> Text {
   slot = draft.slots[at]
   preface = lapsed_reservation(draft, slot) else ""
   match slot.owner {
     :maintenance => "Set aside for maintenance."
-    :nobody => preface + idle_reason(draft, slot)
+    :nobody => preface + idle_reason(draft, at)
     :partner(position) => {
       name = draft.roster.partners[position].name
       turn = draft.picks.find_where(pick => pick.at == at) else return "Reserved for {name}."
@@ -29,9 +31,13 @@ fn lapsed_reservation(draft: Draft, slot: Slot) -> Text? {
   "{partner.name} can't use it, so its reservation is passed over. "
 }
 
-fn idle_reason(draft: Draft, slot: Slot) -> Text {
+fn idle_reason(draft: Draft, at: Size) -> Text {
+  slot = draft.slots[at]
   if slot.hold is some(:empty) { return "Kept empty by the scheduler." }
   if not slot.night.is_long_enough() { return "The sky is dark for less than an hour." }
+  names = passing.passers(draft, at).map(partner => partner.name)
+  if names.size == 1 { return "{names[0]} passed, since it's ahead and doesn't need it." }
+  if names.size > 1 { return "{words.listed(names)} passed, since they're ahead and don't need it." }
   if draft.roster.partners.any(partner => partner.can_use(slot.night)) { return "Not picked yet." }
   "No partner can use it."
 }

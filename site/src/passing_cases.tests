@@ -5,6 +5,7 @@ import ./example { example_plan }
 import ./fixtures { roster_of }
 import ./observatory { Observatory }
 import ./partner { Partner, Wish, Wishes }
+import ./passing { count_passed_on }
 import ./plan { Plan }
 import ./season { Season }
 import ./statement { statements }
@@ -50,17 +51,22 @@ fn tally(plan: Plan, position: Size) -> (Int, Int, Int) {
   (row.dark, row.half_lit, row.bright)
 }
 
-fn idle_nights(plan: Plan) -> Int { plan.schedule().nights_of(:nobody).size }
+// In these plans, every night that goes to nobody was passed on.
+fn passed_on(plan: Plan) -> Int {
+  schedule = plan.schedule()
+  expect count_passed_on(schedule) == schedule.nights_of(:nobody).size
+  count_passed_on(schedule)
+}
 
 test "with no switch on, a partner takes all the nights that only it can use" {
   plan = bright_left_to_val(false)
-  expect tally(plan, 4) == (0, 16, 55) and idle_nights(plan) == 0
+  expect tally(plan, 4) == (0, 16, 55) and passed_on(plan) == 0
   expect balances(plan) == [183.3, 143.4, 114.6, 63.3, -504.6]
 }
 
 test "with its switch on, it passes on them, and nobody pays" {
   plan = bright_left_to_val(true)
-  expect tally(plan, 4) == (0, 16, 0) and idle_nights(plan) == 55
+  expect tally(plan, 4) == (0, 16, 0) and passed_on(plan) == 55
   expect balances(plan) == [6.7, -0.1, 4.1, -2.9, -7.8]
   expect plan.schedule().nights_of(:nobody)[0].date == Date { year: 2027, month: 2, day: 16 }
 }
@@ -70,7 +76,7 @@ test "the switch is still on in the next season" {
   plan.close_season()
   expect plan.roster.partners.map(partner => partner.passes_when_ahead)
     == [false, false, false, false, true]
-  expect tally(plan, 4) == (0, 16, 1) and idle_nights(plan) == 58
+  expect tally(plan, 4) == (0, 16, 1) and passed_on(plan) == 58
   expect balances(plan) == [-0.2, 2.9, 1.5, 1.2, -5.4]
 }
 
@@ -79,13 +85,13 @@ test "a partner that passes keeps a reserved night, and pays for it" {
   reserved = plan.nights().filter(night => night.date == Date { year: 2027, month: 2, day: 20 })
   plan.hold(reserved, :reserved(plan.roster.partners[4].id))
   expect plan.schedule().nights_of(:partner(4)).has(reserved[0])
-  expect tally(plan, 4) == (0, 15, 1) and idle_nights(plan) == 54
+  expect tally(plan, 4) == (0, 15, 1) and passed_on(plan) == 54
   expect balances(plan) == [-4.7, 2.0, 5.8, -1.9, -1.2]
 }
 
 test "a partner never passes on nights that it needs" {
   plan = example_with(["MER", "COR", "VAL"], if each(false, true) { ["EXO"] } else { [] })
-  expect tally(plan, 2).2 == 55 and idle_nights(plan) == 0
+  expect tally(plan, 2).2 == 55 and passed_on(plan) == 0
   expect balances(plan) == [14.9, 14.3, -33.2, 4.3, -0.3]
 }
 
@@ -100,14 +106,14 @@ test "a partner picks while it's level, and passes from then on if nobody else s
   schedule = plan.schedule()
   expect schedule.nights_of(:partner(0)).map(night => night.date)
     == [Date { year: 2027, month: 6, day: 4 }]
-  expect schedule.spent == [21.8, 0] and idle_nights(plan) == 180
+  expect schedule.spent == [21.8, 0] and passed_on(plan) == 180
   expect balances(plan) == [-10.9, 10.9]
 }
 
 test "a partner picks again each time that another's spending brings it back" {
   partners = [uniform("A", :usable, passes: true), uniform("B", :usable), uniform("C", :unusable)]
   plan = plan_for(partners.map(partner => Partner { ..partner, prefers_runs: false }))
-  expect tally(plan, 0) == (21, 20, 19) and idle_nights(plan) == 0
+  expect tally(plan, 0) == (21, 20, 19) and passed_on(plan) == 0
   expect plan.schedule().nights_of(:partner(1)).size == 121
   expect balances(plan) == [-0.2, -877.8, 878.0]
 }

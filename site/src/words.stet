@@ -44,6 +44,11 @@ pub fn signed(amount: Credits) -> Text {
   if amount > 0 { "+{amount}" } else if amount < 0 { "−{amount.abs()}" } else { "0.0" }
 }
 
+pub fn listed(names: [Text]) -> Text {
+  if names.size < 2 { return names.join("") }
+  "{names[..names.size - 1].join(", ")} and {names[names.size - 1]}"
+}
+
 pub fn owner(draft: Draft, whose: Owner) -> Text {
   match whose {
     :partner(position) => draft.roster.partners[position].name
@@ -54,4 +59,5 @@ pub fn owner(draft: Draft, whose: Owner) -> Text {
 
 expect day(Date { year: 2027, month: 2, day: 7 }) == "Sun 7 Feb"
 expect months_of(Season { year: 2027, half: :b }) == "August 2027 to January 2028"
+expect listed(["A"]) == "A" and listed(["A", "B", "C"]) == "A, B and C"
 expect place(Site { latitude: -0.5, longitude: 12 }) == "0.50° S, 12.00° E"

@@ -1,5 +1,6 @@
 .calendar { container-type: inline-size; }
 .totals { margin-top: 0.1rem; color: var(--muted-foreground); }
+.passed-on { color: var(--foreground); font-weight: 700; }
 
 .legend { display: flex; flex-wrap: wrap; gap: 0.35rem; margin: 0; padding: 0; list-style: none; }
 

@@ -1,5 +1,6 @@
 // The season as a lunar calendar, with a row for each month. On a phone, each month folds into
 // weeks.
+import ../passing
 import ../sky { Darkness }
 import ../slot { Slot }
 import ../words
@@ -15,6 +16,7 @@ pub view Calendar() {
       <hgroup>
         <h2>{words.months_of(state.plan.season)}</h2>
         <Totals slots={state.schedule.slots}/>
+        <PassedOn/>
       </hgroup>
       <Legend/>
     </header>
@@ -35,6 +37,14 @@ view Totals(slots: [Slot]) {
   <p class="totals">
     "{slots.size} nights: {shared} to partners, {maintained} to maintenance, {idle} to nobody"
   </p>
+}
+
+view PassedOn() {
+  count = passing.count_passed_on(state.schedule)
+
+  if count > 0 {
+    <p class="passed-on">"{count.with_noun("night was", "nights were")} passed on."</p>
+  }
 }
 
 view Legend() {

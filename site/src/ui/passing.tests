@@ -2,8 +2,11 @@
 import csv
 import json
 import test_tabs { BrowserTab, css }
-import ../passing_cases { bright_left_to_val }
-import ./pages { balances, open_example, open_plan, pass_switch }
+import ../fixtures { night }
+import ../partner { Partner }
+import ../passing_cases { bright_left_to_val, plan_for, uniform }
+import ../plan { Plan }
+import ./pages { balances, open_example, open_plan, outcome_of, pass_switch, six_tags, small_plan }
 
 with test_tabs
 
@@ -63,4 +66,71 @@ test "What if follows the switch at every price" {
   // The current price's point comes from the schedule, and the others from samples.
   tab.type("Dark price", "4")
   expect tab.attribute(css(".all_nights .series:last-of-type polyline"), "points") == line
+}
+
+fn passed_on(tab: BrowserTab) -> List<Text> { tab.texts(css(".passed-on")) }
+
+test "the schedule counts the nights that were passed on, and each names who passed" {
+  tab = open_plan(bright_left_to_val(false))
+  expect passed_on(tab).is_empty()
+  for button in ["Edit Valle Alto College", pass_switch, "Save"] { tab.click(button) }
+  expect passed_on(tab) == ["55 nights were passed on."]
+  tab.click(css("#night-2027-02-16"))
+  expect tab.is_visible("Valle Alto College passed, since it's ahead and doesn't need it.")
+  tab.click("Undo")
+  expect passed_on(tab).is_empty()
+}
+
+// Partner 2 takes the two dark nights and the half-lit one, and passes on the three bright ones.
+// Partner 1 can use no night.
+fn small_plan_with_passes() -> Plan {
+  var plan = small_plan()
+  plan.mark_dates(1, plan.nights(), true)
+  var partner = Partner { ..plan.roster.partners[1], passes_when_ahead: true }
+  partner.wishes.set(3, :dark, :needed)
+  partner.wishes.set(3, :half_lit, :needed)
+  plan.update_partner(partner)
+  plan
+}
+
+test "a night that's kept empty or that nobody can use wasn't passed on, but a lapsed reservation was" {
+  var plan = small_plan_with_passes()
+  plan.hold([night(21, :bright)], :empty)
+  plan.hold([night(22, :bright)], :maintenance)
+  plan.hold([night(23, :bright)], :reserved(1))
+  tab = open_plan(plan)
+  expect passed_on(tab) == ["1 night was passed on."]
+  expect outcome_of(tab, 9) == "No partner can use it."
+  expect outcome_of(tab, 21) == "Kept empty by the scheduler."
+  expect outcome_of(tab, 23)
+    == "Partner 1 can't use it, so its reservation is passed over. "
+      + "Partner 2 passed, since it's ahead and doesn't need it."
+}
+
+test "a night names everyone who passed on it, and nobody who can't use it" {
+  partners = [
+    uniform("A", :usable, passes: true),
+    uniform("B", :unusable, passes: true),
+    uniform("C", :usable, passes: true),
+  ]
+  expect outcome_of(open_plan(plan_for(partners)), 22)
+    == "A and C passed, since they're ahead and don't need it."
+}
+
+test "no night has been passed on until a replay ends" {
+  tab = open_plan(small_plan_with_passes())
+  tab.type("Picks made", "2")
+  expect six_tags(tab) == "P2 P2 – – – –"
+  expect outcome_of(tab, 21) == "Not picked yet." and passed_on(tab).is_empty()
+  tab.click("Skip to the end")
+  expect six_tags(tab) == "P2 P2 P2 – – –"
+  expect outcome_of(tab, 21) == "Partner 2 passed, since it's ahead and doesn't need it."
+  expect passed_on(tab) == ["3 nights were passed on."]
+}
+
+test "paper has the count too" {
+  set_time_limit(120s)
+  tab = open_plan(small_plan_with_passes())
+  tab.set_printing(true)
+  expect tab.is_visible("3 nights were passed on.")
 }
