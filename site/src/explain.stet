@@ -1,5 +1,5 @@
 // Says why a night went where it did.
-import ./draft { Draft, Pick }
+import ./draft { Draft }
 import ./passing
 import ./slot { Slot }
 import ./words
@@ -13,15 +13,18 @@ pub fn outcome(draft: Draft, at: Size) -> Text {
     :partner(position) => {
       name = draft.roster.partners[position].name
       turn = draft.picks.find_where(pick => pick.at == at) else return "Reserved for {name}."
-      "{preface}{name} took it with pick {turn + 1}, when it was {standing(draft.picks[turn])}."
+      "{preface}{name} took it with pick {turn + 1}, when it was {standing(draft, turn)}."
     }
   }
 }
 
-pub fn standing(pick: Pick) -> Text {
+pub fn standing(draft: Draft, turn: Size) -> Text {
+  pick = draft.picks[turn]
   if pick.balance > 0 { return "{pick.balance} credits behind its share" }
   if pick.balance == 0 { return "level with its share" }
-  "{pick.balance.abs()} credits ahead, since those behind had no usable nights left"
+  names = passing.passers_of_turn(draft, turn).map(partner => partner.name)
+  others = if names.is_empty() { "those behind" } else { "{words.listed(names)} passed and the others behind it" }
+  "{pick.balance.abs()} credits ahead, since {others} had no usable nights left"
 }
 
 fn lapsed_reservation(draft: Draft, slot: Slot) -> Text? {

@@ -4,15 +4,23 @@ pub view Help() {
     <details name="help">
       <summary>"Who picks next?"</summary>
       <p>
-        "Each partner is due its share of the credits spent so far. The one that's furthest behind picks, unless it can't use any night that's left. "
+        "Each partner is due its share of the credits spent so far. The one that's furthest behind picks, unless it can't use any night that's left, or passes. "
         "It takes a night that it needs if it can, then one beside its own, then the darkest."
+      </p>
+    </details>
+    <details name="help">
+      <summary>"When does a partner pass?"</summary>
+      <p>
+        "If you turn on passing in its editor, it picks only nights that it needs while it's ahead, which is when its balance is below zero. "
+        "That's judged at each pick, and its reserved nights are still its own. "
+        "The picking ends when nobody can pick, and the nights that are left go to nobody."
       </p>
     </details>
     <details name="help">
       <summary>"What's carried forward?"</summary>
       <p>
         "A balance is what a partner brought in, plus what it's due, less what it spent. "
-        "Nobody pays for maintenance or for an empty night."
+        "Nobody pays for maintenance, for an empty night or for one that was passed on."
       </p>
     </details>
     <details name="help">

@@ -134,3 +134,20 @@ test "paper has the count too" {
   tab.set_printing(true)
   expect tab.is_visible("3 nights were passed on.")
 }
+
+// The shares are equal, and Partner 3 can use no night. Partner 1 takes the 7th and Partner 2 the
+// 8th, which leaves each 6.4 ahead. The next turn would be Partner 1's, since it's listed first.
+test "a pick's reason names a partner that passed the turn, on the night and in the replay" {
+  var plan = small_plan()
+  plan.update_partner(Partner { ..plan.roster.partners[0], share: 1, passes_when_ahead: true })
+  plan.add_partner(uniform("Partner 3", :unusable))
+  tab = open_plan(plan)
+  reason =
+    "6.4 credits ahead, since Partner 1 passed and the others behind it had no usable nights left"
+  expect outcome_of(tab, 14) == "Partner 2 took it with pick 3, when it was {reason}."
+  tab.type("Picks made", "2")
+  expect tab.is_visible("Pick 3: Partner 2 is {reason}, and takes Sun 14 Mar.")
+  for button in ["Edit Partner 1", pass_switch, "Save"] { tab.click(button) }
+  expect outcome_of(tab, 14)
+    == "Partner 1 took it with pick 3, when it was 6.4 credits ahead, since those behind had no usable nights left."
+}

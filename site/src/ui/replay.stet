@@ -50,7 +50,7 @@ pub view Replay() {
     />
     <p class="commentary" class.muted={not state.is_replaying}>
       if @next_pick is some(pick) and @next_date is some(date) {
-        "Pick {made + 1}: {state.partners[pick.position].name} is {explain.standing(pick)}, and takes {words.day(date)}."
+        "Pick {made + 1}: {state.partners[pick.position].name} is {explain.standing(state.finished, made)}, and takes {words.day(date)}."
       } else {
         "Select a night to see why it went where it did, or to change it."
       }

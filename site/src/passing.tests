@@ -1,0 +1,36 @@
+import ./generated { Change, Entrant, plan_of }
+import ./season { Season }
+import ./sky { Site }
+
+test "a turn's passers are those who would have picked first with their switches off" (
+  season: Season,
+  site: Site,
+  entrants: [Entrant; 4],
+  changes: List<Change>,
+  from_end: u8,
+) {
+  set_time_limit(120s)
+  plan = plan_of(season, site, entrants, changes)
+  schedule = plan.schedule()
+  if schedule.picks.is_empty() { return }
+
+  // Partners pass late in the picking, so the turns are counted from its end.
+  turn = schedule.picks.size - 1 - Int(from_end) % schedule.picks.size
+  before = plan.draft_after(turn)
+  accounts = before.accounts()
+  queue = List
+    .filled_by(accounts.size, position => position)
+    .sorted_by(position => -accounts[position].balance.units)
+  var expected = List<Partner>()
+  for position in queue {
+    if position == schedule.picks[turn].position { break }
+    partner = plan.roster.partners[position]
+    open = before.slots.filter(slot => slot.is_open() and partner.can_use(slot.night))
+    if open.is_empty() { continue }
+    expect partner.passes_when_ahead and accounts[position].balance < 0
+    expect open.all(slot => partner.wish_for(slot.night) == :usable)
+    expected.push(partner)
+  }
+
+  expect passers_of_turn(schedule, turn) == expected.sorted_by(partner => partner.id)
+}
