@@ -3,7 +3,7 @@ import time { Date }
 import ./choice { best_night, can_pick, is_best_night }
 import ./credits { Credits, Prices, is_cost_of }
 import ./ledger { Account, is_fair_part }
-import ./partner { has_marked_needed, has_marked_unusable }
+import ./partner { Partner, has_marked_needed, has_marked_unusable }
 import ./roster { Roster }
 import ./sky { Night }
 import ./slot { Hold, Owner, Slot }
@@ -115,15 +115,16 @@ pub fn Draft.nights_of(self, owner: Owner) -> List<Night> {
   @slots.filter(slot => slot.owner == owner).map(slot => slot.night)
 }
 
-// Whether there's a night left that the partner at `position` can use, and wouldn't pass on now.
-pub fn Draft.is_still_picking(self, position: Size) -> Bool {
-  partner = @roster.partners[position]
-  balance = @accounts()[position].balance
+// Whether there's a night left that the partner can use, and wouldn't pass on with this balance.
+spec fn Draft.is_still_picking(self, partner: Partner, balance: Credits) -> Bool {
   @slots.any(slot => can_pick(partner, balance, slot))
 }
 
 pub spec fn Draft.is_over(self) -> Bool {
-  every position in 0..@roster.partners.size { not @is_still_picking(position) }
+  accounts = @accounts()
+  accounts.size == @roster.partners.size and every position, partner in @roster.partners {
+    not @is_still_picking(partner, accounts[position].balance)
+  }
 }
 
 // Of two partners that are equally far behind, the one that's listed first goes first.
@@ -134,7 +135,9 @@ pub fn Draft.next_pick(self) -> Pick? {
   // Nobody who could have picked is further behind.
   claim if result is some(pick) {
     every position, account in @accounts() {
-      if @is_still_picking(position) { account.balance <= pick.balance }
+      if @is_still_picking(@roster.partners[position], account.balance) {
+        account.balance <= pick.balance
+      }
     }
   }
 
@@ -154,7 +157,7 @@ pub fn Draft.next_pick(self) -> Pick? {
     }
 
     invariant every earlier in 0..position {
-      if @is_still_picking(earlier) {
+      if @is_still_picking(@roster.partners[earlier], accounts[earlier].balance) {
         next is some(pick)
           and accounts[earlier].balance <= pick.balance
           and (earlier >= pick.position or accounts[earlier].balance < pick.balance)

@@ -23,7 +23,12 @@ pub fn standing(draft: Draft, turn: Size) -> Text {
   if pick.balance > 0 { return "{pick.balance} credits behind its share" }
   if pick.balance == 0 { return "level with its share" }
   names = passing.passers_of_turn(draft, turn).map(partner => partner.name)
-  others = if names.is_empty() { "those behind" } else { "{words.listed(names)} passed and the others behind it" }
+  others = if names.is_empty() {
+    "those behind"
+  } else {
+    "{words.listed(names)} passed and the others behind it"
+  }
+
   "{pick.balance.abs()} credits ahead, since {others} had no usable nights left"
 }
 
@@ -39,8 +44,14 @@ fn idle_reason(draft: Draft, at: Size) -> Text {
   if slot.hold is some(:empty) { return "Kept empty by the scheduler." }
   if not slot.night.is_long_enough() { return "The sky is dark for less than an hour." }
   names = passing.passers(draft, at).map(partner => partner.name)
-  if names.size == 1 { return "{names[0]} passed, since it's ahead and doesn't need it." }
-  if names.size > 1 { return "{words.listed(names)} passed, since they're ahead and don't need it." }
+  if names.size == 1 {
+    return "{names[0]} passed, since it's ahead and doesn't need it."
+  }
+
+  if names.size > 1 {
+    return "{words.listed(names)} passed, since they're ahead and don't need it."
+  }
+
   if draft.roster.partners.any(partner => partner.can_use(slot.night)) { return "Not picked yet." }
   "No partner can use it."
 }

@@ -21,7 +21,7 @@ pub fn passers(draft: Draft, at: Size) -> List<Partner> {
 
   // Nobody is said to have passed unless it asked to, is ahead and doesn't need the night.
   claim every position, partner in draft.roster.partners {
-    if has_passed_on(partner, draft.slots[at], draft) {
+    if result.any(passer => passer.id == partner.id) {
       partner.passes_when_ahead
         and draft.accounts()[position].balance < 0
         and not has_marked_needed(partner, draft.slots[at].night)
