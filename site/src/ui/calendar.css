@@ -1,6 +1,7 @@
 .calendar { container-type: inline-size; }
-.totals { margin-top: 0.1rem; color: var(--muted-foreground); }
-.passed-on { color: var(--foreground); font-weight: 700; }
+.totals { display: inline-block; margin: 0.1rem 0.6rem 0 0; color: var(--muted-foreground); }
+/* This shares a line with the totals, so the calendar doesn't jump when a replay hides it. */
+.passed-on { display: inline-block; color: var(--foreground); font-weight: 700; }
 
 .legend { display: flex; flex-wrap: wrap; gap: 0.35rem; margin: 0; padding: 0; list-style: none; }
 

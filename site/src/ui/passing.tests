@@ -151,3 +151,12 @@ test "a pick's reason names a partner that passed the turn, on the night and in 
   expect outcome_of(tab, 14)
     == "Partner 1 took it with pick 3, when it was 6.4 credits ahead, since those behind had no usable nights left."
 }
+
+test "on a wide screen, the calendar stays put when a replay hides the count" {
+  set_time_limit(120s)
+  tab = open_plan(small_plan_with_passes())
+  tab.resize(1280, 900)
+  before = tab.bounding_box(css(".months"))
+  tab.type("Picks made", "1")
+  expect passed_on(tab).is_empty() and tab.bounding_box(css(".months")) == before
+}
