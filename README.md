@@ -11,7 +11,7 @@ A web page that divides a telescope's half year among its partners. Everyone wan
 It opens on an example with five invented partners.
 
 - **Drag the prices,** and the calendar is shared out again. *What if* charts who gains and who loses, and *Watch them pick* replays the turns.
-- **Press a partner** to set its share, and the months and darkness that it needs, can use or can't use.
+- **Press a partner** to set its share, and the months and darkness that it needs, can use or can't use. It can also pass on nights while it's ahead.
 - **Select a night** to see why it went where it did. You can give it to maintenance, to nobody or to a partner, or mark it unusable for one. The arrow keys move, and Shift or *Through* selects a run.
 - **Carry the balances** into the next season when you're done. *Record a debt* enters time that was already owed.
 - The top bar has the season and the site, Undo (Ctrl+Z), plan files, CSV and printing.
@@ -25,6 +25,7 @@ A partner's editor has a switch, *Passes on nights it doesn't need while it's ah
 - A night that's reserved for it is still its own, and it pays for it.
 - The picking ends when nobody can pick. A night that's left, though some partner can use it and you didn't keep it empty, was *passed on*. It goes to nobody, and nobody pays for it.
 - The finished schedule says how many nights were passed on, and selecting one names who passed. Partway through a replay it's only "Not picked yet", since a partner may still come back for it.
+- A pick's reason names any partner that passed that turn.
 
 ## The rules that it keeps
 
@@ -38,7 +39,9 @@ These are proved for every plan, for calls that return.
 | The balances add up to exactly zero: after every pick, after they're carried forward, after a debt is recorded or a partner joins or leaves, and in each past season. | draft.stet, roster.stet, plan.stet |
 | The finished schedule, and each step of a replay, is just what the nights that you decided and then the picks made. At every one of those picks, no partner that could still pick was further behind, or as far behind and listed earlier. The picking always ends. | draft.stet, turns.stet |
 | Each pick takes that partner's best open night, in the order that's given below. | choice.stet, turns.stet |
-| In the finished schedule, a night is left to nobody only if you kept it empty, it has under an hour of darkness, or every partner ruled it out. Maintenance has just the nights that were set aside for it. | plan.stet, draft.stet |
+| A partner with its switch on never picks a night that it doesn't need while it's ahead. Otherwise a partner can pick any open night that it can use, so a switch that's off holds nothing back. | choice.stet, draft.stet |
+| In the finished schedule, a night is left to nobody only if you kept it empty, it has under an hour of darkness, or every partner that didn't rule it out has its switch on, ends the season ahead and doesn't need it. Maintenance has just the nights that were set aside for it. | plan.stet, draft.stet |
+| Once the picking is over, the nights that count as passed on are just those left to nobody that you didn't keep empty and that some partner can use. Those who passed on one are just the partners that can use it. | passing.stet |
 | A night costs its hours times the plan's price for its darkness, to the nearest tenth of a credit. | credits.stet, plan.stet |
 | Each partner pays for its own nights and no others. Its balance is what it brought in, plus its share of all that was spent (to within a tenth), less what it spent. Its statement has those figures, with its own nights and hours, and the next season begins with that balance. | draft.stet, statement.stet, plan.stet |
 | Marking dates, setting a wish or a price, deciding a night by hand, and adding or editing a partner record what they're given, and change nothing else in the plan. | plan.stet, partner.stet, credits.stet, changes.stet |
@@ -59,13 +62,14 @@ The proofs stop at these, which are only tested.
 - A season's first and last dates, the moon and the length of a night. The moon is checked against eclipses.
 - Who gets an odd tenth of a credit. Whole seasons are compared with a slow model in plan.tests.
 - That a replay's picks are the first of the finished schedule's.
+- Who a pick's reason says passed that turn.
 - A statement's share, and a run's dark nights, hours and credits.
 - That a typed name or tag doesn't just look blank, or like another's.
 - That tabs don't erase each other's work. A browser has no lock, so one of two saves within a few milliseconds can still be lost.
 - That nothing panics, and nothing else runs forever, even with the largest balances, and that a saved plan reads back.
 - All that the page draws, saves and exports, and that its controls ask for the change that you meant.
 
-The proofs are about the source, and trust the compiler. One comparison is built wrongly for the browser, and slot.stet says how it's avoided. So ui/state.tests takes the page through three seasons of new prices, holds, marks, debts, arrivals and departures, and compares it with the rules after each change. A script in test/ also runs the rules' own tests as JavaScript.
+The proofs are about the source, and trust the compiler. One comparison is built wrongly for the browser, and slot.stet says how it's avoided. So ui/state.tests takes the page through three seasons of new prices, holds, marks, debts, switches, arrivals and departures, and compares it with the rules after each change. A script in test/ also runs the rules' own tests as JavaScript.
 
 ## What was decided where the brief is silent
 
