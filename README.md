@@ -3,7 +3,7 @@
 A web page that divides a telescope's half year among its partners. Everyone wants the moonless nights, so you set what they cost, and whichever partner is furthest behind its share picks next. It has no server, and keeps its plan in your browser. It's written in Stet, whose pages are experimental.
 
     stet run --watch    # serves it at http://127.0.0.1:8080, with Node 22.15 or later
-    stet test           # some of the tests need Chromium, and --scripts adds the one in test/
+    stet test           # some of the tests need Chromium, and --scripts adds those in test/
     stet prove
 
 ## Using it
@@ -69,7 +69,7 @@ The proofs stop at these, which are only tested.
 - That nothing panics, and nothing else runs forever, even with the largest balances, and that a saved plan reads back.
 - All that the page draws, saves and exports, and that its controls ask for the change that you meant.
 
-The proofs are about the source, and trust the compiler. One comparison is built wrongly for the browser, and slot.stet says how it's avoided. So ui/state.tests takes the page through three seasons of new prices, holds, marks, debts, switches, arrivals and departures, and compares it with the rules after each change. A script in test/ also runs the rules' own tests as JavaScript.
+The proofs are about the source, and trust the compiler. One comparison is built wrongly for the browser, and slot.stet says how it's avoided. So ui/state.tests takes the page through three seasons of new prices, holds, marks, debts, switches, arrivals and departures, and compares it with the rules after each change. The scripts in test/ also run the rules' own tests as JavaScript.
 
 ## What was decided where the brief is silent
 

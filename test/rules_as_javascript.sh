@@ -3,6 +3,7 @@
 # So this runs their tests again on that build. The page's own tests already use it.
 set -e
 for file in site/src/*.tests; do
+  if [ "$file" = site/src/plan.tests ]; then continue; fi  # seasons_as_javascript.sh runs it.
   if grep -q '^test ' "$file" && ! grep -q test_tabs "$file"; then set -- "$@" "$file"; fi
 done
 
