@@ -27,6 +27,24 @@ A partner's editor has a switch, *Passes on nights it doesn't need while it's ah
 - The finished schedule says how many nights were passed on, and selecting one names who passed. Partway through a replay it's only "Not picked yet", since a partner may still come back for it.
 - A pick's reason names any partner that passed that turn.
 
+## Publishing a season
+
+A season is a *draft* until you publish it. Any change shares a draft out again, but a published season holds still: Undo aside, a night changes hands only when you give that very night, or its owner rules it out.
+
+- **Publish** makes the finished schedule version 1, with the same owners and balances. It's unavailable during a replay. The calendar and the printout say "Draft", or the version and how many nights have changed since.
+- While it's published, the prices, site, season, shares and who the partners are can't change, and the replay and *What if* are off. Names, tags, colors, wishes, marks, switches and debts can still change.
+- **Giving nights** to a partner, to maintenance or to nobody changes just those. Any that the partner can't use are skipped.
+- **A partner that rules out a night of its own** gives it back to nobody, and the page says how many. Clearing a mark moves nothing, even on a night that was reserved for that partner.
+- **Whoever picks** takes the selected nights from their owners and shares out just those, once, by the usual turns, preferences and passing. Every other night counts towards balances and runs. Those that aren't picked go to nobody.
+- Each partner pays for the nights that it has now, and is due its share of all that's now spent.
+- In place of nights passed on, the page counts *open* nights: those that are nobody's, that some partner can use, and that you didn't keep empty.
+- **Changes** lists the nights whose owner differs from the latest version, in date order, and how far each balance has moved, debts included. Consecutive nights with the same from and to share a row. The rows can be downloaded as CSV, and are printed. The calendar marks those nights, and selecting a night says whose it was and is.
+- **Publish again** makes the schedule as it stands the next version, once some night has changed.
+- **Withdraw** asks first, and makes the season a draft, shared out again from the nights that you decided, before or after publishing. Publishing it later takes the next number. Each season starts at 1.
+- **Closing** a published season files its runs and carries its balances as they stand, republished or not. The next season is a draft.
+
+Plans that were saved before there was publishing open as drafts.
+
 ## The rules that it keeps
 
 These are proved for every plan, for calls that return.
@@ -79,7 +97,11 @@ The proofs are about the source, and trust the compiler. One comparison is built
 - Shares are relative. Nobody pays for maintenance or an empty night, so everyone loses it by their shares.
 - A partner picks a night that it needs, then one beside its own if it prefers runs, then the darkest, the longest and the earliest. Of two partners that are equally far behind, the first listed picks.
 - A need is only a first choice, and never comes before another partner's turn.
-- Any change shares out the open season again, apart from the nights that you decided.
+- Any change shares out a draft again, apart from the nights that you decided.
+- In a published season, a reservation outlasts the night's being given back. It does nothing until you withdraw, and then counts as it does in any draft.
+- *Whoever picks* clears what you had decided for those nights, so a withdrawal shares them out again with the rest.
+- A season keeps its count of versions if you withdraw it, choose another season and come back.
+- Opening a file or starting again replaces a published season too, after asking.
 - Balances stay in credits, and aren't revalued when prices change.
 - A leaver's balance goes to the others, by their shares.
 - A partner can't be named Maintenance or Nobody, or given a name or tag that differs from another's only invisibly. A saved plan that has one still opens.
