@@ -10,6 +10,7 @@ pub fn can_pick(partner: Partner, balance: Credits, slot: Slot) -> Bool {
   claim result
     == (slot.owner == :nobody
       and slot.hold != some(:empty)
+      and not slot.is_fixed
       and slot.night.hours >= 1.0
       and not has_marked_unusable(partner, slot.night)
       and (not partner.passes_when_ahead or balance >= 0 or has_marked_needed(partner, slot.night)))

@@ -38,11 +38,12 @@ pub type Draft {
   claim every slot in @slots {
     if slot.hold == some(:empty) { slot.owner == :nobody }
   }
-  // A partner has every night that was reserved for it, if it can use that night.
+  // A partner has every night that was reserved for it, if it can use that night and the night
+  // isn't fixed.
   claim every slot in @slots {
     every position, partner in @roster.partners {
       if slot.hold == some(:reserved(partner.id)) and partner.can_use(slot.night) {
-        slot.owner == :partner(position)
+        slot.is_fixed or slot.owner == :partner(position)
       }
     }
   }
@@ -60,18 +61,45 @@ pub type Draft {
       }
   }
 
-// A draft in which nobody has picked yet.
-pub fn Draft.new(roster: Roster, nights: [Night], prices: Prices, holds: Map<Date, Hold>) -> Draft {
+// Whether a night with this hold may be fixed to `owner`.
+pub fn may_own(owner: Owner, night: Night, hold: Hold?, roster: Roster) -> Bool {
+  match owner {
+    :partner(position) => position < roster.partners.size
+      and roster.partners[position].can_use(night)
+      and hold is not some(:maintenance | :empty)
+    :maintenance => hold is some(:maintenance)
+    :nobody => hold is not some(:maintenance)
+  }
+}
+
+// A draft in which nobody has picked yet. A night keeps any owner that's at its place in `fixed`.
+pub fn Draft.new(
+  roster: Roster,
+  nights: [Night],
+  prices: Prices,
+  holds: Map<Date, Hold>,
+  fixed: [Owner?] = [],
+) -> Draft {
+  proved require every at, night in nights {
+    if fixed_owner(fixed, at) is some(owner) {
+      may_own(owner, night, holds.get(night.date), roster)
+    }
+  }
+
   claim identical(result.roster, roster) and result.slots.size == nights.size
   claim every at, slot in result.slots {
     slot.night == nights[at]
       and slot.hold == holds.get(slot.night.date)
       and is_cost_of(slot.cost, slot.night, prices)
+      and fixed_owner(fixed, at) == if slot.is_fixed { some(slot.owner) } else { none }
   }
 
-  slots = nights.map(night => {
+  slots = List.filled_by(nights.size, at => {
+    night = nights[at]
     hold: Hold? = holds.get(night.date)
-    Slot { night, cost: prices.cost(night), hold, owner: first_owner(roster, night, hold) }
+    settled = fixed_owner(fixed, at)
+    owner = settled else first_owner(roster, night, hold)
+    Slot { night, cost: prices.cost(night), hold, owner, is_fixed: settled is not none }
   })
 
   spent = List.filled_by(roster.partners.size, position => {
@@ -80,6 +108,8 @@ pub fn Draft.new(roster: Roster, nights: [Night], prices: Prices, holds: Map<Dat
 
   Draft { roster, slots, spent, stages: proof_only([Stage { slots, spent }]) }
 }
+
+fn fixed_owner(fixed: [Owner?], at: Size) -> Owner? { try fixed.get(at) }
 
 // Even the scheduler can't force a night on a partner, so such a reservation is passed over.
 fn first_owner(roster: Roster, night: Night, hold: Hold?) -> Owner {
@@ -172,12 +202,14 @@ pub fn Draft.next_pick(self) -> Pick? {
   next
 }
 
-// `after` has the same nights as `before`, and none that had an owner has changed hands.
+// `after` has the same nights as `before`, and none that was fixed or had an owner has changed
+// hands.
 spec fn only_fills(before: [Slot], after: [Slot]) -> Bool {
   after.size == before.size and every at, slot in before {
     after[at].night == slot.night
       and after[at].cost == slot.cost
       and after[at].hold == slot.hold
+      and after[at].is_fixed == slot.is_fixed
       and (slot.is_open() or after[at].owner == slot.owner)
   }
 }

@@ -8,9 +8,11 @@ fn finished(
   classes: [Darkness],
   prices: Prices = Prices {},
   holds: [(Int, Hold)] = [],
+  fixed: [Owner?] = [],
 ) -> Draft {
   nights = List.filled_by(classes.size, i => night(i + 1, classes[i]))
-  var draft = Draft(roster, nights, prices, Map.of(holds, ((day, hold)) => (march(day), hold)))
+  by_date = Map.of(holds, ((day, hold)) => (march(day), hold))
+  var draft = Draft(roster, nights, prices, by_date, fixed: fixed)
   draft.finish()
   draft
 }
@@ -90,6 +92,18 @@ test "a debt or a reservation can put a partner ahead, so that it passes on its 
   expect owners(finished(roster, classes)) == "..."
   reserved = finished(roster, classes, holds: [(3, Hold.reserved(1))])
   expect owners(reserved) == "..A" and balances(reserved) == [-5.1, 5.1]
+}
+
+test "a fixed night isn't picked or taken by its reservation, and counts towards balances" {
+  fixed: List<Owner?> = [some(:partner(0)), some(:nobody), some(:nobody), none, none]
+  draft = finished(equals(), [Darkness.dark; 5], holds: [(3, Hold.reserved(2))], fixed: fixed)
+  expect owners(draft) == "A..BA"
+  expect balances(draft) == [-10, 10]
+}
+
+test "a partner that prefers runs picks beside its fixed night" {
+  fixed: List<Owner?> = [some(:partner(0)), none, none, some(:partner(1))]
+  expect owners(finished(equals(), [:bright, :bright, :dark, :bright], fixed: fixed)) == "AABB"
 }
 
 test "a draft can have no partners, or no nights" {

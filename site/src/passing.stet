@@ -9,6 +9,7 @@ spec fn has_passed_on(partner: Partner, slot: Slot, draft: Draft) -> Bool {
   draft.is_over()
     and slot.owner == :nobody
     and slot.hold != some(:empty)
+    and not slot.is_fixed
     and slot.night.hours >= 1.0
     and not has_marked_unusable(partner, slot.night)
 }

@@ -10,11 +10,19 @@ pub type Hold is Json = maintenance | empty | reserved(PartnerId)
 // A partner is known here by its position in the roster.
 pub type Owner = partner(Size) | maintenance | nobody
 
-pub data Slot { night: Night, cost: Credits, hold: Hold? = none, owner: Owner = :nobody }
+pub data Slot {
+  night: Night,
+  cost: Credits,
+  hold: Hold? = none,
+  owner: Owner = :nobody,
+  is_fixed: Bool = false,  // Its owner was settled beforehand, so no pick or reservation moves it.
+}
 
 // Whether the night is still there to be picked. Keep these as patterns, since in a page that's
 // built by Stet 56, `@hold == some(:empty)` is true of every hold.
-pub fn Slot.is_open(self) -> Bool { @owner is :nobody and @hold is not some(:empty) }
+pub fn Slot.is_open(self) -> Bool {
+  @owner is :nobody and @hold is not some(:empty) and not @is_fixed
+}
 
 pub fn Slot.charged(self) -> Credits {
   if @owner is :partner(_) { @cost } else { 0 }

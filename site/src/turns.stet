@@ -42,10 +42,10 @@ pub spec fn is_given(before: [Slot], after: [Slot], pick: Pick) -> Bool {
   }
 }
 
-// Before the first turn, a partner has only the nights that were reserved for it.
+// Before the first turn, a partner has only the nights that were fixed or reserved for it.
 pub spec fn is_opening(partners: [Partner], slots: [Slot]) -> Bool {
   every slot in slots {
-    if slot.owner is :partner(position) {
+    if slot.owner is :partner(position) and not slot.is_fixed {
       position < partners.size and slot.hold == some(:reserved(partners[position].id))
     }
   }
