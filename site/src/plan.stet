@@ -4,14 +4,14 @@ import time { Date }
 import ./changes {
   balance_after_debt, is_arrival, is_carried_forward, is_debt, is_departure, is_update,
 }
-import ./credits { Credits, Prices, is_cost_of }
+import ./credits { Credits, Price, Prices, is_cost_of }
 import ./draft { Draft }
 import ./naming { is_distinct, is_named }
 import ./partner { Partner, PartnerId, has_marked_needed, has_marked_unusable, is_within_limit }
 import ./roster { Roster }
 import ./runs { Run, covers, has_true_owners, runs_of }
 import ./season { Season }
-import ./sky { Night, Site }
+import ./sky { Darkness, Night, Site }
 import ./slot { Hold }
 import ./statement { Statement, are_statements_of, statements }
 import ./words
@@ -44,9 +44,9 @@ pub ClosedSeason is Json
 
 pub type Plan {
   pub readonly season: Season,
-  pub site: Site,
+  pub readonly site: Site,
   pub readonly roster: Roster,
-  pub prices: Prices = Prices {},
+  pub readonly prices: Prices = Prices {},
   pub readonly holds: Map<Date, Hold> = Map(),
   pub readonly past: List<ClosedSeason> = [],
 }
@@ -73,6 +73,21 @@ pub fn Plan.choose_season(edit self, season: Season) {
   claim identical(self, if old @past.is_empty() { Plan { ..old self, season } } else { old self })
 
   if @past.is_empty() { @season = season }
+}
+
+pub fn Plan.choose_site(edit self, site: Site) {
+  claim identical(self, Plan { ..old self, site })
+
+  @site = site
+}
+
+pub fn Plan.set_price(edit self, darkness: Darkness, price: Price) {
+  claim identical(self, Plan { ..old self, prices: @prices })
+  claim every other: Darkness {
+    @prices.of(other) == if other == darkness { price } else { (old @prices).of(other) }
+  }
+
+  @prices.set(darkness, price)
 }
 
 pub fn Plan.add_partner(edit self, partner: Partner) {

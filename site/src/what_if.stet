@@ -13,7 +13,7 @@ pub fn Outcome.of(schedule: Draft, dark_price: Price) -> Outcome {
 }
 
 pub fn with_dark_price(take plan: Plan, price: Price) -> Plan {
-  plan.prices.dark = price
+  plan.set_price(:dark, price)
   plan
 }
 

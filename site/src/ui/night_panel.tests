@@ -1,4 +1,5 @@
 import test_tabs { css }
+import ../sky { Site }
 import ./pages { cell, open_plan, outcome_of, small_plan }
 
 with test_tabs
@@ -14,7 +15,7 @@ test "a night says what it costs, and why it went where it did" {
 
 test "a night with no darkness says so" {
   var plan = small_plan()
-  plan.site.latitude = 89
+  plan.choose_site(Site { ..plan.site, latitude: 89 })
   expect outcome_of(open_plan(plan), 7) == "The sky is dark for less than an hour."
 }
 

@@ -109,7 +109,7 @@ test "a dialog that was left open changes only what it was opened and edited for
   // The partner or the season that the rest were about has gone, so they have nothing to change.
   var expected = kept_plan(second)
   if change == :move_season { expected.choose_season(Season { year: 2030, half: :b }) }
-  if change == :move_site { expected.site = Observatory.hanle.site() }
+  if change == :move_site { expected.choose_site(Observatory.hanle.site()) }
   first.click(button)
   expect kept_plan(first) == expected
 }

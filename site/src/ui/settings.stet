@@ -40,7 +40,7 @@ view SettingsDialog(on.close) {
     if new_year != @first_season.year { season.year = new_year }
     if @half != @first_season.half { season.half = @half }
     is_saved = state.change(plan => {
-      if new_site != @first_site { plan.site = new_site }
+      if new_site != @first_site { plan.choose_site(new_site) }
       plan.choose_season(season)
     })
 

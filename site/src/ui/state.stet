@@ -63,7 +63,7 @@ pub fn change<E>(make_change: fn(edit Plan) fails E) -> ignorable Bool {
 pub fn set_price(darkness: Darkness, price: Price) {
   if price == @plan.prices.of(darkness) { return }
   if @last_repriced != darkness { @history.record(copy @plan) }
-  @saved.change(it => it.prices.set(darkness, price))
+  @saved.change(it => it.set_price(darkness, price))
   @picks_shown = none
   @last_repriced = darkness
 }

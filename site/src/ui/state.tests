@@ -35,7 +35,7 @@ fn take_step(tab: BrowserTab, edit model: Plan, step: Step, seed: Int) {
     :reprice => for darkness in Darkness.all {
       price = Credits.units(5 + rng.below(46))
       tab.type("{darkness.label} price", "{price}")
-      model.prices.set(darkness, price)
+      model.set_price(darkness, price)
     }
     :hold => for label in ["Whoever picks", "Maintenance", "Nobody"] {
       nights = select_nights(tab, model, rng.below(20))
