@@ -136,6 +136,8 @@ pub fn Draft.accounts(self) -> List<Account> {
   ledger.settle(@roster.partners, @spent)
 }
 
+pub fn Draft.owners(self) -> List<Owner> { @slots.map(slot => slot.owner) }
+
 pub fn Draft.nights_of(self, owner: Owner) -> List<Night> {
   claim result.size == @slots.count(slot => slot.owner == owner)
   claim every slot in @slots {

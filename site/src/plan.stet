@@ -1,4 +1,5 @@
-// All that the scheduler has entered. The open season's schedule is worked out from this.
+// All that the scheduler has entered. A draft's schedule is worked out from this, and a published
+// season's is kept in it.
 import json { Json }
 import time { Date }
 import ./changes {
@@ -8,11 +9,12 @@ import ./credits { Credits, Price, Prices, is_cost_of }
 import ./draft { Draft }
 import ./naming { is_distinct, is_named }
 import ./partner { Partner, PartnerId, has_marked_needed, has_marked_unusable, is_within_limit }
+import ./publication { Publication, Version, is_given_back }
 import ./roster { Roster }
 import ./runs { Run, covers, has_true_owners, runs_of }
 import ./season { Season }
 import ./sky { Darkness, Night, Site }
-import ./slot { Hold }
+import ./slot { Hold, Owner }
 import ./statement { Statement, are_statements_of, statements }
 import ./words
 
@@ -49,6 +51,8 @@ pub type Plan {
   pub readonly prices: Prices = Prices {},
   pub readonly holds: Map<Date, Hold> = Map(),
   pub readonly past: List<ClosedSeason> = [],
+  pub readonly publication: Publication? = none,        // This is none for a draft.
+  pub readonly versions: Map<Season, Version> = Map(),  // Each season's latest, even if withdrawn.
 }
   // A night is only reserved for a partner that's here, so a newcomer can't inherit one.
   // allow(slow-guard): A telescope has only a handful of partners.
@@ -61,55 +65,98 @@ pub type Plan {
     closed.season.is_before(@season)
       and every earlier in 0..later { @past[earlier].season.is_before(closed.season) }
   }
+  // A published season has a version, and a schedule that keeps the rules.
+  // allow(slow-guard): A season has only half a year of nights.
+  claim if @publication is some(published) {
+    @versions.has(@season) and published.fits(@roster, nights_at(@site, @season), @holds)
+  }
 
 pub Plan is Json
+
+// The shares and who the partners are can't change while the season is published.
+pub data SeasonIsPublished {}
 
 pub fn Plan.new(season: Season, site: Site, roster: Roster) -> Plan {
   Plan { season, site, roster }
 }
 
-// Once a season has been closed, only another close moves the plan on.
-pub fn Plan.choose_season(edit self, season: Season) {
-  claim identical(self, if old @past.is_empty() { Plan { ..old self, season } } else { old self })
+pub fn Plan.is_published(self) -> Bool { @publication is not none }
 
-  if @past.is_empty() { @season = season }
+// Once a season has been closed, or while it's published, only a close moves the plan on.
+pub fn Plan.choose_season(edit self, season: Season) {
+  spec is_free = old @past.is_empty() and not (old self).is_published()
+  claim identical(self, if is_free { Plan { ..old self, season } } else { old self })
+
+  if @past.is_empty() and not @is_published() { @season = season }
 }
 
 pub fn Plan.choose_site(edit self, site: Site) {
-  claim identical(self, Plan { ..old self, site })
+  claim identical(
+    self,
+    if (old self).is_published() { old self } else { Plan { ..old self, site } },
+  )
 
-  @site = site
+  if not @is_published() { @site = site }
 }
 
 pub fn Plan.set_price(edit self, darkness: Darkness, price: Price) {
   claim identical(self, Plan { ..old self, prices: @prices })
   claim every other: Darkness {
-    @prices.of(other) == if other == darkness { price } else { (old @prices).of(other) }
+    is_set = other == darkness and not @is_published()
+    @prices.of(other) == if is_set { price } else { (old @prices).of(other) }
   }
 
-  @prices.set(darkness, price)
+  if not @is_published() { @prices.set(darkness, price) }
 }
 
 pub fn Plan.add_partner(edit self, partner: Partner) {
   claim identical(self, Plan { ..old self, roster: @roster })
   claim if succeeds { is_arrival(old @roster.partners, @roster.partners, partner) }
   claim if fails { identical(self, old self) }
-  claim succeeds == (naming.problem_with(partner.name, partner.tag, old @roster.partners) is none)
+  claim succeeds
+    == (not @is_published()
+      and naming.problem_with(partner.name, partner.tag, old @roster.partners) is none)
 
+  if @is_published() { fail SeasonIsPublished {} }
   @roster.add(partner)
 }
 
+// Only the partners have changed, and who has the published nights that their owners ruled out.
+spec fn Plan.has_only_given_back(self, before: Plan) -> Bool {
+  identical(self, Plan { ..before, roster: @roster, publication: @publication })
+    and if before.publication is some(earlier) {
+      @publication is some(later) and is_given_back(earlier, later, @roster, @nights())
+    } else {
+      @publication is none
+    }
+}
+
 pub fn Plan.update_partner(edit self, partner: Partner) {
-  claim identical(self, Plan { ..old self, roster: @roster })
+  spec changes_published_share = (old self).is_published() and any other in old @roster.partners {
+    other.id == partner.id and other.share != partner.share
+  }
+
+  claim if succeeds {
+    @has_only_given_back(old self) and not changes_published_share
+  }
+
   claim if succeeds { is_update(old @roster.partners, @roster.partners, partner) }
   claim if fails {
     identical(self, old self)
-      and (not is_named(partner.name, partner.tag) or any other in @roster.partners {
-        other.id != partner.id and not is_distinct(partner.name, partner.tag, other)
-      })
+      and (changes_published_share
+        or not is_named(partner.name, partner.tag)
+        or any other in @roster.partners {
+          other.id != partner.id and not is_distinct(partner.name, partner.tag, other)
+        })
   }
 
+  is_reshared =
+    @roster.partners.any(other => other.id == partner.id and other.share != partner.share)
+  if is_reshared and @is_published() { fail SeasonIsPublished {} }
   @roster.update(partner)
+  if edit @publication is some(published) {
+    published.give_back(@roster, nights_at(@site, @season))
+  }
 }
 
 pub fn Plan.record_debt(edit self, debtor: PartnerId, creditor: PartnerId, amount: Credits) {
@@ -132,13 +179,14 @@ pub fn Plan.record_debt(edit self, debtor: PartnerId, creditor: PartnerId, amoun
 pub fn Plan.remove_partner(edit self, id: PartnerId) {
   claim identical(self, Plan { ..old self, roster: @roster, holds: @holds })
   claim if fails { identical(self, old self) }
+  claim if @is_published() { fails }
   claim if succeeds and (old @roster).position_of(id) is some(at) {
     is_departure(old @roster.partners, @roster.partners, at)
   } else {
     identical(@roster, old @roster)
   }
 
-  claim if fails {
+  claim if fails and not @is_published() {
     @roster.position_of(id) is some(at) and any partner in @roster.partners.without(at) {
       not is_within_limit(partner.brought_forward + @roster.partners[at].brought_forward)
     }
@@ -148,6 +196,7 @@ pub fn Plan.remove_partner(edit self, id: PartnerId) {
   claim every date, hold in old @holds { hold == :reserved(id) or @holds.get(date) == hold }
   claim every date, hold in @holds { (old @holds).get(date) == hold }
 
+  if @is_published() { fail SeasonIsPublished {} }
   @roster.remove(id)
   @holds.retain((_, hold) => hold != :reserved(id))
 }
@@ -156,27 +205,46 @@ spec fn is_among(date: Date, nights: [Night]) -> Bool {
   any night in nights { night.date == date }
 }
 
-// A hold of none gives the nights back to the draft.
+// Whether holding `nights` decides the night of `date`. It doesn't for a partner that isn't here,
+// nor in a published season for one that can't use that night.
+spec fn Plan.decides(self, nights: [Night], hold: Hold?, date: Date) -> Bool {
+  is_among(date, nights)
+    and if hold is some(:reserved(id)) {
+      any partner in @roster.partners {
+        partner.id == id and (not @is_published() or partner.can_use(Night.at(@site, date)))
+      }
+    }
+}
+
+// A hold of none gives the nights to whoever picks.
 pub fn Plan.hold(edit self, nights: [Night], hold: Hold?) {
-  claim identical(self, Plan { ..old self, holds: @holds })
-  spec is_for_stranger = hold is some(:reserved(id)) and not (old @roster).has(id)
+  claim identical(self, Plan { ..old self, holds: @holds, publication: @publication })
   claim every date: Date {
-    if is_among(date, nights) and not is_for_stranger {
+    if (old self).decides(nights, hold, date) {
       @holds.get(date) == hold
     } else {
       @holds.get(date) == (old @holds).get(date)
     }
   }
 
-  if hold is some(:reserved(id)) and not @roster.has(id) { return }
-  for night in nights {
-    if hold is some(kind) { @holds[night.date] = kind } else { _ = @holds.swap_remove(night.date) }
+  var dates = nights.map(night => night.date)
+  if hold is some(:reserved(id)) {
+    partner = @roster.partners[@roster.position_of(id) else return]
+    if @is_published() { dates.retain(date => partner.can_use(Night.at(@site, date))) }
+  }
+
+  for date in dates {
+    if hold is some(kind) { @holds[date] = kind } else { _ = @holds.swap_remove(date) }
+  }
+
+  if edit @publication is some(published) {
+    published.share_out(dates, @roster, nights_at(@site, @season), @prices, @holds)
   }
 }
 
 pub fn Plan.mark_dates(edit self, id: PartnerId, nights: [Night], is_unusable: Bool) {
   claim succeeds
-  claim identical(self, Plan { ..old self, roster: @roster })
+  claim @has_only_given_back(old self)
   claim @roster.partners.size == old @roster.partners.size
   claim every i, before in old @roster.partners {
     after = @roster.partners[i]
@@ -208,7 +276,11 @@ pub fn Plan.mark_dates(edit self, id: PartnerId, nights: [Night], is_unusable: B
     }
   }
 
-  @roster.update(partner)
+  @update_partner(partner)
+}
+
+fn nights_at(site: Site, season: Season) -> List<Night> {
+  season.dates().map(date => Night.at(site, date))
 }
 
 pub fn Plan.nights(self) -> List<Night> {
@@ -219,11 +291,11 @@ pub fn Plan.nights(self) -> List<Night> {
     night.date.day_number() == first + at and night == Night.at(@site, night.date)
   }
 
-  @season.dates().map(date => Night.at(@site, date))
+  nights_at(@site, @season)
 }
 
 // The draft has this plan's partners, holds and prices. Every night of the season has one slot,
-// and so one owner.
+// and so one owner. In a published season, that's the one that the plan has kept.
 spec fn Plan.is_source_of(self, draft: Draft) -> Bool {
   identical(draft.roster, @roster)
     and draft.slots.size == @nights().size
@@ -231,11 +303,21 @@ spec fn Plan.is_source_of(self, draft: Draft) -> Bool {
       slot.night == @nights()[at]
         and slot.hold == @holds.get(slot.night.date)
         and is_cost_of(slot.cost, slot.night, @prices)
+        and slot.is_fixed == @is_published()
+        and if @publication is some(published) { slot.owner == published.owners[at] }
     }
 }
 
-// The season as it stands before the first pick.
-pub fn Plan.start_draft(self) -> Draft { Draft(@roster, @nights(), @prices, @holds) }
+// The season as it stands before the first pick. If it's published, there's nothing to pick.
+pub fn Plan.start_draft(self) -> Draft {
+  fixed: List<Owner?> = if @publication is some(published) {
+    published.owners.map(owner => some(owner))
+  } else {
+    []
+  }
+
+  Draft(@roster, @nights(), @prices, @holds, fixed: fixed)
+}
 
 pub fn Plan.draft_after(self, picks: Size) -> Draft {
   claim @is_source_of(result)
@@ -250,9 +332,9 @@ pub fn Plan.draft_after(self, picks: Size) -> Draft {
 pub fn Plan.schedule(self) -> Draft {
   claim @is_source_of(result)
 
-  // The telescope never stands idle on a night that someone could use, unless it was told to, or
-  // all who could use it asked to pass, end the season ahead and don't need it.
-  claim every slot in result.slots {
+  // In a draft, the telescope never stands idle on a night that someone could use, unless it was
+  // told to, or all who could use it asked to pass, end the season ahead and don't need it.
+  claim @is_published() or every slot in result.slots {
     if slot.owner == :nobody and slot.hold != some(:empty) and slot.night.hours >= 1.0 {
       every position, partner in @roster.partners {
         has_marked_unusable(partner, slot.night)
@@ -268,11 +350,39 @@ pub fn Plan.schedule(self) -> Draft {
   draft
 }
 
-// Files this season away, and begins the next with its balances.
+// The season's latest version, or 0 if it has never been published.
+pub fn Plan.version(self) -> Int { @versions.get(@season) else 0 }
+
+// This is none if there's nothing new to publish, or if a file has used the largest number.
+pub fn Plan.next_version(self) -> Version? {
+  if @publication is some(published) and published.owners == published.sent { return none }
+  try @version().checked_add(1)
+}
+
+// Makes the schedule as it stands the next version.
+pub fn Plan.publish(edit self) {
+  version = @next_version() else return
+  @publication = Publication.of(@schedule())
+  @versions[@season] = version
+}
+
+pub fn Plan.withdraw(edit self) {
+  claim identical(self, Plan { ..old self, publication: none })
+
+  @publication = none
+}
+
+// Files this season away, and begins the next as a draft, with its balances.
 pub fn Plan.close_season(edit self) {
   spec accounts = (old self).schedule().accounts()
   claim if succeeds and (old @season).next() is some(next) {
-    identical(self, Plan { ..old self, season: next, roster: @roster, past: @past })
+    identical(self, Plan {
+      ..old self,
+      season: next,
+      roster: @roster,
+      past: @past,
+      publication: none,
+    })
       and is_carried_forward(old @roster.partners, @roster.partners, accounts)
       and @past.last() is some(closed)
       and @past == old @past + [closed]
@@ -304,4 +414,5 @@ pub fn Plan.close_season(edit self) {
   })
 
   @season = next
+  @publication = none
 }

@@ -8,7 +8,7 @@ import ./sky { Night }
 pub type Hold is Json = maintenance | empty | reserved(PartnerId)
 
 // A partner is known here by its position in the roster.
-pub type Owner = partner(Size) | maintenance | nobody
+pub type Owner is Json = partner(Size) | maintenance | nobody
 
 pub data Slot {
   night: Night,

@@ -65,9 +65,10 @@ test "a file that the first version saved opens, and nothing in it is lost" {
   tab.click("Replace")
   choose(tab, "Save the plan as a file")
 
-  // Each partner gains the switch for passing, which is off.
+  // Each partner gains the switch for passing, which is off, and the plan an empty list of
+  // versions.
   expect tab.downloads()[0].text()
-    == saved
+    == (saved.first_bytes(saved.size - 1) + `,"versions":[]}`)
       .replace(`"brought_forward":-117.8}`, `"brought_forward":-117.8,"passes_when_ahead":false}`)
       .replace(`"brought_forward":117.8}`, `"brought_forward":117.8,"passes_when_ahead":false}`)
 }

@@ -1,0 +1,100 @@
+// What a plan keeps of a published season, whose nights are no longer worked out from the rest.
+import json { Json }
+import time { Date }
+import ./credits { Prices }
+import ./draft { Draft, may_own }
+import ./partner { Balance, has_marked_unusable }
+import ./roster { Roster }
+import ./sky { Night }
+import ./slot { Hold, Owner }
+
+pub type Version = Int where it >= 1
+
+// The owners are in date order. The partners can't change meanwhile, so positions stay true.
+pub data Publication is Json {
+  owners: List<Owner>,        // Whose each night is now.
+  sent: List<Owner>,          // Whose it was in the latest version.
+  brought_in: List<Balance>,  // What each partner had brought in then, before any later debt.
+}
+
+pub fn Publication.of(schedule: Draft) -> Publication {
+  owners = schedule.owners()
+  Publication {
+    owners,
+    sent: owners,
+    brought_in: schedule.roster.partners.map(partner => partner.brought_forward),
+  }
+}
+
+// Each night has one owner, that may have it. The version's balances add up to zero, but its owners
+// may since have ruled their nights out.
+pub fn Publication.fits(self, roster: Roster, nights: [Night], holds: Map<Date, Hold>) -> Bool {
+  @owners.size == nights.size
+    and (every at, night in nights { may_own(@owners[at], night, holds.get(night.date), roster) })
+    and @sent.size == nights.size
+    and not @sent.any(owner => owner is :partner(position) and position >= roster.partners.size)
+    and @brought_in.size == roster.partners.size
+    and @brought_in.sum() == 0
+}
+
+pub fn Publication.count_changed(self) -> Int {
+  proved require @sent.size == @owners.size
+  claim result == range_list(0, @owners.size).count(at => @owners[at] != @sent[at])
+  claim (result == 0) == (@owners == @sent)
+
+  var count = 0
+  for at, owner in @owners {
+    if owner != @sent[at] { count += 1 }
+  }
+
+  count
+}
+
+// Each night that its owner has ruled out goes to nobody, and nothing else changes.
+pub spec fn is_given_back(
+  before: Publication,
+  after: Publication,
+  roster: Roster,
+  nights: [Night],
+) -> Bool {
+  after == Publication { ..before, owners: after.owners }
+    and after.owners.size == before.owners.size
+    and before.owners.size == nights.size
+    and every at, owner in before.owners {
+      is_ruled_out = owner is :partner(position)
+        and position < roster.partners.size
+        and has_marked_unusable(roster.partners[position], nights[at])
+      after.owners[at] == if is_ruled_out { Owner.nobody } else { owner }
+    }
+}
+
+pub fn Publication.give_back(edit self, roster: Roster, nights: [Night]) {
+  proved require @owners.size == nights.size
+  claim is_given_back(old self, self, roster, nights)
+
+  for at, night in nights {
+    :partner(position) = @owners[at] else continue
+    if roster.partners[position].wish_for(night) == :unusable { @owners[at] = :nobody }
+  }
+}
+
+// Gives the nights of `dates` to whoever holds them, or else to whoever picks. No other night
+// moves.
+pub fn Publication.share_out(
+  edit self,
+  dates: [Date],
+  roster: Roster,
+  nights: [Night],
+  prices: Prices,
+  holds: Map<Date, Hold>,
+) {
+  fixed = List.filled_by(nights.size, at => if dates.has(nights[at].date) {
+    none
+  } else {
+    some(@owners[at])
+  })
+
+  var draft = Draft(roster, nights, prices, holds, fixed: fixed)
+  draft.finish()
+  @owners = draft.owners()
+}

@@ -1,0 +1,173 @@
+// Published seasons, with the figures that the owner gave for them.
+import time { Date, Month }
+import ./credits { Credits }
+import ./example { example_plan }
+import ./fixtures { member }
+import ./observatory { Observatory }
+import ./partner { Partner }
+import ./passing_cases { bright_left_to_val }
+import ./plan { Plan, SeasonIsPublished }
+import ./runs { runs_of }
+import ./season { Season }
+import ./sky { Night }
+import ./slot { Owner }
+
+const spring = Season { year: 2027, half: :a }
+const mer = 1
+const exo = 3
+const tas = 4
+const val = 5
+
+pub fn published(take plan: Plan) -> Plan {
+  plan.publish()
+  plan
+}
+
+pub fn nights_in(plan: Plan, month: Month, first: Int, last: Int) -> List<Night> {
+  plan.nights().filter(night => night.date.month == month and first <= night.date.day <= last)
+}
+
+// The published example, after 8 and 9 March have been given to maintenance.
+pub fn amended_example() -> Plan {
+  var plan = published(example_plan(spring))
+  plan.hold(nights_in(plan, 3, 8, 9), :maintenance)
+  plan
+}
+
+fn balances(plan: Plan) -> List<Credits> {
+  plan.schedule().accounts().map(account => account.balance)
+}
+
+// Each night whose owner differs between the two plans, with its owner in `after`.
+fn moves(before: Plan, after: Plan) -> List<Text> {
+  earlier = before.schedule().owners()
+  var found = List<Text>()
+  for at, slot in after.schedule().slots {
+    if slot.owner == earlier[at] { continue }
+    whose: Text = match slot.owner {
+      :partner(position) => after.roster.partners[position].tag
+      :maintenance => "maintenance"
+      :nobody => "nobody"
+    }
+
+    found.push("{slot.night.date.day}/{slot.night.date.month} {whose}")
+  }
+
+  found
+}
+
+test "case 1: publishing keeps every owner and balance" {
+  plan = published(example_plan(spring))
+  expect plan.is_published() and plan.version() == 1 and plan.next_version() is none
+  expect moves(example_plan(spring), plan).is_empty()
+  expect balances(plan) == [-5.1, 3.6, -2.5, 4.3, -0.3]
+}
+
+test "case 1: the prices, site, season, shares and partners can't change" {
+  var plan = published(example_plan(spring))
+  plan.set_price(:dark, 3)
+  plan.choose_site(Observatory.hanle.site())
+  plan.choose_season(Season { year: 2030, half: :b })
+  reshared = Partner { ..plan.roster.partners[0], share: 1 }
+  expect plan.update_partner(reshared) fails SeasonIsPublished {}
+  expect plan.add_partner(member(9, 1)) fails SeasonIsPublished {}
+  expect plan.remove_partner(val) fails SeasonIsPublished {}
+  plan.publish()
+  expect plan == published(example_plan(spring))
+}
+
+test "case 2: maintenance takes just its nights, and a close files the season as it stands" {
+  var plan = amended_example()
+  expect moves(example_plan(spring), plan) == ["8/3 maintenance", "9/3 maintenance"]
+  expect balances(plan) == [18.9, -5.6, -9.6, 0.1, -3.8]
+  runs = runs_of(plan.schedule())
+  plan.close_season()
+  expect plan.past[0].statements.map(row => row.balance) == [18.9, -5.6, -9.6, 0.1, -3.8]
+  expect plan.past[0].runs == runs
+  expect not plan.is_published() and plan.next_version() == 1
+  expect balances(plan) == [0.7, -1.2, 2.3, 0.7, -2.5]
+}
+
+test "case 3: a withdrawal keeps the nights that were decided, and the count of versions" {
+  var plan = published(amended_example())
+  expect plan.version() == 2 and plan.next_version() is none
+  plan.hold(nights_in(plan, 3, 8, 8), :reserved(mer))
+  expect moves(amended_example(), plan) == ["8/3 MER"]
+  expect balances(plan) == [6.9, -1.0, -6.1, 2.3, -2.1]
+  before = copy plan
+  plan.withdraw()
+  expect moves(before, plan).size == 44
+  expect plan.schedule().owners()[35..37] == [Owner.partner(0), :maintenance]
+  expect balances(plan) == [-1.6, -2.1, 4.6, 1.3, -2.2]
+  expect published(plan).version() == 3
+}
+
+test "case 4: marked nights are given back, and clearing the marks moves nothing" {
+  var plan = published(example_plan(spring))
+  for is_unusable in [true, false] {
+    plan.mark_dates(tas, nights_in(plan, 4, 1, 4), is_unusable)
+    expect moves(example_plan(spring), plan) == [1, 2, 3, 4].map(day => "{day}/4 nobody")
+    expect balances(plan) == [-29.8, -16.5, -18.0, 72.3, -8.0]
+  }
+}
+
+test "case 5: whoever picks shares out just the selected nights, and only once" {
+  var plan = published(example_plan(spring))
+  plan.mark_dates(tas, nights_in(plan, 4, 1, 4), true)
+  plan.hold(nights_in(plan, 4, 1, 4), none)
+  expect moves(example_plan(spring), plan) == ["1/4 MER", "2/4 EXO", "3/4 COR", "4/4 VAL"]
+  expect balances(plan) == [-24.3, -15.8, -21.7, 81.5, -19.7]
+  before = copy plan
+  plan.record_debt(mer, val, 100)
+  expect moves(before, plan).is_empty()
+  expect balances(plan) == [-124.3, -15.8, -21.7, 81.5, 80.3]
+}
+
+test "case 6: nights that a partner can't use are skipped, and stay their owner's" {
+  var plan = published(example_plan(spring))
+  plan.hold(nights_in(plan, 2, 14, 17), :reserved(tas))
+  expect moves(example_plan(spring), plan) == ["14/2 TAS", "15/2 TAS"]
+  expect not plan.holds.has(Date { year: 2027, month: 2, day: 16 })
+  expect balances(plan) == [-5.1, 3.6, -2.5, -18.1, 22.1]
+  plan.hold(nights_in(plan, 2, 14, 15), :reserved(val))
+  expect plan.next_version() is none and balances(plan) == [-5.1, 3.6, -2.5, 4.3, -0.3]
+}
+
+test "case 7: ruling out a month's darkness gives those nights back" {
+  var plan = published(example_plan(spring))
+  var partner = copy plan.roster.partners[exo - 1]
+  partner.wishes.set(7, :bright, :unusable)
+  plan.update_partner(partner)
+  expect moves(example_plan(spring), plan) == List.filled_by(9, i => "{13 + i}/7 nobody")
+  expect balances(plan) == [-36.1, -21.6, 75.0, -7.3, -10.0]
+}
+
+test "case 8: a partner that falls behind picks only when it's asked, and still passes" {
+  var plan = published(bright_left_to_val(true))
+  plan.hold(nights_in(plan, 2, 11, 12), :maintenance)
+  expect moves(bright_left_to_val(true), plan) == ["11/2 maintenance", "12/2 maintenance"]
+  expect balances(plan)[4] == 12.2
+  before = copy plan
+  plan.hold(nights_in(plan, 5, 15, 24), none)
+  expect moves(before, plan) == ["23/5 VAL", "24/5 VAL"]
+  expect balances(plan) == [6.5, -0.3, 4.0, -2.9, -7.3]
+}
+
+test "a reserved night that was given back stays nobody's until it's given again, or withdrawn" {
+  var plan = published(example_plan(spring))
+  night = nights_in(plan, 3, 8, 8)
+  plan.hold(night, :reserved(val))
+  for is_unusable in [true, false] { plan.mark_dates(val, night, is_unusable) }
+  expect moves(example_plan(spring), plan) == ["8/3 nobody"]
+  if each(true, false) { plan.withdraw() } else { plan.hold(night, :reserved(val)) }
+  expect plan.schedule().owners()[35] == :partner(4)
+}
+
+test "each season counts its own versions" {
+  var plan = published(amended_example())
+  plan.withdraw()
+  plan.choose_season(Season { year: 2030, half: :b })
+  expect plan.next_version() == 1
+  plan.choose_season(spring)
+  expect plan.next_version() == 3
+}
