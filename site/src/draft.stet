@@ -102,11 +102,16 @@ pub fn Draft.new(
     Slot { night, cost: prices.cost(night), hold, owner, is_fixed: settled is not none }
   })
 
-  spent = List.filled_by(roster.partners.size, position => {
+  spent = spending(roster.partners, slots)
+  Draft { roster, slots, spent, stages: proof_only([Stage { slots, spent }]) }
+}
+
+pub fn spending(partners: [Partner], slots: [Slot]) -> List<Credits> {
+  claim is_spending_of(result, partners, slots)
+
+  List.filled_by(partners.size, position => {
     slots.sum(slot => if slot.owner == :partner(position) { slot.cost } else { 0 })
   })
-
-  Draft { roster, slots, spent, stages: proof_only([Stage { slots, spent }]) }
 }
 
 fn fixed_owner(fixed: [Owner?], at: Size) -> Owner? { try fixed.get(at) }

@@ -1,5 +1,6 @@
 // Published seasons, with the figures that the owner gave for them.
 import time { Date, Month }
+import ./amendments { amendments, balance_moves, count_open }
 import ./credits { Credits }
 import ./example { example_plan }
 import ./fixtures { member }
@@ -38,6 +39,11 @@ fn balances(plan: Plan) -> List<Credits> {
   plan.schedule().accounts().map(account => account.balance)
 }
 
+fn rows(plan: Plan) -> List<Text> {
+  amendments(plan)
+    .map(row => "{row.first} {row.last} {row.nights} {row.from} > {row.to} {row.cost}")
+}
+
 // Each night whose owner differs between the two plans, with its owner in `after`.
 fn moves(before: Plan, after: Plan) -> List<Text> {
   earlier = before.schedule().owners()
@@ -59,7 +65,8 @@ fn moves(before: Plan, after: Plan) -> List<Text> {
 test "case 1: publishing keeps every owner and balance" {
   plan = published(example_plan(spring))
   expect plan.is_published() and plan.version() == 1 and plan.next_version() is none
-  expect moves(example_plan(spring), plan).is_empty()
+  expect moves(example_plan(spring), plan).is_empty() and rows(plan).is_empty()
+  expect balance_moves(plan) == [0, 0, 0, 0, 0]
   expect balances(plan) == [-5.1, 3.6, -2.5, 4.3, -0.3]
 }
 
@@ -80,6 +87,8 @@ test "case 2: maintenance takes just its nights, and a close files the season as
   var plan = amended_example()
   expect moves(example_plan(spring), plan) == ["8/3 maintenance", "9/3 maintenance"]
   expect balances(plan) == [18.9, -5.6, -9.6, 0.1, -3.8]
+  expect rows(plan) == ["2027-03-08 2027-03-09 2 Meridian University > Maintenance 35.2"]
+  expect balance_moves(plan) == [24.0, -9.2, -7.1, -4.2, -3.5]
   runs = runs_of(plan.schedule())
   plan.close_season()
   expect plan.past[0].statements.map(row => row.balance) == [18.9, -5.6, -9.6, 0.1, -3.8]
@@ -90,9 +99,10 @@ test "case 2: maintenance takes just its nights, and a close files the season as
 
 test "case 3: a withdrawal keeps the nights that were decided, and the count of versions" {
   var plan = published(amended_example())
-  expect plan.version() == 2 and plan.next_version() is none
+  expect plan.version() == 2 and plan.next_version() is none and rows(plan).is_empty()
   plan.hold(nights_in(plan, 3, 8, 8), :reserved(mer))
   expect moves(amended_example(), plan) == ["8/3 MER"]
+  expect rows(plan) == ["2027-03-08 2027-03-08 1 Maintenance > Meridian University 17.6"]
   expect balances(plan) == [6.9, -1.0, -6.1, 2.3, -2.1]
   before = copy plan
   plan.withdraw()
@@ -108,6 +118,8 @@ test "case 4: marked nights are given back, and clearing the marks moves nothing
     plan.mark_dates(tas, nights_in(plan, 4, 1, 4), is_unusable)
     expect moves(example_plan(spring), plan) == [1, 2, 3, 4].map(day => "{day}/4 nobody")
     expect balances(plan) == [-29.8, -16.5, -18.0, 72.3, -8.0]
+    expect rows(plan) == ["2027-04-01 2027-04-04 4 Tasman Deep Survey > Nobody 77.2"]
+    expect count_open(plan.schedule()) == 4
   }
 }
 
@@ -117,10 +129,16 @@ test "case 5: whoever picks shares out just the selected nights, and only once" 
   plan.hold(nights_in(plan, 4, 1, 4), none)
   expect moves(example_plan(spring), plan) == ["1/4 MER", "2/4 EXO", "3/4 COR", "4/4 VAL"]
   expect balances(plan) == [-24.3, -15.8, -21.7, 81.5, -19.7]
+  expect amendments(plan).map(row => row.from) == List.filled(4, "Tasman Deep Survey")
+  expect count_open(plan.schedule()) == 0
+  var moved = balance_moves(plan)
   before = copy plan
   plan.record_debt(mer, val, 100)
   expect moves(before, plan).is_empty()
   expect balances(plan) == [-124.3, -15.8, -21.7, 81.5, 80.3]
+  moved[0] -= 100
+  moved[4] += 100
+  expect balance_moves(plan) == moved
 }
 
 test "case 6: nights that a partner can't use are skipped, and stay their owner's" {
@@ -129,8 +147,10 @@ test "case 6: nights that a partner can't use are skipped, and stay their owner'
   expect moves(example_plan(spring), plan) == ["14/2 TAS", "15/2 TAS"]
   expect not plan.holds.has(Date { year: 2027, month: 2, day: 16 })
   expect balances(plan) == [-5.1, 3.6, -2.5, -18.1, 22.1]
+  expect rows(plan) == ["2027-02-14 2027-02-15 2 Valle Alto College > Tasman Deep Survey 22.4"]
   plan.hold(nights_in(plan, 2, 14, 15), :reserved(val))
-  expect plan.next_version() is none and balances(plan) == [-5.1, 3.6, -2.5, 4.3, -0.3]
+  expect rows(plan).is_empty() and plan.next_version() is none
+  expect balances(plan) == [-5.1, 3.6, -2.5, 4.3, -0.3]
 }
 
 test "case 7: ruling out a month's darkness gives those nights back" {
@@ -140,16 +160,19 @@ test "case 7: ruling out a month's darkness gives those nights back" {
   plan.update_partner(partner)
   expect moves(example_plan(spring), plan) == List.filled_by(9, i => "{13 + i}/7 nobody")
   expect balances(plan) == [-36.1, -21.6, 75.0, -7.3, -10.0]
+  expect rows(plan) == ["2027-07-13 2027-07-21 9 Exoplanet Alliance > Nobody 97.0"]
+  expect count_open(plan.schedule()) == 9
 }
 
 test "case 8: a partner that falls behind picks only when it's asked, and still passes" {
   var plan = published(bright_left_to_val(true))
+  expect count_open(plan.schedule()) == 55
   plan.hold(nights_in(plan, 2, 11, 12), :maintenance)
   expect moves(bright_left_to_val(true), plan) == ["11/2 maintenance", "12/2 maintenance"]
-  expect balances(plan)[4] == 12.2
+  expect balances(plan)[4] == 12.2 and count_open(plan.schedule()) == 55
   before = copy plan
   plan.hold(nights_in(plan, 5, 15, 24), none)
-  expect moves(before, plan) == ["23/5 VAL", "24/5 VAL"]
+  expect moves(before, plan) == ["23/5 VAL", "24/5 VAL"] and count_open(plan.schedule()) == 53
   expect balances(plan) == [6.5, -0.3, 4.0, -2.9, -7.3]
 }
 
@@ -161,6 +184,15 @@ test "a reserved night that was given back stays nobody's until it's given again
   expect moves(example_plan(spring), plan) == ["8/3 nobody"]
   if each(true, false) { plan.withdraw() } else { plan.hold(night, :reserved(val)) }
   expect plan.schedule().owners()[35] == :partner(4)
+}
+
+test "nights share a row only if they're consecutive, and have the same from and to" {
+  var plan = published(example_plan(spring))
+  for day in [18, 20, 21] { plan.hold(nights_in(plan, 4, day, day), :empty) }
+  plan.hold(nights_in(plan, 4, 17, 17), :empty)
+  expect amendments(plan).map(row => (row.first.day, row.last.day))
+    == [(17, 17), (18, 18), (20, 21)]
+  expect amendments(plan).all(row => row.cost > 0) and count_open(plan.schedule()) == 0
 }
 
 test "each season counts its own versions" {

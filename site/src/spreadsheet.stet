@@ -1,6 +1,10 @@
 import csv
+import ./amendments { Amendment }
 import ./draft { Draft }
 import ./words
+
+// Excel needs this mark to read accented names.
+const excel_mark = "\u{feff}"
 
 // The calendar as CSV, with a row for each night.
 pub fn calendar_csv(schedule: Draft) -> Text {
@@ -18,6 +22,15 @@ pub fn calendar_csv(schedule: Draft) -> Text {
     ])
   }
 
-  // Excel needs this mark to read accented names.
-  "\u{feff}{writer.take_text()}"
+  excel_mark + writer.take_text()
+}
+
+pub fn changes_csv(rows: [Amendment]) -> Text {
+  var writer = csv.Writer.for_people(',')
+  writer.write_row(["First night", "Last night", "Nights", "From", "To", "Credits"])
+  for row in rows {
+    writer.write_row(["{row.first}", "{row.last}", "{row.nights}", row.from, row.to, "{row.cost}"])
+  }
+
+  excel_mark + writer.take_text()
 }
