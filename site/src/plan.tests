@@ -8,19 +8,24 @@ fn model_class(night: Night) -> Int {
   if night.moon <= 24 { 0 } else if night.moon >= 76 { 2 } else { 1 }
 }
 
-fn model_wish(partner: Partner, night: Night) -> Wish {
+pub fn model_wish(partner: Partner, night: Night) -> Wish {
   if night.hours < 1 or partner.unusable_dates.has(night.date) { return :unusable }
   partner.wishes.months[night.date.month - 1][model_class(night)]
 }
 
-// The balances, in tenths of a credit. The odd tenths go to the largest remainders.
-fn model_balances(plan: Plan, nights: [Night], owners: [Owner]) -> List<Int> {
-  partners = plan.roster.partners
+// This is in tenths of a credit.
+pub fn model_cost(plan: Plan, night: Night) -> Int {
   prices = [plan.prices.dark, plan.prices.half_lit, plan.prices.bright]
+  (night.hours.units * prices[model_class(night)].units + 5) / 10
+}
+
+// The balances, in tenths of a credit. The odd tenths go to the largest remainders.
+pub fn model_balances(plan: Plan, nights: [Night], owners: [Owner]) -> List<Int> {
+  partners = plan.roster.partners
   var balances = partners.map(partner => partner.brought_forward.units), total = 0
   for at, night in nights {
     :partner(position) = owners[at] else continue
-    cost = (night.hours.units * prices[model_class(night)].units + 5) / 10
+    cost = model_cost(plan, night)
     balances[position] -= cost
     total += cost
   }
@@ -37,11 +42,12 @@ fn model_balances(plan: Plan, nights: [Night], owners: [Owner]) -> List<Int> {
   balances
 }
 
-// Ranks every pair of a partner and a night that it could take, and returns the best.
-fn model_pick(plan: Plan, nights: [Night], owners: [Owner]) -> (Size, Size)? {
+// Ranks every pair of a partner and a night of `among` that it could take, and returns the best.
+pub fn model_pick(plan: Plan, nights: [Night], owners: [Owner], among: Set<Int>) -> (Size, Size)? {
   balances = model_balances(plan, nights, owners)
   var options = List<((Int, Int, Bool, Bool, Int, Int), (Size, Size))>()
   for at, night in nights {
+    if not among.has(at) { continue }
     if owners[at] != :nobody or plan.holds.get(night.date) == some(:empty) { continue }
     for position, partner in plan.roster.partners {
       wish = model_wish(partner, night)
@@ -58,7 +64,7 @@ fn model_pick(plan: Plan, nights: [Night], owners: [Owner]) -> (Size, Size)? {
   options.max_by(option => option.0)?.1
 }
 
-fn model_owners(plan: Plan, nights: [Night]) -> List<Owner> {
+pub fn model_owners(plan: Plan, nights: [Night]) -> List<Owner> {
   var owners = List.filled(nights.size, Owner.nobody)
   for at, night in nights {
     hold = plan.holds.get(night.date) else continue
@@ -70,7 +76,11 @@ fn model_owners(plan: Plan, nights: [Night]) -> List<Owner> {
     }
   }
 
-  while model_pick(plan, nights, owners) is some((position, at)) { owners[at] = :partner(position) }
+  all = Set.of(List.filled_by(nights.size, at => Int(at)))
+  while model_pick(plan, nights, owners, all) is some((position, at)) {
+    owners[at] = :partner(position)
+  }
+
   owners
 }
 

@@ -1,0 +1,137 @@
+// Takes a published season through generated steps, beside a slow, plain model of the rules.
+import ./amendments { amendments, balance_moves, count_open }
+import ./credits { Credits }
+import ./generated { Change, Day, Entrant, plan_of }
+import ./partner { Partner, Wishes }
+import ./plan { Plan, model_balances, model_cost, model_owners, model_pick, model_wish }
+import ./season { Season }
+import ./sky { Site }
+import ./words
+
+type Position = Int where 0 <= it <= 2
+
+// Runs are short and early in the season, so that steps often overlap.
+type Early = Int where 0 <= it <= 20
+
+type Step =
+  | maintain(Early)
+  | leave_empty(Early)
+  | give(Early, Position)
+  | share_out(Early, Day)
+  | mark(Early, Position, Bool)
+  | wish(Position, Wishes, Bool)
+  | owe(Position, Position, u8)
+  | publish
+  | withdraw_and_publish
+
+data Model { owners: List<Owner>, sent: List<Owner>, sent_balances: List<Int>, version: Int }
+
+fn model_version(plan: Plan, owners: [Owner], version: Int) -> Model {
+  Model {
+    owners,
+    sent: owners,
+    sent_balances: model_balances(plan, plan.nights(), owners),
+    version,
+  }
+}
+
+fn take_step(edit plan: Plan, edit model: Model, step: Step) {
+  nights = plan.nights()
+  partners = copy plan.roster.partners
+  match step {
+    :maintain(first) => {
+      plan.hold(nights[first..first + 4], :maintenance)
+      for at in first..first + 4 { model.owners[at] = :maintenance }
+    }
+    :leave_empty(first) => {
+      plan.hold(nights[first..first + 4], :empty)
+      for at in first..first + 4 { model.owners[at] = :nobody }
+    }
+    :give(first, position) => {
+      plan.hold(nights[first..first + 4], :reserved(partners[position].id))
+      for at in first..first + 4 {
+        if model_wish(partners[position], nights[at]) != :unusable {
+          model.owners[at] = :partner(position)
+        }
+      }
+    }
+    :share_out(first, more) => {
+      among = Set.of(List.filled_by(more % 30, i => first + i))
+      plan.hold(nights[first..first + among.size], none)
+      for at in among { model.owners[at] = :nobody }
+      while model_pick(plan, nights, model.owners, among) is some((position, at)) {
+        model.owners[at] = :partner(position)
+      }
+    }
+    :mark(first, position, is_unusable) =>
+      plan.mark_dates(partners[position].id, nights[first..first + 4], is_unusable)
+    :wish(position, wishes, passes_when_ahead) =>
+      plan.update_partner(Partner { ..partners[position], wishes, passes_when_ahead })
+    :owe(debtor, creditor, credits) =>
+      plan.record_debt(partners[debtor].id, partners[creditor].id, Credits.units(Int(credits) * 10))
+    :publish => {
+      plan.publish()
+      if model.owners != model.sent { model = model_version(plan, model.owners, model.version + 1) }
+    }
+    :withdraw_and_publish => {
+      plan.withdraw()
+      plan.publish()
+      model = model_version(plan, model_owners(plan, nights), model.version + 1)
+    }
+  }
+
+  for at, night in nights {
+    :partner(position) = model.owners[at] else continue
+    if model_wish(plan.roster.partners[position], night) == :unusable { model.owners[at] = :nobody }
+  }
+}
+
+fn expect_same(plan: Plan, model: Model) {
+  (nights, schedule) = (plan.nights(), plan.schedule())
+  balances = model_balances(plan, nights, model.owners)
+  expect schedule.owners() == model.owners and plan.version() == model.version
+  expect schedule.accounts().map(account => account.balance.units) == balances
+  expect balance_moves(plan).map(moved => moved.units)
+    == List.filled_by(3, i => balances[i] - model.sent_balances[i])
+
+  var changed = List<(Date, Text, Text)>(), open = 0
+  for at, night in nights {
+    (from, to) = (model.sent[at], model.owners[at])
+    if from != to {
+      changed.push((night.date, words.owner(schedule, from), words.owner(schedule, to)))
+    }
+
+    is_usable = plan.roster.partners.any(partner => model_wish(partner, night) != :unusable)
+    if to == :nobody and is_usable and plan.holds.get(night.date) is not some(:empty) { open += 1 }
+  }
+
+  expect count_open(schedule) == open and plan.publication?.count_changed() == changed.size
+  rows = amendments(plan)
+  expect rows.flat_map(row => row.first.through(row.last).map(date => (date, row.from, row.to)))
+    == changed
+  for i, row in rows {
+    own = nights.filter(night => row.first <= night.date <= row.last)
+    expect row.nights == own.size and row.cost.units == own.sum(night => model_cost(plan, night))
+    next = rows.get(i + 1) else continue
+    expect (row.last.plus_days(1), row.from, row.to) != (some(next.first), next.from, next.to)
+  }
+}
+
+test "a published season matches the model after every step, and reads back" (
+  season: Season,
+  site: Site,
+  entrants: [Entrant; 3],
+  changes: List<Change>,
+  steps: [Step; 8],
+) {
+  set_time_limit(120s)
+  var plan = plan_of(season, site, entrants, changes.filter(change => change is not :leave(_)))
+  var model = model_version(plan, plan.schedule().owners(), 1)
+  plan.publish()
+  for step in steps {
+    take_step(edit plan, edit model, step)
+    expect_same(plan, model)
+  }
+
+  expect json.try_decode<Plan>(json.encode(plan)) == plan
+}
