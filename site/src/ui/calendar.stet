@@ -5,6 +5,7 @@ import ../sky { Darkness }
 import ../slot { Slot }
 import ../words
 import ./moon { Moon, NightMoon }
+import ./publishing { Publishing }
 import ./replay { Replay }
 import ./selection
 import ./state
@@ -20,6 +21,7 @@ pub view Calendar() {
       </hgroup>
       <Legend/>
     </header>
+    <Publishing/>
     <div class="months">
       for month in state.plan.season.half.months() {
         <Month slots={state.schedule.slots.filter(slot => slot.night.date.month == month)}/>

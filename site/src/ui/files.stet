@@ -79,8 +79,8 @@ fn start_empty() {
 action replace_plan(replacement: Plan) {
   skip if running
 
-  detail =
-    "Its partners, balances and past seasons will go. To keep them, save the plan as a file first."
+  schedule = if state.is_published { "published schedule, " } else { "" }
+  detail = "Its {schedule}partners, balances and past seasons will go. To keep them, save the plan as a file first."
   if await dialog.confirm(
     "Replace this plan?",
     detail: detail,

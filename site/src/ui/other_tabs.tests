@@ -4,7 +4,7 @@ import test_tabs { BrowserTab, css, open_tab }
 import ../fixtures { march, member, night }
 import ../observatory { Observatory }
 import ../season { Season }
-import ./pages { cell, kept_plan, open_plan, small_plan }
+import ./pages { cell, kept_plan, open_plan, small_plan, status }
 
 with test_tabs
 
@@ -30,6 +30,8 @@ type Change =
   | move_site
   | move_season
   | close
+  | publish
+  | withdraw
   | start_again
   | undo
   | redo
@@ -45,6 +47,8 @@ fn begin(tab: BrowserTab, change: Change) -> Text {
     :move_site => fill_in(tab, css(".settings"), "Observatory", "Hanle, India")
     :move_season => fill_in(tab, css(".settings"), "Year", "2030")
     :close => tab.click("Carry into 2027B")
+    :publish => {}
+    :withdraw => for button in ["Publish", "Withdraw"] { tab.click(button) }
     :start_again => for button in ["More", "Start again with no partners"] { tab.click(button) }
     :undo | :redo => for button in [cell(22), "Nobody", "Maintenance", "Undo"] { tab.click(button) }
   }
@@ -60,6 +64,8 @@ table last_button(change: Change) -> Str {
   :leave       => "Remove"
   :owe         => "Record"
   :close       => "Close the season"
+  :publish     => "Publish"
+  :withdraw    => "Withdraw the season"
   :start_again => "Replace"
   :undo        => "Undo"
   :redo        => "Redo"
@@ -112,4 +118,41 @@ test "a dialog that was left open changes only what it was opened and edited for
   if change == :move_site { expected.choose_site(Observatory.hanle.site()) }
   first.click(button)
   expect kept_plan(first) == expected
+}
+
+test "a dialog that was left open can't change what another tab has since published" {
+  set_time_limit(120s)
+  change = each(Change.join, :reshare, :leave, :move_site, :move_season)
+  first = open_plan(small_plan())
+  second = open_tab("/")
+  button = begin(first, change)
+  second.click("Publish")
+  expected = kept_plan(second)
+  if change is :move_site | :move_season {
+    expect first.is_disabled(button)
+  } else {
+    first.click(button)
+  }
+
+  expect kept_plan(first) == expected and first.has_text(css("dialog"), "season is published")
+  expect first.count(css(".toast")) == 0
+}
+
+test "a tab that was asleep can't reprice a published season, or undo its publishing" {
+  var plan = small_plan()
+  tab = open_plan(plan)
+  plan.publish()
+  tab.store(:unsent, "plan", json.encode(plan), is_heard: false)
+  tab.type("Dark price", "3")
+  expect kept_plan(tab) == plan and tab.has_text(css(".toast"), "in another tab")
+  expect tab.is_disabled("Undo") and tab.value("Dark price") == "2"
+}
+
+test "a withdrawal that was left open doesn't withdraw the next season" {
+  first = open_plan(small_plan())
+  second = open_tab("/")
+  button = begin(first, :withdraw)
+  for change in [Change.close, :publish] { second.click(begin(second, change)) }
+  first.click(button)
+  expect status(first) == "Version 1 is published. 0 nights have changed since."
 }

@@ -5,6 +5,7 @@ import ../partner { Color, Partner, Share }
 import ../roster { BalanceTooLarge }
 import ../statement
 import ../words
+import ./publishing { FixedNote }
 import ./refusals
 import ./state
 import ./wish_grid { WishGrid, WishKey }
@@ -19,10 +20,12 @@ pub view PartnerEditor(original: Partner, is_new: Bool, on.close) {
   live others = state.partners.filter(other => is_new or other.id != original.id)
   live tag = naming.tag_for(@edited.name, @edited.tag)
   live is_up_to_date = is_new or state.partners.has(original)
-  live problem: Text? = if @is_up_to_date {
-    naming.problem_with_typed(@edited.name, @tag, @others)
-  } else {
+  live problem: Text? = if not @is_up_to_date {
     "This partner has changed in another tab. Cancel, and open it again."
+  } else if state.is_published and (is_new or @share != original.share) {
+    "The season has been published in another tab. Cancel, and open this again."
+  } else {
+    naming.problem_with_typed(@edited.name, @tag, @others)
   }
 
   fn save() {
@@ -54,7 +57,7 @@ pub view PartnerEditor(original: Partner, is_new: Bool, on.close) {
       is_destructive: true,
     ) {
       @has_tried_to_save = true
-      if not @is_up_to_date { return }
+      if not @is_up_to_date or state.is_published { return }
       state.change(plan => plan.remove_partner(original.id)) catch BalanceTooLarge {} {
         refusals.show_balance_too_large()
       }
@@ -76,7 +79,10 @@ pub view PartnerEditor(original: Partner, is_new: Bool, on.close) {
           "Tag"
           <input maxlength={naming.max_tag_length} placeholder={@tag} value={edit @edited.tag}/>
         </label>
-        <label>"Shares" <input inputmode="numeric" required value={edit @share}/></label>
+        <label>
+          "Shares"
+          <input inputmode="numeric" required disabled={state.is_published} value={edit @share}/>
+        </label>
       </div>
       <div class="row">
         <ColorChoice color={edit @edited.color}/>
@@ -84,6 +90,7 @@ pub view PartnerEditor(original: Partner, is_new: Bool, on.close) {
           <ShareHint partner={Partner { ..@edited, share }} others={@others}/>
         }
       </div>
+      <FixedNote what="The shares and who the partners are"/>
       <div class="needs">
         <h3>"What its targets need"</h3>
         <small class="muted">
@@ -110,7 +117,14 @@ pub view PartnerEditor(original: Partner, is_new: Bool, on.close) {
       }
       <footer>
         if not is_new {
-          <button type="button" class="ghost danger remove" on.click={remove()}>"Remove…"</button>
+          <button
+            type="button"
+            class="ghost danger remove"
+            disabled={state.is_published}
+            on.click={remove()}
+          >
+            "Remove…"
+          </button>
         }
         <button type="button" on.click={on.close()}>"Cancel"</button>
         <button class="primary">"Save"</button>

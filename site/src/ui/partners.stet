@@ -4,6 +4,7 @@ import ../partner { Partner }
 import ../sky { Darkness }
 import ../statement
 import ./partner_editor { PartnerEditor }
+import ./publishing { FixedNote }
 import ./state
 import ./tag { PartnerTag }
 
@@ -15,7 +16,11 @@ pub view PartnersPanel() {
   <section class="panel" aria-label="Partners" tabindex="-1">
     <header>
       <h2>"Partners"</h2>
-      <button class="small" on.click={@editing = Editing { original: newcomer(), is_new: true }}>
+      <button
+        class="small"
+        disabled={state.is_published}
+        on.click={@editing = Editing { original: newcomer(), is_new: true }}
+      >
         <Icon name={icons.plus}/>"Add partner"
       </button>
     </header>
@@ -31,6 +36,7 @@ pub view PartnersPanel() {
         />
       }
     </ul>
+    <FixedNote what="The shares and who the partners are"/>
   </section>
   if @editing is some(editing) {
     <PartnerEditor

@@ -1,5 +1,6 @@
 import ../sky { Darkness }
 import ./moon { Moon }
+import ./publishing { FixedNote }
 import ./state
 
 pub view PricesPanel() {
@@ -18,6 +19,7 @@ pub view PricesPanel() {
           max="5"
           step="0.1"
           aria-label="{darkness.label} price"
+          disabled={state.is_published}
           value={prices.of(darkness)}
           on.input={state.set_price(darkness, value)}
           on.pointerdown={state.end_drag()}
@@ -30,5 +32,6 @@ pub view PricesPanel() {
     <small class="muted">
       "Prices are in credits an hour, so a long winter night costs more than a summer one."
     </small>
+    <FixedNote what="The prices"/>
   </section>
 }

@@ -43,6 +43,7 @@ pub view Replay() {
     <input
       type="range"
       aria-label="Picks made"
+      disabled={state.is_published}
       min="0"
       max={@pick_count}
       value={made}
@@ -51,6 +52,8 @@ pub view Replay() {
     <p class="commentary" class.muted={not state.is_replaying}>
       if @next_pick is some(pick) and @next_date is some(date) {
         "Pick {made + 1}: {state.partners[pick.position].name} is {explain.standing(state.finished, made)}, and takes {words.day(date)}."
+      } else if state.is_published {
+        "The replay is off while the season is published, since nobody picks unless you ask."
       } else {
         "Select a night to see why it went where it did, or to change it."
       }

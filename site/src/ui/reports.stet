@@ -31,7 +31,13 @@ pub view Reports() {
     <tabs.Panel id="reports" class="stack report">
       match @shown {
         :balances => <Balances><DebtButton/><CloseSeasonButton/></Balances>
-        :what_if => <RateCharts/>
+        :what_if => if state.is_published {
+          <p class="empty">
+            "What if is off while the season is published, since its prices can't change."
+          </p>
+        } else {
+          <RateCharts/>
+        }
         :runs => <RunTable runs={runs_of(state.finished)} label="This season's runs"/>
         :past => <PastSeasons/>
       }

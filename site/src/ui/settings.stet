@@ -4,6 +4,7 @@ import ../observatory { Observatory }
 import ../season { Season, Year }
 import ../sky { Latitude, Longitude, Site }
 import ../words
+import ./publishing { FixedNote }
 import ./state
 
 pub view SettingsButton() {
@@ -25,7 +26,8 @@ view SettingsDialog(on.close) {
 
   live site = site_at(@latitude, @longitude)
   live observatory = if @site is some(site) { Observatory.at(site) } else { none }
-  live is_season_fixed = not state.plan.past.is_empty()
+  live follows_closed = not state.plan.past.is_empty()
+  live is_season_fixed = @follows_closed or state.is_published
 
   fn choose(chosen: Observatory?) {
     @latitude = chosen?.latitude
@@ -50,6 +52,7 @@ view SettingsDialog(on.close) {
   <dialog.AlertDialog aria-label="Season and site" on.close={on.close()}>
     <form on.submit={save()}>
       <h2>"Season and site"</h2>
+      <FixedNote what="The season and the site"/>
       <div class="pair">
         <label>
           "Year"
@@ -63,24 +66,29 @@ view SettingsDialog(on.close) {
           </select>
         </label>
       </div>
-      if @is_season_fixed {
+      if @follows_closed {
         <small class="muted">"This season follows the one that you closed."</small>
       }
       <label>
         "Observatory"
-        <select value={@observatory} on.change={choose(value)}>
+        <select disabled={state.is_published} value={@observatory} on.change={choose(value)}>
           for known in Observatory.all { <option value={known.name}>{known.label}</option> }
           <option value="">"Somewhere else"</option>
         </select>
       </label>
       <div class="pair">
-        <label>"Latitude, ° north" <input required value={edit @latitude}/></label>
-        <label>"Longitude, ° east" <input required value={edit @longitude}/></label>
+        <label>
+          "Latitude, ° north" <input required disabled={state.is_published} value={edit @latitude}/>
+        </label>
+        <label>
+          "Longitude, ° east"
+          <input required disabled={state.is_published} value={edit @longitude}/>
+        </label>
       </div>
       <small class="muted">"South and west are negative. Give at most two decimals."</small>
       <footer>
         <button type="button" on.click={on.close()}>"Cancel"</button>
-        <button class="primary">"Save"</button>
+        <button class="primary" disabled={state.is_published}>"Save"</button>
       </footer>
     </form>
   </dialog.AlertDialog>

@@ -39,6 +39,7 @@ pub live finished = @plan.schedule()
 // The schedule that's on the page, which is unfinished during a replay.
 pub live schedule = if @picks_shown is some(count) { @plan.draft_after(count) } else { @finished }
 pub live is_replaying = @picks_shown is not none
+pub live is_published = @plan.is_published()
 pub live is_unreadable = @saved.is_unreadable
 pub live can_undo = @history.can_undo()
 pub live can_redo = @history.can_redo()
@@ -66,6 +67,9 @@ pub fn set_price(darkness: Darkness, price: Price) {
   @saved.change(it => it.set_price(darkness, price))
   @picks_shown = none
   @last_repriced = darkness
+
+  // The sliders are off in a published season, so another tab has just published this one.
+  if @is_published { show_outdated() }
 }
 
 pub fn end_drag() { @last_repriced = none }
@@ -89,17 +93,20 @@ fn save(changed: Plan) -> ignorable Bool {
     if newest != shown { fail Outdated {} }
     newest = copy changed
   }) catch Outdated {} {
-    toasts.show(
-      "The plan had changed in another tab, so that wasn't done. Check it, and try again.",
-      kind: :warning,
-    )
-
+    show_outdated()
     return false
   }
 
   @picks_shown = none
   @last_repriced = none
   true
+}
+
+fn show_outdated() {
+  toasts.show(
+    "The plan had changed in another tab, so that wasn't done. Check it, and try again.",
+    kind: :warning,
+  )
 }
 
 // Undo mustn't erase what another tab has done.
