@@ -37,7 +37,7 @@ pub data Amendment is fields.Fields {
 }
 
 // A draft has none.
-pub fn amendments(plan: Plan) -> List<Amendment> {
+pub fn amendments_of(plan: Plan) -> List<Amendment> {
   published = plan.publication else return []
   schedule = plan.schedule()
   transfers(published.sent, published.owners).map(transfer => Amendment {

@@ -1,7 +1,8 @@
 // Says why a night went where it did.
+import ./amendments
 import ./draft { Draft }
 import ./passing
-import ./slot { Slot }
+import ./slot { Owner, Slot }
 import ./words
 
 pub fn outcome(draft: Draft, at: Size) -> Text {
@@ -16,6 +17,16 @@ pub fn outcome(draft: Draft, at: Size) -> Text {
       "{preface}{name} took it with pick {turn + 1}, when it was {standing(draft, turn)}."
     }
   }
+}
+
+// A published night isn't the result of a turn, so this says whose it was and is.
+pub fn amended(schedule: Draft, at: Size, sent: Owner, version: Int) -> Text {
+  slot = schedule.slots[at]
+  (was, now) = (words.owner(schedule, sent), words.owner(schedule, slot.owner))
+  owners = "In version {version}: {was}. Now: {now}."
+  if slot.owner != :nobody { return owners }
+  reason = if amendments.is_open(slot, schedule) { "It's open." } else { idle_reason(schedule, at) }
+  "{owners} {reason}"
 }
 
 pub fn standing(draft: Draft, turn: Size) -> Text {

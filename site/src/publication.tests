@@ -1,5 +1,5 @@
 // Takes a published season through generated steps, beside a slow, plain model of the rules.
-import ./amendments { amendments, balance_moves, count_open }
+import ./amendments { amendments_of, balance_moves, count_open }
 import ./credits { Credits }
 import ./generated { Change, Day, Entrant, plan_of }
 import ./partner { Partner, Wishes }
@@ -106,7 +106,7 @@ fn expect_same(plan: Plan, model: Model) {
   }
 
   expect count_open(schedule) == open and plan.publication?.count_changed() == changed.size
-  rows = amendments(plan)
+  rows = amendments_of(plan)
   expect rows.flat_map(row => row.first.through(row.last).map(date => (date, row.from, row.to)))
     == changed
   for i, row in rows {

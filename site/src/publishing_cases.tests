@@ -1,6 +1,6 @@
 // Published seasons, with the figures that the owner gave for them.
 import time { Date, Month }
-import ./amendments { amendments, balance_moves, count_open }
+import ./amendments { amendments_of, balance_moves, count_open }
 import ./credits { Credits }
 import ./example { example_plan }
 import ./fixtures { member }
@@ -40,7 +40,7 @@ fn balances(plan: Plan) -> List<Credits> {
 }
 
 fn rows(plan: Plan) -> List<Text> {
-  amendments(plan)
+  amendments_of(plan)
     .map(row => "{row.first} {row.last} {row.nights} {row.from} > {row.to} {row.cost}")
 }
 
@@ -129,7 +129,7 @@ test "case 5: whoever picks shares out just the selected nights, and only once" 
   plan.hold(nights_in(plan, 4, 1, 4), none)
   expect moves(example_plan(spring), plan) == ["1/4 MER", "2/4 EXO", "3/4 COR", "4/4 VAL"]
   expect balances(plan) == [-24.3, -15.8, -21.7, 81.5, -19.7]
-  expect amendments(plan).map(row => row.from) == List.filled(4, "Tasman Deep Survey")
+  expect amendments_of(plan).map(row => row.from) == List.filled(4, "Tasman Deep Survey")
   expect count_open(plan.schedule()) == 0
   var moved = balance_moves(plan)
   before = copy plan
@@ -190,9 +190,9 @@ test "nights share a row only if they're consecutive, and have the same from and
   var plan = published(example_plan(spring))
   for day in [18, 20, 21] { plan.hold(nights_in(plan, 4, day, day), :empty) }
   plan.hold(nights_in(plan, 4, 17, 17), :empty)
-  expect amendments(plan).map(row => (row.first.day, row.last.day))
+  expect amendments_of(plan).map(row => (row.first.day, row.last.day))
     == [(17, 17), (18, 18), (20, 21)]
-  expect amendments(plan).all(row => row.cost > 0) and count_open(plan.schedule()) == 0
+  expect amendments_of(plan).all(row => row.cost > 0) and count_open(plan.schedule()) == 0
 }
 
 test "each season counts its own versions" {

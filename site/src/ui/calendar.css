@@ -1,7 +1,7 @@
 .calendar { container-type: inline-size; }
 .totals { display: inline-block; margin: 0.1rem 0.6rem 0 0; color: var(--muted-foreground); }
 /* This shares a line with the totals, so the calendar doesn't jump when a replay hides it. */
-.passed-on { display: inline-block; color: var(--foreground); font-weight: 700; }
+.passed-on, .open-nights { display: inline-block; color: var(--foreground); font-weight: 700; }
 
 .legend { display: flex; flex-wrap: wrap; gap: 0.35rem; margin: 0; padding: 0; list-style: none; }
 
@@ -51,6 +51,9 @@ h3 small { display: block; color: var(--muted-foreground); font: 0.66rem/1.4 var
 }
 
 .day { color: #c0c8de; font-size: 0.66rem; line-height: 1.1; }
+
+/* A lit date flags a night whose owner differs from the latest version's. */
+.changed .day { padding-inline: 0.22rem; border-radius: 1rem; background: #fff; color: var(--on-partner); font-weight: 700; }
 
 /* The corners flag a night that was given by hand, and a date that a partner has ruled out. */
 .held::before, .marked::after { content: ""; position: absolute; top: 0; width: 8px; height: 8px; }

@@ -1,5 +1,6 @@
 // The season as a lunar calendar, with a row for each month. On a phone, each month folds into
 // weeks.
+import ../amendments
 import ../passing
 import ../sky { Darkness }
 import ../slot { Slot }
@@ -11,13 +12,15 @@ import ./selection
 import ./state
 import ./tag { OwnerTag }
 
+live changed_dates = Set.of(state.amendments.flat_map(row => row.first.through(row.last)))
+
 pub view Calendar() {
   <section class="panel calendar" aria-label="Calendar">
     <header>
       <hgroup>
         <h2>{words.months_of(state.plan.season)}</h2>
         <Totals slots={state.schedule.slots}/>
-        <PassedOn/>
+        if state.is_published { <OpenNights/> } else { <PassedOn/> }
       </hgroup>
       <Legend/>
     </header>
@@ -47,6 +50,12 @@ view PassedOn() {
   if count > 0 {
     <p class="passed-on">"{count.with_noun("night was", "nights were")} passed on."</p>
   }
+}
+
+view OpenNights() {
+  count = amendments.count_open(state.schedule)
+
+  <p class="open-nights">"{count.with_noun("night is", "nights are")} open."</p>
 }
 
 view Legend() {
@@ -88,6 +97,8 @@ view Month(slots: [Slot]) {
 
 view NightCell(slot: Slot, starts_run: Bool, ends_run: Bool) {
   night = slot.night
+  is_changed = @changed_dates.has(night.date)
+  note = if is_changed { ", changed" } else { "" }
 
   <button
     id="night-{night.date}"
@@ -96,8 +107,9 @@ view NightCell(slot: Slot, starts_run: Bool, ends_run: Bool) {
     class.ends-run={ends_run}
     class.next={replay.next_date == night.date}
     class.held={slot.hold is some(:reserved(_) | :empty)}
+    class.changed={is_changed}
     class.marked={state.partners.any(partner => partner.unusable_dates.has(night.date))}
-    aria-label="{words.day(night.date)}, {night.darkness().label.lower_ascii()}: {words.owner(state.schedule, slot.owner)}"
+    aria-label="{words.day(night.date)}, {night.darkness().label.lower_ascii()}: {words.owner(state.schedule, slot.owner)}{note}"
     aria-pressed={selection.has(night.date)}
     tabindex={if selection.cursor == night.date { 0 } else { -1 }}
     on.click={selection.move_to(night.date, event.shift)}

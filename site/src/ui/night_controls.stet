@@ -2,6 +2,7 @@
 import widgets/toasts
 import ../partner { Partner }
 import ../slot { Hold }
+import ./publishing
 import ./selection
 import ./state
 import ./tag { PartnerTag }
@@ -12,12 +13,12 @@ pub view HoldButtons() {
     <HoldButton hold={none}>"Whoever picks"</HoldButton>
     <HoldButton hold={:maintenance}>"Maintenance"</HoldButton>
     <HoldButton hold={:empty}>"Nobody"</HoldButton>
-    for partner in state.partners {
+    for position, partner in state.partners {
       <button
         class="small ghost tagged"
         aria-label="Reserve for {partner.name}"
         data-tip="Reserve for {partner.name}"
-        aria-pressed={all_have(:reserved(partner.id))}
+        aria-pressed={all_have(:reserved(partner.id)) and not has_lost_any(position)}
         on.click={reserve(partner)}
       >
         <PartnerTag partner={partner}/>
@@ -27,9 +28,12 @@ pub view HoldButtons() {
 }
 
 view HoldButton(hold: Hold?, children: view()) {
+  // In a published season, "Whoever picks" happens once, and isn't a state that a night stays in.
+  is_pressed: Bool? = if state.is_published and hold is none { none } else { all_have(hold) }
+
   <button
     class="small"
-    aria-pressed={all_have(hold)}
+    aria-pressed={is_pressed}
     on.click={state.change(plan => plan.hold(selection.nights, hold))}
   >
     children()
@@ -38,6 +42,12 @@ view HoldButton(hold: Hold?, children: view()) {
 
 fn all_have(hold: Hold?) -> Bool {
   selection.nights.all(night => state.plan.holds.get(night.date) == hold)
+}
+
+// In a published season, a reserved night that was given back has to be given again.
+fn has_lost_any(position: Size) -> Bool {
+  own = state.schedule.nights_of(:partner(position))
+  state.is_published and selection.nights.any(night => not own.has(night))
 }
 
 fn reserve(partner: Partner) {
@@ -75,7 +85,10 @@ view UnusableButton(partner: Partner) {
 }
 
 fn mark(partner: Partner, is_unusable: Bool) {
-  state.change(plan => plan.mark_dates(partner.id, selection.nights, is_unusable))
+  publishing.change_partner(
+    partner.name,
+    plan => plan.mark_dates(partner.id, selection.nights, is_unusable),
+  )
   is_ruled_out = selection.nights.any(
     night => partner.wishes.get(night.date.month, night.darkness()) == :unusable
   )

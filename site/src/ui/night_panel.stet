@@ -48,7 +48,13 @@ view OneNight(night: Night) {
     "{night.darkness().label}, moon {night.moon}% · "
     "{night.hours} hours at {prices.of(night.darkness())} = {prices.cost(night)} credits"
   </p>
-  <p class="outcome">{explain.outcome(state.schedule, at)}</p>
+  <p class="outcome">
+    if state.plan.publication is some(published) {
+      {explain.amended(state.schedule, at, published.sent[at], state.plan.version())}
+    } else {
+      {explain.outcome(state.schedule, at)}
+    }
+  </p>
 }
 
 view SeveralNights(first: Date, last: Date) {

@@ -38,7 +38,7 @@ pub view PartnerEditor(original: Partner, is_new: Bool, on.close) {
       share: @share else return,
     }
 
-    is_saved = state.change(plan => if is_new {
+    is_saved = publishing.change_partner(partner.name, plan => if is_new {
       plan.add_partner(partner)
     } else {
       plan.update_partner(partner)

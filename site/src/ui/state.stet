@@ -3,6 +3,7 @@ import storage
 import time
 import extra/undo { History }
 import widgets/toasts
+import ../amendments { amendments_of }
 import ../credits { Price }
 import ../example { example_plan }
 import ../plan { Plan }
@@ -40,6 +41,7 @@ pub live finished = @plan.schedule()
 pub live schedule = if @picks_shown is some(count) { @plan.draft_after(count) } else { @finished }
 pub live is_replaying = @picks_shown is not none
 pub live is_published = @plan.is_published()
+pub live amendments = amendments_of(@plan)
 pub live is_unreadable = @saved.is_unreadable
 pub live can_undo = @history.can_undo()
 pub live can_redo = @history.can_redo()
