@@ -44,7 +44,7 @@ pub view FileButtons() {
   </Menu>
 }
 
-fn download(name: Str, contents: Text) {
+pub fn download(name: Str, contents: Text) {
   Files.download(File([contents], "{state.plan.season.name()}-{name}"))
 }
 

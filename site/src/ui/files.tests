@@ -174,7 +174,7 @@ test "every report copes with no partners, and Undo brings them back" {
   tab.click("Replace")
   expect tab.is_visible("Add a partner to start sharing out the nights.")
   expect tab.count(css(".night .nobody")) == 181
-  for report in ["Runs", "Past seasons", "What if"] { tab.click(report) }
+  for report in ["Runs", "Changes", "Past seasons", "What if"] { tab.click(report) }
   tab.click("Undo")
   expect tab.texts(css(".all_nights .now")) == ["P1 5", "P2 1"]
 }

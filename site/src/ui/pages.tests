@@ -60,6 +60,7 @@ pub fn balances(tab: BrowserTab) -> Text { tab.texts(css(".balance")).join(" ") 
 
 pub fn statement_rows(tab: BrowserTab) -> List<Text> { rows(tab, ".statements", 10) }
 pub fn run_rows(tab: BrowserTab) -> List<Text> { rows(tab, ".runs", 7) }
+pub fn change_rows(tab: BrowserTab) -> List<Text> { rows(tab, ".amendments", 6) }
 
 fn rows(tab: BrowserTab, selector: Str, columns: Size) -> List<Text> {
   cells = tab.texts(css("{selector} tbody td")).filter(text => not text.is_empty())

@@ -2,6 +2,7 @@
 import widgets/tabs
 import ../runs { runs_of }
 import ./balances { Balances }
+import ./changes { Changes }
 import ./debt { DebtButton }
 import ./past_seasons { CloseSeasonButton, PastSeasons }
 import ./rate_charts { RateCharts }
@@ -12,6 +13,7 @@ table Report | label: Str {
   balances   | "Balances"
   what_if    | "What if"
   runs       | "Runs"
+  changes    | "Changes"
   past       | "Past seasons"
 }
 
@@ -39,8 +41,13 @@ pub view Reports() {
           <RateCharts/>
         }
         :runs => <RunTable runs={runs_of(state.finished)} label="This season's runs"/>
+        :changes => <Changes/>
         :past => <PastSeasons/>
       }
     </tabs.Panel>
+    // Paper has the changes whichever tab is shown.
+    if @shown != :changes and not state.amendments.is_empty() {
+      <div class="stack report on-paper"><Changes/></div>
+    }
   </section>
 }
