@@ -4,6 +4,7 @@ pub view Help() {
     <details name="help">
       <summary>"Who picks next?"</summary>
       <p>
+        "In a draft, any change shares the season out again. "
         "Each partner is due its share of the credits spent so far. The one that's furthest behind picks, unless it can't use any night that's left, or passes. "
         "It takes a night that it needs if it can, then one beside its own, then the darkest."
       </p>
@@ -17,10 +18,27 @@ pub view Help() {
       </p>
     </details>
     <details name="help">
+      <summary>"What does publishing do?"</summary>
+      <p>
+        "It holds the schedule still. A night then changes hands only when you give that very night, or when its owner rules it out and so gives it back to nobody. "
+        "Nobody picks unless you press Whoever picks, which shares out just the selected nights, once. "
+        "A night is open if it's nobody's, some partner can use it and you didn't keep it empty."
+      </p>
+    </details>
+    <details name="help">
+      <summary>"How do I tell the partners?"</summary>
+      <p>
+        "Changes lists the nights whose owner differs from the latest version, to download or print. "
+        "Publish again makes the schedule as it stands the next version. "
+        "Withdraw makes it a draft, which is shared out again from the nights that you decided."
+      </p>
+    </details>
+    <details name="help">
       <summary>"What's carried forward?"</summary>
       <p>
         "A balance is what a partner brought in, plus what it's due, less what it spent. "
-        "Nobody pays for maintenance, for an empty night or for one that was passed on."
+        "Nobody pays for maintenance, for an empty night or for one that was passed on or is open. "
+        "A published season is carried as it stands, whether or not you published it again."
       </p>
     </details>
     <details name="help">
@@ -33,7 +51,8 @@ pub view Help() {
     <details name="help">
       <summary>"What are the corner marks?"</summary>
       <p>
-        "A pale corner is a night that you reserved or kept empty. A red one is a date that a partner has marked unusable."
+        "A pale corner is a night that you reserved or kept empty. A red one is a date that a partner has marked unusable. "
+        "A date on white is a night that has changed hands since the latest version."
       </p>
     </details>
   </section>
