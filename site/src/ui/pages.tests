@@ -55,7 +55,7 @@ pub fn tags_of(draft: Draft) -> List<Text> {
   })
 }
 
-pub fn status(tab: BrowserTab) -> Text { tab.texts(css(".publishing .status")).join("") }
+pub fn status(tab: BrowserTab) -> Text { tab.texts(css(".publishing .version")).join("") }
 pub fn balances(tab: BrowserTab) -> Text { tab.texts(css(".balance")).join(" ") }
 
 pub fn statement_rows(tab: BrowserTab) -> List<Text> { rows(tab, ".statements", 10) }

@@ -7,7 +7,7 @@ import ./state
 
 pub view Publishing() {
   <div class="publishing" class.published={state.is_published}>
-    <p class="status" role="status">
+    <p class="version" role="status">
       if state.plan.publication is some(published) {
         <strong>"Version {state.plan.version()} is published."</strong>
         " {published.count_changed().with_noun("night has", "nights have")} changed since."

@@ -104,5 +104,14 @@ test "paper says whether it's a draft or which version it is" {
   tab.set_printing(false)
   for button in ["Publish", cell(7), "Nobody"] { tab.click(button) }
   tab.set_printing(true)
-  expect tab.is_visible("Version 1 is published.") and tab.is_visible("1 night has changed since.")
+  expect tab.is_visible("Version 1 is published. 1 night has changed since.")
+}
+
+test "nothing of a published season is cut off on a phone" {
+  set_time_limit(120s)
+  tab = open_plan(amended_example())
+  tab.resize(360, 720)
+  tab.click("Changes")
+  expect not tab.overflows_horizontally(css("html"))
+  expect not tab.overflows_horizontally(css("[role=tablist]"))
 }

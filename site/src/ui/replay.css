@@ -5,7 +5,7 @@ input { flex: 0 1 10rem; width: 8rem; }
 
 /* The calendar is long on a phone, so these stay above it. */
 @media (width < 54rem) {
-  .replay { grid-row: 2; }
+  .replay { grid-row: 3; }
   .commentary { min-height: 3.9em; }
 }
 
@@ -13,5 +13,5 @@ input { flex: 0 1 10rem; width: 8rem; }
 
 @media print {
   .replay { display: none; }
-  .unfinished { display: block; grid-row: 2; font-weight: 700; }
+  .unfinished { display: block; grid-row: 3; font-weight: 700; }
 }
