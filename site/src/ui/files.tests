@@ -4,7 +4,8 @@ import test_tabs { BrowserTab, css, open_tab }
 import ../fixtures { night }
 import ../passing_cases { bright_left_to_val }
 import ../plan { Plan }
-import ./pages { balances, open_plan, small_plan }
+import ../publishing_cases { amended_example, published }
+import ./pages { balances, change_rows, kept_plan, open_plan, small_plan, status }
 
 with test_tabs
 
@@ -63,6 +64,7 @@ test "a file that the first version saved opens, and nothing in it is lost" {
   tab = open_plan(small_plan())
   open(tab, saved)
   tab.click("Replace")
+  expect status(tab) == "Draft"
   choose(tab, "Save the plan as a file")
 
   // Each partner gains the switch for passing, which is off, and the plan an empty list of
@@ -228,4 +230,73 @@ test "a file is refused if a field's name is damaged, and doesn't open without t
   saved = first_version.utf8_lossy()
   field = each("unusable_dates", "wishes", "brought_forward", "holds", "past")
   expect_not_opened(saved.replace("\"{field}\"", "\"{field}_\""), saved)
+}
+
+test "a published season opens from a file as it was amended" {
+  set_time_limit(120s)
+  tab = open_plan(amended_example())
+  choose(tab, "Save the plan as a file")
+  choose(tab, "Start again from the example")
+  expect tab.has_text(css("dialog"), "Its published schedule, partners")
+  tab.click("Replace")
+  expect status(tab) == "Draft"
+  open(tab, tab.downloads()[0].text())
+  tab.click("Replace")
+  expect kept_plan(tab) == amended_example() and balances(tab) == "+18.9 −5.6 −9.6 +0.1 −3.8"
+  tab.click("Changes")
+  expect change_rows(tab)
+    == ["Mon 8 Mar | Tue 9 Mar | 2 | Meridian University | Maintenance | 35.2"]
+}
+
+// The 8th was Partner 2's when it was published, and Partner 2 has since ruled it out.
+fn small_amended_plan() -> Plan {
+  var plan = published(small_plan())
+  plan.mark_dates(2, [night(8, :dark)], true)
+  plan.hold([night(21, :bright)], :maintenance)
+  plan.hold([night(22, :bright)], :empty)
+  plan
+}
+
+test "a file is refused if its published schedule breaks a rule" {
+  set_time_limit(120s)
+  plan = small_amended_plan()
+  sound = plan.publication else panic("it's published")
+  var damaged = copy sound
+  match each(0..=10) {
+    0 => _ = damaged.owners.pop()
+    1 => damaged.owners.push(:nobody)
+    2 => damaged.owners[34] = :partner(2)  // There's no such partner.
+    3 => damaged.owners[35] = :partner(1)  // It's ruled out.
+    4 => damaged.owners[34] = :maintenance
+    5 => damaged.owners[48] = :partner(0)  // It's also set aside for maintenance.
+    6 => damaged.owners[49] = :partner(0)  // It's also kept empty.
+    7 => _ = damaged.sent.pop()
+    8 => damaged.sent[34] = :partner(2)
+    9 => damaged.brought_in[0] = 0.1
+    else => damaged.brought_in.push(0)
+  }
+
+  saved = json.encode(plan)
+  expect_refused(saved.replace(json.encode(sound), json.encode(damaged)), saved)
+}
+
+test "a file is refused if the rest of it no longer suits its published schedule" {
+  set_time_limit(120s)
+  saved = json.encode(small_amended_plan())
+  (sound, damaged) = each(
+    (`"usable"`, `"unusable"`),
+    (`"latitude":0.00`, `"latitude":-89.00`),
+    (`"half":"a"`, `"half":"b"`),
+    (`"half":"a"},1]`, `"half":"b"},1]`),
+    (`"half":"a"},1]`, `"half":"a"},0]`),
+  )
+  expect_refused(saved.replace(sound, damaged), saved)
+}
+
+test "a file that has used the largest version number opens, but can't be published again" {
+  saved = json.encode(small_amended_plan()).replace(`"a"},1]`, "\"a\"\},{Int.max_value()}]")
+  tab = open_plan(small_plan())
+  open(tab, saved)
+  tab.click("Replace")
+  expect status(tab).starts_with("Version {Int.max_value()} ") and tab.is_disabled("Publish again")
 }

@@ -3,6 +3,7 @@
 import json
 import random
 import test_tabs { BrowserTab, css, open_tab }
+import ../amendments { amendments_of, balance_moves }
 import ../credits { Credits }
 import ../draft { Draft }
 import ../fixtures { member }
@@ -13,7 +14,9 @@ import ../sky { Night }
 import ../spreadsheet
 import ../statement { Statement, statements }
 import ../words
-import ./pages { cell, kept_plan, open_plan, pass_switch, small_plan, statement_rows, tags_of }
+import ./pages {
+  cell, change_rows, kept_plan, open_plan, pass_switch, small_plan, statement_rows, tags_of,
+}
 
 with test_tabs
 
@@ -144,6 +147,38 @@ test "the page agrees with the rules through three seasons, with every kind of c
     tab.click(closed.season.name())
     expect_statements(tab, closed.statements)
   }
+}
+
+fn expect_changes(tab: BrowserTab, model: Plan) {
+  tab.click("Changes")
+  expect change_rows(tab).map(row => row.replace(",", "")) == amendments_of(model).map(row => {
+    "{words.day(row.first)} | {words.day(row.last)} | {row.nights} | {row.from} | {row.to} | {row.cost}"
+  })
+
+  expect tab.texts(css(".moves strong")) == balance_moves(model).map(words.signed)
+  tab.click("Balances")
+}
+
+test "the page agrees with the rules through a published season, with every kind of amendment" {
+  set_time_limit(300s)
+  seed = each(1..=2)
+  var model = random_plan(seed), rng = random.new(seed)
+  var steps: List<Step> = [:hold, :reserve, :mark, :owe, :switch]
+  tab = open_plan(model)
+  for button in ["Publish", "Publish again"] {
+    tab.click(button)
+    model.publish()
+    rng.shuffle(edit steps)
+    for step in steps {
+      take_step(tab, edit model, step, rng.below(1_000_000))
+      expect_same(tab, model)
+      expect_changes(tab, model)
+    }
+  }
+
+  for button in ["Withdraw", "Withdraw the season"] { tab.click(button) }
+  model.withdraw()
+  expect_same(tab, model)
 }
 
 test "changes that a full browser couldn't keep stay on the page, and are saved with the next" {
