@@ -141,7 +141,14 @@ pub fn Draft.accounts(self) -> List<Account> {
   ledger.settle(@roster.partners, @spent)
 }
 
-pub fn Draft.owners(self) -> List<Owner> { @slots.map(slot => slot.owner) }
+pub fn Draft.owners(self) -> List<Owner> {
+  claim result.size == @slots.size
+  claim every at, slot in @slots {
+    result[at] == slot.owner and may_own(slot.owner, slot.night, slot.hold, @roster)
+  }
+
+  @slots.map(slot => slot.owner)
+}
 
 pub fn Draft.nights_of(self, owner: Owner) -> List<Night> {
   claim result.size == @slots.count(slot => slot.owner == owner)

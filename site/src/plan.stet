@@ -6,14 +6,14 @@ import ./changes {
   balance_after_debt, is_arrival, is_carried_forward, is_debt, is_departure, is_update,
 }
 import ./credits { Credits, Price, Prices, is_cost_of }
-import ./draft { Draft }
+import ./draft { Draft, may_own }
 import ./naming { is_distinct, is_named }
 import ./partner { Partner, PartnerId, has_marked_needed, has_marked_unusable, is_within_limit }
 import ./publication { Publication, Version, is_given_back }
 import ./roster { Roster }
 import ./runs { Run, covers, has_true_owners, runs_of }
 import ./season { Season }
-import ./sky { Darkness, Night, Site }
+import ./sky { Darkness, Night, Site, is_among }
 import ./slot { Hold, Owner }
 import ./statement { Statement, are_statements_of, statements }
 import ./words
@@ -65,10 +65,13 @@ pub type Plan {
     closed.season.is_before(@season)
       and every earlier in 0..later { @past[earlier].season.is_before(closed.season) }
   }
-  // A published season has a version, and a schedule that keeps the rules.
+  // A published season has a version whose balances add up to zero, and a schedule that keeps the
+  // rules.
   // allow(slow-guard): A season has only half a year of nights.
   claim if @publication is some(published) {
-    @versions.has(@season) and published.fits(@roster, nights_at(@site, @season), @holds)
+    @versions.has(@season)
+      and published.fits(@roster, nights_at(@site, @season), @holds)
+      and published.brought_in.sum() == 0
   }
 
 pub Plan is Json
@@ -201,10 +204,6 @@ pub fn Plan.remove_partner(edit self, id: PartnerId) {
   @holds.retain((_, hold) => hold != :reserved(id))
 }
 
-spec fn is_among(date: Date, nights: [Night]) -> Bool {
-  any night in nights { night.date == date }
-}
-
 // Whether holding `nights` decides the night of `date`. It doesn't for a partner that isn't here,
 // nor in a published season for one that can't use that night.
 spec fn Plan.decides(self, nights: [Night], hold: Hold?, date: Date) -> Bool {
@@ -214,6 +213,15 @@ spec fn Plan.decides(self, nights: [Night], hold: Hold?, date: Date) -> Bool {
         partner.id == id and (not @is_published() or partner.can_use(Night.at(@site, date)))
       }
     }
+}
+
+spec fn Plan.honors(self, hold: Hold?, owner: Owner) -> Bool {
+  match hold {
+    some(:maintenance) => owner == :maintenance
+    some(:empty) => owner == :nobody
+    some(:reserved(id)) => owner is :partner(position) and @roster.partners.get(position)?.id == id
+    none => owner != :maintenance
+  }
 }
 
 // A hold of none gives the nights to whoever picks.
@@ -227,18 +235,52 @@ pub fn Plan.hold(edit self, nights: [Night], hold: Hold?) {
     }
   }
 
-  var dates = nights.map(night => night.date)
+  // In a published season, just those nights change hands, and the latest version stays as it was.
+  claim if old @publication is some(before) {
+    @publication is some(after)
+      and after == Publication { ..before, owners: after.owners }
+      and every at, night in @nights() {
+        if (old self).decides(nights, hold, night.date) {
+          @honors(hold, after.owners[at])
+        } else {
+          after.owners[at] == before.owners[at]
+        }
+      }
+  } else {
+    @publication is none
+  }
+
+  // Whoever picks does so by a Draft's fair turns.
+  claim if hold is none and old @publication is some(before) and @publication is some(after) {
+    after.owners == before.share_out(nights, @roster, @nights(), @prices, @holds).owners()
+  }
+
+  var given: List<Night> = copy nights
   if hold is some(:reserved(id)) {
     partner = @roster.partners[@roster.position_of(id) else return]
-    if @is_published() { dates.retain(date => partner.can_use(Night.at(@site, date))) }
+    if @is_published() {
+      given.retain(night => partner.can_use(Night.at(@site, night.date)))
+    }
   }
 
-  for date in dates {
-    if hold is some(kind) { @holds[date] = kind } else { _ = @holds.swap_remove(date) }
+  prove every date: Date {
+    is_among(date, given) == (old self).decides(nights, hold, date)
   }
 
+  record_holds(edit @holds, given, hold)
   if edit @publication is some(published) {
-    published.share_out(dates, @roster, nights_at(@site, @season), @prices, @holds)
+    draft = published.share_out(given, @roster, nights_at(@site, @season), @prices, @holds)
+    published.owners = draft.owners()
+  }
+}
+
+fn record_holds(edit holds: Map<Date, Hold>, nights: [Night], hold: Hold?) {
+  claim every date: Date {
+    holds.get(date) == if is_among(date, nights) { hold } else { (old holds).get(date) }
+  }
+
+  for night in nights {
+    if hold is some(kind) { holds[night.date] = kind } else { _ = holds.swap_remove(night.date) }
   }
 }
 
@@ -355,14 +397,39 @@ pub fn Plan.version(self) -> Int { @versions.get(@season) else 0 }
 
 // This is none if there's nothing new to publish, or if a file has used the largest number.
 pub fn Plan.next_version(self) -> Version? {
+  spec is_unchanged = @publication is some(published) and published.count_changed() == 0
+  claim (result is none) == (is_unchanged or @version() == Int.max_value())
+  claim if result is some(next) { next == @version() + 1 }
+
   if @publication is some(published) and published.owners == published.sent { return none }
   try @version().checked_add(1)
 }
 
 // Makes the schedule as it stands the next version.
 pub fn Plan.publish(edit self) {
+  claim if (old self).next_version() is some(version) {
+    identical(self, Plan { ..old self, publication: @publication, versions: @versions })
+      and @version() == version
+      and @publication is some(published)
+      and published.owners == (old self).schedule().owners()
+      and published.sent == published.owners
+      and published.brought_in == @roster.partners.map(partner => partner.brought_forward)
+  } else {
+    identical(self, old self)
+  }
+
+  claim every other: Season {
+    other == @season or @versions.get(other) == (old @versions).get(other)
+  }
+
   version = @next_version() else return
-  @publication = Publication.of(@schedule())
+  schedule = @schedule()
+  published = Publication.of(schedule)
+  prove every at, night in @nights() {
+    may_own(published.owners[at], night, @holds.get(night.date), @roster)
+  }
+
+  @publication = published
   @versions[@season] = version
 }
 

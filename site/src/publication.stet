@@ -1,11 +1,11 @@
 // What a plan keeps of a published season, whose nights are no longer worked out from the rest.
 import json { Json }
 import time { Date }
-import ./credits { Prices }
+import ./credits { Prices, is_cost_of }
 import ./draft { Draft, may_own }
 import ./partner { Balance, has_marked_unusable }
 import ./roster { Roster }
-import ./sky { Night }
+import ./sky { Night, is_among }
 import ./slot { Hold, Owner }
 
 pub type Version = Int where it >= 1
@@ -18,6 +18,10 @@ pub data Publication is Json {
 }
 
 pub fn Publication.of(schedule: Draft) -> Publication {
+  claim result.owners == schedule.owners() and result.sent == result.owners
+  claim result.brought_in == schedule.roster.partners.map(partner => partner.brought_forward)
+  claim result.brought_in.sum() == 0
+
   owners = schedule.owners()
   Publication {
     owners,
@@ -26,15 +30,14 @@ pub fn Publication.of(schedule: Draft) -> Publication {
   }
 }
 
-// Each night has one owner, that may have it. The version's balances add up to zero, but its owners
-// may since have ruled their nights out.
+// Each night has one owner, that may have it. Its owner in the latest version only has to exist,
+// since it may have ruled the night out.
 pub fn Publication.fits(self, roster: Roster, nights: [Night], holds: Map<Date, Hold>) -> Bool {
   @owners.size == nights.size
     and (every at, night in nights { may_own(@owners[at], night, holds.get(night.date), roster) })
     and @sent.size == nights.size
     and not @sent.any(owner => owner is :partner(position) and position >= roster.partners.size)
     and @brought_in.size == roster.partners.size
-    and @brought_in.sum() == 0
 }
 
 pub fn Publication.count_changed(self) -> Int {
@@ -78,23 +81,33 @@ pub fn Publication.give_back(edit self, roster: Roster, nights: [Night]) {
   }
 }
 
-// Gives the nights of `dates` to whoever holds them, or else to whoever picks. No other night
-// moves.
+// Gives the nights in `given` to whoever holds them, or else to whoever picks. The rest are fixed.
 pub fn Publication.share_out(
-  edit self,
-  dates: [Date],
+  self,
+  given: [Night],
   roster: Roster,
   nights: [Night],
   prices: Prices,
   holds: Map<Date, Hold>,
-) {
-  fixed = List.filled_by(nights.size, at => if dates.has(nights[at].date) {
-    none
-  } else {
-    some(@owners[at])
+) -> Draft {
+  proved require @owners.size == nights.size and every at, night in nights {
+    is_among(night.date, given) or may_own(@owners[at], night, holds.get(night.date), roster)
+  }
+
+  claim identical(result.roster, roster) and result.slots.size == nights.size and result.is_over()
+  claim every at, slot in result.slots {
+    slot.night == nights[at]
+      and slot.hold == holds.get(slot.night.date)
+      and is_cost_of(slot.cost, slot.night, prices)
+      and slot.is_fixed == not is_among(slot.night.date, given)
+      and if slot.is_fixed { slot.owner == @owners[at] }
+  }
+
+  fixed = List.filled_by(nights.size, at => {
+    if given.any(night => night.date == nights[at].date) { none } else { some(@owners[at]) }
   })
 
   var draft = Draft(roster, nights, prices, holds, fixed: fixed)
   draft.finish()
-  @owners = draft.owners()
+  draft
 }

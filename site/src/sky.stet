@@ -23,6 +23,10 @@ pub table Darkness | label: Str | typical_moon: Percent {
 // A night has the date of its evening. `moon` is how much of the moon's face is lit at midnight.
 pub data Night { date: Date, hours: NightLength, moon: Percent, is_waxing: Bool }
 
+pub spec fn is_among(date: Date, nights: [Night]) -> Bool {
+  any night in nights { night.date == date }
+}
+
 // The sky is fully dark once the sun is this far below the horizon.
 const twilight_altitude = -18.0
 

@@ -49,6 +49,15 @@ pub fn listed(names: [Text]) -> Text {
   "{names[..names.size - 1].join(", ")} and {names[names.size - 1]}"
 }
 
+pub spec fn is_name_of(name: Str, whose: Owner, draft: Draft) -> Bool {
+  match whose {
+    :partner(position) =>
+      position < draft.roster.partners.size and name == draft.roster.partners[position].name
+    :maintenance => name == "Maintenance"
+    :nobody => name == "Nobody"
+  }
+}
+
 pub fn owner(draft: Draft, whose: Owner) -> Text {
   match whose {
     :partner(position) => draft.roster.partners[position].name
