@@ -38,6 +38,7 @@ fn transfers(sent: [Owner], owners: [Owner]) -> List<Transfer> {
 
   var found = List<Transfer>()
   for at, to in owners {
+    // `found` accounts for every night before this one.
     invariant are_transfers(found, sent, owners, at)
 
     from = sent[at]
