@@ -30,7 +30,7 @@ A partner's editor has a switch, *Passes on nights it doesn't need while it's ah
 
 ## Publishing a season
 
-A season is a *draft* until you publish it. Any change shares a draft out again, but a published season holds still: Undo aside, a night changes hands only when you give that very night, or its owner rules it out.
+A season is a *draft* until you publish it. Any change shares a draft out again, but a published season holds still: Undo aside, a night changes hands only when you give or swap that very night, or its owner rules it out.
 
 - **Publish** makes the finished schedule version 1, with the same owners and balances. It's unavailable during a replay. The calendar and the printout say "Draft", or the version and how many nights have changed since.
 - While it's published, the prices, site, season, shares and who the partners are can't change, and the replay and *What if* are off. Names, tags, colors, wishes, marks, switches and debts can still change.
@@ -45,6 +45,18 @@ A season is a *draft* until you publish it. Any change shares a draft out again,
 - **Closing** a published season files its runs and carries its balances as they stand, republished or not. The next season is a draft.
 
 Plans that were saved before there was publishing open as drafts.
+
+## Swapping nights
+
+In a published season, select some nights, choose the first night of another stretch of the same length under *Swap with*, and press *Swap*. A draft has neither.
+
+- A stretch that overlaps the selection or runs past the season's end can't be chosen. If there's none to choose, *Swap* is unavailable.
+- The stretches exchange owners night for night, maintenance and nobody included. Two nights that have the same owner stay just as they are.
+- **A pair is skipped if it would give a partner a night that it can't use,** whether it ruled the night out or the night is too short. Both nights stay just as they are, the other pairs are swapped, and the page says so.
+- A night that changes hands counts as one that you gave to its new owner, so a withdrawal keeps it. But one that goes to nobody is kept empty only if the night that it was swapped with was. Otherwise nothing is decided for it any more.
+- No night outside the two stretches changes, and each partner has as many nights as before, as do maintenance and nobody.
+- Each partner pays for the nights that it then has, and no debt is recorded.
+- The page says how many nights changed hands, and one Undo takes back the whole swap.
 
 ## The rules that it keeps
 
