@@ -16,6 +16,7 @@ import ./season { Season }
 import ./sky { Darkness, Night, Site, is_among }
 import ./slot { Hold, Owner }
 import ./statement { Statement, are_statements_of, statements }
+import ./swap { Outcome, Swap }
 import ./words
 
 pub type ClosedSeason {
@@ -281,6 +282,52 @@ fn record_holds(edit holds: Map<Date, Hold>, nights: [Night], hold: Hold?) {
 
   for night in nights {
     if hold is some(kind) { holds[night.date] = kind } else { _ = holds.swap_remove(night.date) }
+  }
+}
+
+// Exchanges the two stretches' owners, night for night. A pair is skipped if it would give a partner
+// a night that it can't use. This does nothing in a draft, or if the swap doesn't fit.
+pub fn Plan.swap(edit self, swap: Swap) -> ignorable Outcome {
+  nights = @nights()
+  var outcome = Outcome {}
+  if not swap.fits(nights.size) { return outcome }
+  if edit @publication is some(published) {
+    for i in 0..swap.size {
+      (here, there) = (swap.first + i, swap.other + i)
+      (leaving, coming) = (published.owners[here], published.owners[there])
+      if leaving == coming { continue }
+      can_leave = can_take(leaving, nights[there], @roster)
+      can_come = can_take(coming, nights[here], @roster)
+      if not can_leave { outcome.unable.add(leaving) }
+      if not can_come { outcome.unable.add(coming) }
+      if not (can_leave and can_come) {
+        outcome.skipped += 1
+        continue
+      }
+
+      hold_here = hold_after_swap(coming, @holds.get(nights[there].date), @roster)
+      hold_there = hold_after_swap(leaving, @holds.get(nights[here].date), @roster)
+      record_holds(edit @holds, [nights[here]], hold_here)
+      record_holds(edit @holds, [nights[there]], hold_there)
+      published.owners.swap(here, there)
+      outcome.changed += 2
+    }
+  }
+
+  outcome
+}
+
+fn can_take(owner: Owner, night: Night, roster: Roster) -> Bool {
+  :partner(position) = owner else return true
+  roster.partners[position].can_use(night)
+}
+
+// What's decided for a night that goes to `owner`, in exchange for one that had the hold `other`.
+fn hold_after_swap(owner: Owner, other: Hold?, roster: Roster) -> Hold? {
+  match owner {
+    :partner(position) => :reserved(roster.partners[position].id)
+    :maintenance => :maintenance
+    :nobody => if other is some(:empty) { :empty } else { none }
   }
 }
 

@@ -35,17 +35,17 @@ pub fn amended_example() -> Plan {
   plan
 }
 
-fn balances(plan: Plan) -> List<Credits> {
+pub fn balances(plan: Plan) -> List<Credits> {
   plan.schedule().accounts().map(account => account.balance)
 }
 
-fn rows(plan: Plan) -> List<Text> {
+pub fn rows(plan: Plan) -> List<Text> {
   amendments_of(plan)
     .map(row => "{row.first} {row.last} {row.nights} {row.from} > {row.to} {row.cost}")
 }
 
 // Each night whose owner differs between the two plans, with its owner in `after`.
-fn moves(before: Plan, after: Plan) -> List<Text> {
+pub fn moves(before: Plan, after: Plan) -> List<Text> {
   earlier = before.schedule().owners()
   var found = List<Text>()
   for at, slot in after.schedule().slots {
