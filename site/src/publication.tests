@@ -6,18 +6,21 @@ import ./partner { Partner, Wishes }
 import ./plan { Plan, model_balances, model_cost, model_owners, model_pick, model_wish }
 import ./season { Season }
 import ./sky { Site }
+import ./swap { Swap }
 import ./words
 
 type Position = Int where 0 <= it <= 2
 
 // Runs are short and early in the season, so that steps often overlap.
 type Early = Int where 0 <= it <= 20
+type Length = Int where 1 <= it <= 8
 
 type Step =
   | maintain(Early)
   | leave_empty(Early)
   | give(Early, Position)
   | share_out(Early, Day)
+  | swap(Early, Early, Length)
   | mark(Early, Position, Bool)
   | wish(Position, Wishes, Bool)
   | owe(Position, Position, u8)
@@ -33,6 +36,44 @@ fn model_version(plan: Plan, owners: [Owner], version: Int) -> Model {
     sent_balances: model_balances(plan, plan.nights(), owners),
     version,
   }
+}
+
+// Works out each night by itself, from the one that it's paired with.
+fn take_swap(edit plan: Plan, edit model: Model, first: Early, other: Early, size: Length) {
+  (nights, partners) = (plan.nights(), copy plan.roster.partners)
+  var paired_with = Map<Int, Int>()
+  for i in 0..size {
+    paired_with[first + i] = other + i
+    paired_with[other + i] = first + i
+  }
+
+  is_overlapping = paired_with.size < 2 * size
+  before = copy model.owners
+  var holds = copy plan.holds, changed = 0, skipped = 0, unable = Set<Owner>()
+  for at, twin in paired_with {
+    if is_overlapping or before[at] == before[twin] { continue }
+    clashes = [(before[at], nights[twin]), (before[twin], nights[at])].filter(((owner, night)) => {
+      owner is :partner(position) and model_wish(partners[position], night) == :unusable
+    })
+
+    for (owner, _) in clashes { unable.add(owner) }
+    if not clashes.is_empty() {
+      skipped += 1
+      continue
+    }
+
+    changed += 1
+    model.owners[at] = before[twin]
+    date = nights[at].date
+    _ = holds.swap_remove(date)
+    if before[twin] is :partner(position) { holds[date] = :reserved(partners[position].id) }
+    if before[twin] is :maintenance { holds[date] = :maintenance }
+    if plan.holds.get(nights[twin].date) is some(:empty) { holds[date] = :empty }
+  }
+
+  outcome = plan.swap(Swap { first, other, size })
+  expect (outcome.changed, 2 * outcome.skipped, outcome.unable) == (changed, skipped, unable)
+  expect plan.holds == holds
 }
 
 fn take_step(edit plan: Plan, edit model: Model, step: Step) {
@@ -63,6 +104,7 @@ fn take_step(edit plan: Plan, edit model: Model, step: Step) {
         model.owners[at] = :partner(position)
       }
     }
+    :swap(first, other, size) => take_swap(edit plan, edit model, first, other, size)
     :mark(first, position, is_unusable) =>
       plan.mark_dates(partners[position].id, nights[first..first + 4], is_unusable)
     :wish(position, wishes, passes_when_ahead) =>
@@ -134,4 +176,21 @@ test "a published season matches the model after every step, and reads back" (
   }
 
   expect json.try_decode<Plan>(json.encode(plan)) == plan
+}
+
+test "a swap matches the model, whatever has been decided or given back before it" (
+  site: Site,
+  entrants: [Entrant; 3],
+  steps: [Step; 3],
+  first: Early,
+  other: Early,
+  size: Length,
+) {
+  set_time_limit(120s)
+  var plan = plan_of(Season { year: 2027, half: :a }, site, entrants, [])
+  var model = model_version(plan, plan.schedule().owners(), 1)
+  plan.publish()
+  for step in steps { take_step(edit plan, edit model, step) }
+  take_swap(edit plan, edit model, first, other, size)
+  expect_same(plan, model)
 }
