@@ -7,15 +7,18 @@ import ./pages { balances, cell, kept_plan, open_plan, outcome_of, six_tags, sma
 
 with test_tabs
 
-fn open_published() -> BrowserTab { open_plan(published(example_plan(spring))) }
+pub fn open_published() -> BrowserTab { open_plan(published(example_plan(spring))) }
 
-fn select(tab: BrowserTab, first: Str, through: Str) {
+pub fn select(tab: BrowserTab, first: Str, through: Str) {
   tab.click(css("#night-2027-{first}"))
   tab.type("Through", through)
 }
 
-fn open_nights(tab: BrowserTab) -> List<Text> { tab.texts(css(".open-nights")) }
-fn changed(tab: BrowserTab) -> Text { tab.texts(css(".night.changed :is(.day, .tag)")).join(" ") }
+pub fn open_nights(tab: BrowserTab) -> List<Text> { tab.texts(css(".open-nights")) }
+
+pub fn changed(tab: BrowserTab) -> Text {
+  tab.texts(css(".night.changed :is(.day, .tag)")).join(" ")
+}
 
 test "marked nights are given back and counted as open, until whoever picks takes them" {
   set_time_limit(120s)

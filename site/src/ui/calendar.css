@@ -1,4 +1,6 @@
-.calendar { container-type: inline-size; }
+.calendar { --swap-row: 0rem; container-type: inline-size; }
+/* Swap can add a row to the panel for the selected nights. */
+.calendar.published { --swap-row: 5rem; }
 .totals { display: inline-block; margin: 0.1rem 0.6rem 0 0; color: var(--muted-foreground); }
 /* This shares a line with the totals, so the calendar doesn't jump when a replay hides it. */
 .passed-on, .open-nights { display: inline-block; color: var(--foreground); font-weight: 700; }
@@ -36,7 +38,7 @@ h3 small { display: block; color: var(--muted-foreground); font: 0.66rem/1.4 var
   border-radius: 0;
   background: var(--sky);
   /* This keeps a selected night clear of the panel that describes it. */
-  scroll-margin-bottom: 12rem;
+  scroll-margin-bottom: calc(12rem + var(--swap-row));
 }
 
 .night:first-child { border-radius: 7px 0 0 7px; }
@@ -81,7 +83,7 @@ h3 small { display: block; color: var(--muted-foreground); font: 0.66rem/1.4 var
   h3 { display: flex; align-items: baseline; justify-content: space-between; }
   .weekdays, .nights { display: grid; grid-template-columns: repeat(7, minmax(0, 1fr)); row-gap: 3px; }
   .weekdays { margin: 0.25rem 0; color: var(--muted-foreground); font-size: 0.66rem; text-align: center; }
-  .night { scroll-margin-bottom: 23rem; }
+  .night { scroll-margin-bottom: calc(23rem + var(--swap-row)); }
   .night:first-child { grid-column-start: var(--first-weekday); }
   .night :global(.tag) { font-size: 0.62rem; }
 }

@@ -15,7 +15,7 @@ import ./tag { OwnerTag }
 live changed_dates = Set.of(state.amendments.flat_map(row => row.first.through(row.last)))
 
 pub view Calendar() {
-  <section class="panel calendar" aria-label="Calendar">
+  <section class="panel calendar" class.published={state.is_published} aria-label="Calendar">
     <header>
       <hgroup>
         <h2>{words.months_of(state.plan.season)}</h2>

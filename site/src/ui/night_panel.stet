@@ -8,6 +8,7 @@ import ./moon { NightMoon }
 import ./night_controls { HoldButtons, UnusableButtons }
 import ./selection
 import ./state
+import ./swap_controls { SwapControls }
 
 pub view NightPanel() {
   first = selection.nights.first() else return
@@ -33,6 +34,7 @@ pub view NightPanel() {
     </div>
     <div class="controls">
       <LastNightField first={first.date} last={last.date}/>
+      if state.is_published { <SwapControls first={first.date} size={selection.nights.size}/> }
       <HoldButtons/>
       if not state.partners.is_empty() { <UnusableButtons/> }
     </div>

@@ -1,0 +1,1 @@
+.swap { display: flex; align-items: end; gap: 0.4rem; }
