@@ -20,9 +20,18 @@ pub view Help() {
     <details name="help">
       <summary>"What does publishing do?"</summary>
       <p>
-        "It holds the schedule still. A night then changes hands only when you give that very night, or when its owner rules it out and so gives it back to nobody. "
+        "It holds the schedule still. A night then changes hands only when you give or swap that very night, or when its owner rules it out and so gives it back to nobody. "
         "Nobody picks unless you press Whoever picks, which shares out just the selected nights, once. "
         "A night is open if it's nobody's, some partner can use it and you didn't keep it empty."
+      </p>
+    </details>
+    <details name="help">
+      <summary>"How do I swap nights?"</summary>
+      <p>
+        "In a published season, select some nights, choose where another stretch of the same length begins, and press Swap. "
+        "They exchange owners night for night, but a pair is skipped if it would give a partner a night that it can't use. "
+        "A night that changes hands counts as one that you gave, so a withdrawal keeps it, though one that goes to nobody is kept empty only if the other night was. "
+        "Each partner pays for the nights that it then has, and no debt is recorded."
       </p>
     </details>
     <details name="help">

@@ -136,3 +136,9 @@ test "the panel still fits, and doesn't cover the night that it describes" {
   expect not tab.overflows_horizontally(css("html"))
   expect not tab.bounding_box(night).overlaps(tab.bounding_box(css(".night-panel")))
 }
+
+test "How it works explains swapping" {
+  tab = open_published()
+  tab.click("How do I swap nights?")
+  expect tab.has_text(css("details[open]"), "They exchange owners night for night")
+}
