@@ -23,6 +23,7 @@ type Change =
   | hold
   | reserve
   | mark
+  | swap
   | join
   | reshare
   | leave
@@ -40,6 +41,10 @@ type Change =
 fn begin(tab: BrowserTab, change: Change) -> Text {
   match change {
     :hold | :reserve | :mark => tab.click(cell(21))
+    :swap => {
+      tab.click("Publish")
+      fill_in(tab, cell(7), "Swap with", "Mon 8 Mar")
+    }
     :join => fill_in(tab, "Add partner", "Name", "Leiden")
     :reshare => fill_in(tab, "Edit Partner 2", "Shares", "7")
     :leave => for button in ["Edit Partner 2", "Remove…"] { tab.click(button) }
@@ -60,6 +65,7 @@ table last_button(change: Change) -> Str {
   :hold        => "Maintenance"
   :reserve     => "Reserve for Partner 2"
   :mark        => "Unusable for Partner 2"
+  :swap        => "Swap"
   :join or :reshare or :move_site or :move_season => "Save"
   :leave       => "Remove"
   :owe         => "Record"

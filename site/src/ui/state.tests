@@ -13,6 +13,7 @@ import ../partner { Partner }
 import ../sky { Night }
 import ../spreadsheet
 import ../statement { Statement, statements }
+import ../swap { Swap }
 import ../words
 import ./pages {
   cell, change_rows, kept_plan, open_plan, pass_switch, small_plan, statement_rows, tags_of,
@@ -159,6 +160,14 @@ fn expect_changes(tab: BrowserTab, model: Plan) {
   tab.click("Balances")
 }
 
+fn take_swap(tab: BrowserTab, edit model: Plan, first: Size, other: Size) {
+  size = select_nights(tab, model, first).size
+  tab.type("Swap with", words.day(model.nights()[other].date))
+  tab.click("Swap")
+  outcome = model.swap(Swap { first, other, size })
+  expect tab.is_visible("{outcome.changed} nights changed hands.")
+}
+
 test "the page agrees with the rules through a published season, with every kind of amendment" {
   set_time_limit(300s)
   seed = each(1..=2)
@@ -174,6 +183,10 @@ test "the page agrees with the rules through a published season, with every kind
       expect_same(tab, model)
       expect_changes(tab, model)
     }
+
+    take_swap(tab, edit model, rng.below(10), 18 + rng.below(10))
+    expect_same(tab, model)
+    expect_changes(tab, model)
   }
 
   for button in ["Withdraw", "Withdraw the season"] { tab.click(button) }

@@ -2,8 +2,10 @@
 import test_tabs { BrowserTab, css }
 import ../example { example_plan }
 import ../publishing_cases { published }
+import ../season { Season }
+import ../swap { Swap }
 import ./amending { changed, open_nights, open_published, select }
-import ./pages { balances, change_rows, kept_plan, spring, status }
+import ./pages { balances, change_rows, kept_plan, open_plan, spring, status }
 
 with test_tabs
 
@@ -125,6 +127,16 @@ test "the page says whose marks kept a pair from being swapped" {
     "Skipped 3 pairs of nights, since Valle Alto College and Tasman Deep Survey can't use what they would get."
   )
   expect tab.is_visible("0 nights changed hands.") and changed(tab) == ""
+}
+
+test "half of the longest season can be swapped with the other half" {
+  set_time_limit(120s)
+  var plan = published(example_plan(Season { year: 2027, half: :b }))
+  tab = open_plan(plan)
+  select(tab, "08-01", "Sun 31 Oct")
+  expect tab.texts(css(".swap option")) == ["Mon 1 Nov"]
+  tab.click("Swap")
+  expect plan.swap(Swap { first: 0, other: 92, size: 92 }).changed > 100 and kept_plan(tab) == plan
 }
 
 test "the panel still fits, and doesn't cover the night that it describes" {
