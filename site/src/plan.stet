@@ -14,7 +14,7 @@ import ./roster { Roster }
 import ./runs { Run, covers, has_true_owners, runs_of }
 import ./season { Season }
 import ./sky { Darkness, Night, Site, is_among }
-import ./slot { Hold, Owner }
+import ./slot { Hold, Owner, record_holds }
 import ./statement { Statement, are_statements_of, statements }
 import ./swap { Outcome, Swap }
 import ./words
@@ -275,60 +275,39 @@ pub fn Plan.hold(edit self, nights: [Night], hold: Hold?) {
   }
 }
 
-fn record_holds(edit holds: Map<Date, Hold>, nights: [Night], hold: Hold?) {
-  claim every date: Date {
-    holds.get(date) == if is_among(date, nights) { hold } else { (old holds).get(date) }
-  }
-
-  for night in nights {
-    if hold is some(kind) { holds[night.date] = kind } else { _ = holds.swap_remove(night.date) }
-  }
-}
-
-// Exchanges the two stretches' owners, night for night. A pair is skipped if it would give a partner
-// a night that it can't use. This does nothing in a draft, or if the swap doesn't fit.
+// This does nothing in a draft, or if the swap doesn't fit.
 pub fn Plan.swap(edit self, swap: Swap) -> ignorable Outcome {
-  nights = @nights()
-  var outcome = Outcome {}
-  if not swap.fits(nights.size) { return outcome }
-  if edit @publication is some(published) {
-    for i in 0..swap.size {
-      (here, there) = (swap.first + i, swap.other + i)
-      (leaving, coming) = (published.owners[here], published.owners[there])
-      if leaving == coming { continue }
-      can_leave = can_take(leaving, nights[there], @roster)
-      can_come = can_take(coming, nights[here], @roster)
-      if not can_leave { outcome.unable.add(leaving) }
-      if not can_come { outcome.unable.add(coming) }
-      if not (can_leave and can_come) {
-        outcome.skipped += 1
-        continue
+  spec nights = (old self).nights()
+  claim identical(self, Plan { ..old self, holds: @holds, publication: @publication })
+  claim if old @publication is some(before) and swap.fits(nights.size) {
+    @publication is some(after)
+      and after == Publication { ..before, owners: after.owners }
+      and swap.leads_to(after.owners, @holds, before.owners, old @holds, @roster, nights)
+      and result.changed == 2 * swap.count_exchanges(before.owners, @roster, nights)
+  } else {
+    identical(self, old self) and result.changed == 0
+  }
+
+  // No night outside the two stretches changes, and everyone has as many nights as before.
+  claim if old @publication is some(before) and @publication is some(after) {
+    (every at, night in nights {
+      if not (swap.first <= at < swap.first + swap.size
+          or swap.other <= at < swap.other + swap.size) {
+        after.owners[at] == before.owners[at]
+          and @holds.get(night.date) == (old @holds).get(night.date)
       }
-
-      hold_here = hold_after_swap(coming, @holds.get(nights[there].date), @roster)
-      hold_there = hold_after_swap(leaving, @holds.get(nights[here].date), @roster)
-      record_holds(edit @holds, [nights[here]], hold_here)
-      record_holds(edit @holds, [nights[there]], hold_there)
-      published.owners.swap(here, there)
-      outcome.changed += 2
-    }
+    })
+      and every owner: Owner {
+        after.owners.count_of(owner) == before.owners.count_of(owner)
+      }
   }
 
-  outcome
-}
-
-fn can_take(owner: Owner, night: Night, roster: Roster) -> Bool {
-  :partner(position) = owner else return true
-  roster.partners[position].can_use(night)
-}
-
-// What's decided for a night that goes to `owner`, in exchange for one that had the hold `other`.
-fn hold_after_swap(owner: Owner, other: Hold?, roster: Roster) -> Hold? {
-  match owner {
-    :partner(position) => :reserved(roster.partners[position].id)
-    :maintenance => :maintenance
-    :nobody => if other is some(:empty) { :empty } else { none }
+  all = @nights()
+  if swap.fits(all.size) and edit @publication is some(published) {
+    return swap.apply(edit published.owners, edit @holds, @roster, all)
   }
+
+  Outcome {}
 }
 
 pub fn Plan.mark_dates(edit self, id: PartnerId, nights: [Night], is_unusable: Bool) {

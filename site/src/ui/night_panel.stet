@@ -34,7 +34,9 @@ pub view NightPanel() {
     </div>
     <div class="controls">
       <LastNightField first={first.date} last={last.date}/>
-      if state.is_published { <SwapControls first={first.date} size={selection.nights.size}/> }
+      if state.is_published {
+        <SwapControls first={first.date} size={selection.nights.size}/>
+      }
       <HoldButtons/>
       if not state.partners.is_empty() { <UnusableButtons/> }
     </div>
