@@ -13,7 +13,7 @@ It opens on a draft, with five invented partners as an example.
 - **Drag the prices,** and the calendar is shared out again. *What if* charts who gains and who loses, and *Watch them pick* replays the turns.
 - **Press a partner** to set its share, and the months and darkness that it needs, can use or can't use. It can also pass on nights while it's ahead.
 - **Select a night** to see why it went where it did. You can give it to maintenance, to nobody or to a partner, or mark it unusable for one. The arrow keys move, and Shift or *Through* selects a run.
-- **Publish** the season once you send it out, and it holds still while you amend it.
+- **Publish** the season once you send it out, and it holds still while you amend it. *Swap* then exchanges two stretches of nights in one step.
 - **Carry the balances** into the next season when you're done. *Record a debt* enters time that was already owed.
 - The top bar has the season and the site, Undo (Ctrl+Z), plan files, CSV and printing.
 
@@ -81,8 +81,11 @@ These are proved for every plan, for calls that return.
 | Each partner has its own name and tag, and neither is blank. A night is only reserved for a partner that's in the plan. | roster.stet, plan.stet |
 | Publishing keeps every night's owner, and takes that season's next version number. It's refused only if no night has changed since the latest version, or the numbers have run out. Withdrawing keeps all that you decided and the count of versions. A close files the schedule as it stands, and leads to a draft. | plan.stet |
 | While a season is published, its prices, site, season, shares and who its partners are can't change. | plan.stet |
-| A night of a published season changes hands only when you give that very night, or its owner rules it out. A night that's given goes to whom you named, unless that partner can't use it, and then nothing about it changes. One that's ruled out goes to nobody. Neither alters the latest version. | plan.stet, publication.stet |
+| A night of a published season changes hands only when you give or swap that very night, or its owner rules it out. A night that's given goes to whom you named, unless that partner can't use it, and then nothing about it changes. One that's ruled out goes to nobody. None of these alters the latest version. | plan.stet, publication.stet |
 | *Whoever picks* shares out just the selected nights of a published season, by the turns above, until nobody can pick. | plan.stet, publication.stet |
+| A swap changes no night outside its two stretches, and leaves each partner, maintenance and nobody with as many nights as before. It records no debt, and does nothing in a draft. | plan.stet |
+| In a swap, each pair of nights exchanges owners and is decided as *Swapping nights* says, unless they have the same owner or a partner can't use the night that it would get. Then nothing about either changes. The count of nights that changed hands is right. | plan.stet, swap.stet |
+| The stretches that you can swap with are just those that don't overlap the selection or run past the season's end. Turning them into dates on the page is only tested. | swap.stet |
 | Changes lists exactly the nights whose owner differs from the latest version, once each and in date order, with their true from, to and count. The balances' moves add up to zero. | amendments.stet |
 | The open nights that are counted are just those that are nobody's, that some partner can use and that you didn't keep empty. | amendments.stet |
 
@@ -103,6 +106,7 @@ The proofs stop at these, which are only tested.
 - Who a pick's reason says passed that turn.
 - A statement's share, and a run's dark nights, hours and credits.
 - In Changes, a row's credits, that rows are joined where they can be, and how far each balance has moved. Also the count of nights that were given back.
+- How many pairs a swap says it skipped, and for which partners, and that one Undo takes it back.
 - That a typed name or tag doesn't just look blank, or like another's.
 - That tabs don't erase each other's work. A browser has no lock, so one of two saves within a few milliseconds can still be lost.
 - That nothing panics, and nothing else runs forever, even with the largest balances, and that a saved plan reads back.
@@ -121,6 +125,8 @@ The proofs are about the source, and trust the compiler. One comparison is built
 - Any change shares out a draft again, apart from the nights that you decided.
 - In a published season, a reservation outlasts the night's being given back. It does nothing until you withdraw, and then counts as it does in any draft.
 - *Whoever picks* clears what you had decided for those nights, so a withdrawal shares them out again with the rest.
+- *Swap with* starts at the earliest stretch that fits, and keeps your choice while it still fits the selection. It also offers stretches in which a pair would be skipped.
+- Swapping back restores the owners, but the nights still count as ones that you gave. Only Undo restores what was decided before.
 - A season keeps its count of versions if you withdraw it, choose another season and come back.
 - A row of Changes gives what its nights cost, even if nobody pays for them, and uses the partners' present names. Paper has the rows whichever tab is shown.
 - Only the latest version is kept. A debt alone doesn't allow *Publish again*, since no night has changed.
