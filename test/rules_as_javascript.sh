@@ -4,6 +4,7 @@
 set -e
 for file in site/src/*.tests; do
   if [ "$file" = site/src/plan.tests ]; then continue; fi  # seasons_as_javascript.sh runs it.
+  if [ "$file" = site/src/publication.tests ]; then continue; fi  # amendments_as_javascript.sh runs it.
   if grep -q '^test ' "$file" && ! grep -q test_tabs "$file"; then set -- "$@" "$file"; fi
 done
 
