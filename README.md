@@ -60,56 +60,82 @@ In a published season, select some nights, choose the first night of another str
 
 ## The rules that it keeps
 
-These are proved for every plan, for calls that return.
+The rules in these tables are proved for every plan. What the proofs leave out is listed after them.
 
-| Rule | In site/src |
+Undo, Redo, opening a file and starting again are outside the rules about what can change, since they replace the whole plan. So they can reopen a closed season, alter a published one, or free a version number to be used again.
+
+| Nights | In site/src |
 |-|-|
-| Each night from the season's first date to its last has one owner: a partner, maintenance or nobody. In a past season, each night is in just one run, which names its owner. | plan.stet, runs.stet |
-| A partner never has a night that it marked unusable, by date or by month and darkness, even if it was reserved for it. Nor does it have one with under an hour of darkness. In a draft, it has every other night that was reserved for it. | draft.stet |
-| No season is closed twice, and a close leads to the very next half year. | plan.stet, season.stet |
-| The balances add up to exactly zero: after every pick, after they're carried forward, after a debt is recorded or a partner joins or leaves, and in each past season. | draft.stet, roster.stet, plan.stet |
-| A finished draft, and each step of a replay, is just what the nights that you decided and then the picks made. At every one of those picks, no partner that could still pick was further behind, or as far behind and listed earlier. The picking always ends. | draft.stet, turns.stet |
-| Each pick takes that partner's best open night, in the order that's given below. | choice.stet, turns.stet |
-| A partner with its switch on never picks a night that it doesn't need while it's ahead. Otherwise a partner can pick any open night that it can use, so a switch that's off holds nothing back. | choice.stet, draft.stet |
-| In a finished draft, a night is left to nobody only if you kept it empty, it has under an hour of darkness, or every partner that didn't rule it out has its switch on, ends the season ahead and doesn't need it. Published or not, maintenance has just the nights that were set aside for it. | plan.stet, draft.stet |
-| Once a draft's picking is over, the nights that count as passed on are just those left to nobody that you didn't keep empty and that some partner can use. Those who passed on one are just the partners that can use it. | passing.stet |
-| A night costs its hours times the plan's price for its darkness, to the nearest tenth of a credit. | credits.stet, plan.stet |
-| Each partner pays for its own nights and no others. Its balance is what it brought in, plus its share of all that was spent (to within a tenth), less what it spent. Its statement has those figures, with its own nights and hours, and the next season begins with that balance. | draft.stet, statement.stet, plan.stet |
-| Marking dates, setting a wish or a price, deciding a night by hand, and adding or editing a partner record what they're given, and change nothing else in the plan, except as the rows on publishing say. | plan.stet, partner.stet, credits.stet, changes.stet |
-| A debt moves just its amount, and a leaver's balance is divided by shares (to within a tenth). Neither they nor a season's close change anything else about those who stay, such as their shares, marks and reservations. | plan.stet, changes.stet |
-| An arrival, an edit, a departure, a debt or a close fails only for a blank or repeated name or tag, for a balance's limit, or for what a published season forbids, and then leaves the plan as it was. The page has two more reasons, which are only tested: a lookalike name, and another tab's change. | plan.stet |
-| Each partner has its own name and tag, and neither is blank. A night is only reserved for a partner that's in the plan. | roster.stet, plan.stet |
-| Publishing keeps every night's owner, and takes that season's next version number. It's refused only if no night has changed since the latest version, or the numbers have run out. Withdrawing keeps all that you decided and the count of versions. A close files the schedule as it stands, and leads to a draft. | plan.stet |
-| While a season is published, its prices, site, season, shares and who its partners are can't change. | plan.stet |
-| A night of a published season changes hands only when you give or swap that very night, or its owner rules it out. A night that's given goes to whom you named, unless that partner can't use it, and then nothing about it changes. One that's ruled out goes to nobody. None of these alters the latest version. | plan.stet, publication.stet |
-| *Whoever picks* shares out just the selected nights of a published season, by the turns above, until nobody can pick. | plan.stet, publication.stet |
-| A swap changes no night outside its two stretches, and leaves each partner, maintenance and nobody with as many nights as before. It records no debt, and does nothing in a draft. | plan.stet |
-| In a swap, each pair of nights exchanges owners and is decided as *Swapping nights* says, unless they have the same owner or a partner can't use the night that it would get. Then nothing about either changes. The count of nights that changed hands is right. | plan.stet, swap.stet |
-| The stretches that you can swap with are just those that don't overlap the selection or run past the season's end. Turning them into dates on the page is only tested. | swap.stet |
-| Changes lists exactly the nights whose owner differs from the latest version, once each and in date order, with their true from, to and count. The balances' moves add up to zero. | amendments.stet |
-| The open nights that are counted are just those that are nobody's, that some partner can use and that you didn't keep empty. | amendments.stet |
+| Each night of the season has one owner: a partner, maintenance or nobody. | plan.stet |
+| A partner never has a night that it marked unusable, by date or by month and darkness, or one with under an hour of darkness. In a draft, it has every other night that was reserved for it. | draft.stet |
+| Maintenance has just the nights that were set aside for it. | draft.stet |
 
-These are checked each time that a plan is read, from a file or from the browser, and one that breaks any is refused.
+| Picking | In site/src |
+|-|-|
+| A draft, finished or partway through a replay, comes only from the nights that you decided and then the picks. The picking always ends. | draft.stet, turns.stet |
+| Each turn goes to the furthest behind of the partners that can still pick, and a tie to the first listed. | draft.stet, turns.stet |
+| A partner takes the best night that's left for it: one that it needs, then one beside its own if it prefers runs, then the darkest, the longest and the earliest. | choice.stet, turns.stet |
+| A partner with passing on never picks a night that it doesn't need while it's ahead. Otherwise it can pick any night that's left and that it can use. | choice.stet, draft.stet |
+| A finished draft leaves a night to nobody only if you kept it empty, no partner can use it, or all who can use it passed. Each of those has passing on, ends the season ahead and doesn't need the night. | plan.stet, draft.stet |
+| In a finished draft, the nights counted as passed on are just those that are nobody's, that some partner can use and that you didn't keep empty. Those named as passing on one are just the partners that can use it. | passing.stet |
+
+| Balances | In site/src |
+|-|-|
+| A night costs its hours times the price for its darkness, to the nearest tenth of a credit. Each partner pays for its own nights and no others. | credits.stet, draft.stet, plan.stet |
+| A partner's balance is what it brought in, plus its share of all that was spent (to within a tenth), less what it spent. Its row under *Balances* has those figures, and its own nights and hours. | draft.stet, statement.stet |
+| The balances add up to exactly zero, after every pick and every change, and in each past season. | draft.stet, roster.stet, plan.stet |
+| A debt moves just its amount from one partner to the other. | plan.stet, changes.stet |
+| When a partner leaves, what it brought into the season is divided among the rest by their shares (to within a tenth). | plan.stet, changes.stet |
+| Closing a season files it as it stands, with each night in one run that names its owner. The very next half year begins as a draft, with those balances. No season is closed twice. | plan.stet, runs.stet, season.stet |
+
+| What you enter | In site/src |
+|-|-|
+| Marking dates, setting a wish or a price, deciding a night, and adding or editing a partner record what you entered, and leave the rest of what you entered alone. A draft is then shared out again. A published season follows the next table. | plan.stet, partner.stet, credits.stet, changes.stet |
+| A debt, a departure or a close changes nothing about the remaining partners except their balances. Their shares, marks and reservations stay. | plan.stet, changes.stet |
+| Each partner has its own name and tag, and neither is blank. A night is only reserved for a partner that's in the plan. | roster.stet, plan.stet |
+| A change to the partners, a debt or a close is refused only for a blank or repeated name or tag, for a balance's limit, or because the season is published. The plan then stays as it was. | plan.stet |
+
+| A published season | In site/src |
+|-|-|
+| Publishing keeps every night's owner, and takes the season's next version number. It's refused only if the season is published and no night has changed, or if the numbers have run out. | plan.stet |
+| The prices, site, season, shares and who the partners are can't change. | plan.stet |
+| A night changes hands only when you give it, swap it or leave it to *Whoever picks*, or when its owner rules it out. None of these alters the latest version. | plan.stet, publication.stet |
+| A night that you give goes to whom you named. If that partner can't use it, nothing about it changes. A night that its owner rules out goes to nobody. | plan.stet, publication.stet |
+| *Whoever picks* shares out just the selected nights, by the turns above, until nobody can pick. | plan.stet, publication.stet |
+| *Changes* lists exactly the nights whose owner differs from the latest version, once each and in date order. Each row has the right from, to and count of nights. The balances' moves add up to zero. | amendments.stet |
+| The nights counted as open are just those that are nobody's, that some partner can use and that you didn't keep empty. | amendments.stet |
+| Withdrawing keeps all that you decided, and the count of versions. | plan.stet |
+
+| Swaps | In site/src |
+|-|-|
+| The stretches that you can swap with are just those that don't overlap the selection or run past the season's end. | swap.stet |
+| A swap changes no night outside its two stretches, and leaves each partner, maintenance and nobody with as many nights as before. It records no debt, and does nothing in a draft. | plan.stet |
+| Each pair of nights exchanges owners, and counts as given in the way that *Swapping nights* says. But a pair stays just as it is if both have the same owner, or if a partner can't use the night that it would get. The count of nights that changed hands is right. | plan.stet, swap.stet |
+
+### Checked when a plan is read
+
+A plan from a file or from the browser is refused if it breaks any of these.
 
 - The balances that were brought in add up to zero, the names and tags are as above, each reservation has its partner, and the seasons are in order.
 - In each past season, the balances in and out add up to zero, and each follows from its row. Each night is in one run, which has its true count of nights and belongs to one of that season's partners, to maintenance or to nobody.
 - In a published season, each night has one owner. That's a partner that can use it, maintenance or nobody, and it agrees with any maintenance or empty night that you set. The latest version has a number, an owner for each night, and balances that add up to zero.
-- A file has no field that the page doesn't know.
 
-So what's proved of a past season holds if this page closed it. Nothing checks that one in a file was shared out fairly, that its runs match its statements, or that its balances led to the next season's. A plan doesn't keep the old wishes, debts and departures. Likewise, nothing checks how a file's published season came to have its owners.
+A file is also refused if it has a field that the page doesn't know. The plan that the browser kept isn't: it opens without that field, and with no warning.
 
-The proofs stop at these, which are only tested.
+What's proved of a past or a published season holds if this page made it. A plan doesn't keep the old wishes, debts and departures, so nothing checks that a season in a file was shared out fairly. Nor does anything check that a past season's runs match its balances, or that those led to the next season's.
+
+### Only tested
 
 - A season's first and last dates, the moon and the length of a night. The moon is checked against eclipses.
 - Who gets an odd tenth of a credit. Whole seasons are compared with a slow model in plan.tests, and amended ones in publication.tests.
-- That a replay's picks are the first of the finished schedule's.
-- Who a pick's reason says passed that turn.
-- A statement's share, and a run's dark nights, hours and credits.
-- In Changes, a row's credits, that rows are joined where they can be, and how far each balance has moved. Also the count of nights that were given back.
-- How many pairs a swap says it skipped, and for which partners, and that one Undo takes it back.
-- That a typed name or tag doesn't just look blank, or like another's.
+- That a replay's picks are the first of the finished schedule's, and who a pick's reason says passed that turn.
+- The percentage shown as a partner's share, and a run's dark nights, hours and credits.
+- In *Changes*, a row's credits, that rows are joined where they can be, and how far each balance has moved. Also the count of nights that were given back.
+- The dates that *Swap with* shows for its stretches, how many pairs a swap says it skipped and for which partners, and that one Undo takes it back.
+- Which names and tags count as blank or the same. Invisible differences are caught as you type, but a lookalike letter from another alphabet isn't.
+- The page's own reasons to refuse a change, such as a name that the calendar uses, a replay that's under way or another tab's change.
 - That tabs don't erase each other's work. A browser has no lock, so one of two saves within a few milliseconds can still be lost.
-- That nothing panics, and nothing else runs forever, even with the largest balances, and that a saved plan reads back.
+- That nothing crashes or hangs, even with the largest balances, and that a saved plan reads back. The proved rules say nothing about a step that crashes.
 - All that the page draws, saves and exports, and that its controls ask for the change that you meant.
 
 The proofs are about the source, and trust the compiler. One comparison is built wrongly for the browser, and slot.stet says how it's avoided. So ui/state.tests takes the page through three seasons of new prices, holds, marks, debts, switches, arrivals and departures, and through a published one, and compares it with the rules after each change. The scripts in test/ also run the rules' own tests as JavaScript.
@@ -132,7 +158,7 @@ The proofs are about the source, and trust the compiler. One comparison is built
 - Only the latest version is kept. A debt alone doesn't allow *Publish again*, since no night has changed.
 - Opening a file or starting again replaces a published season too, after asking.
 - Balances stay in credits, and aren't revalued when prices change.
-- A leaver's balance goes to the others, by their shares.
+- What a leaver brought into the season goes to the others, by their shares.
 - A partner can't be named Maintenance or Nobody, or given a name or tag that differs from another's only invisibly. A saved plan that has one still opens.
 - Tabs share one plan. If a tab has missed another's change, it catches up and asks you to try again.
 - Cancel or Escape abandons a form, but a click beside it doesn't.
