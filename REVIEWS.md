@@ -38,3 +38,29 @@ Each starts from the example in 2027A, just published, unless it says otherwise.
 6. **Should a file's published season be checked further?** I gave 1 February to COR in both of a file's lists of owners. It opened as version 1 with no changes, and 15 credits moved from COR to MER. README.md names this gap, but it isn't among the limits that you accepted.
 7. **Should the browser's plan be read as strictly as a file?** In a kept draft, I misspelled `unusable_dates`. It opened with no warning, and MER was given the night that it had marked. A file with a field that the page doesn't know is refused.
 8. **Should lookalikes from another alphabet be refused?** In a draft, "Мeridian University" with a Cyrillic М is accepted beside Meridian University, and both tags read MER.
+
+## 2027-01-08, a second look: the sky, drafts and closed seasons (406131e)
+
+I found no new bug. The program hasn't changed since the review above, so its two bugs and eight questions stand.
+
+### What I tried
+
+All of it was on the built page, in Chromium. I didn't try another browser or a real phone.
+
+- The dates, moon and hours of 17,488 nights, at the nine observatories and seven other places, in six seasons from 1900A to 2200B. I compared them with longer formulas and the sun's height minute by minute, but had no almanac. The moon was within 1 point, so under 1% of nights fell on the other side of 25% or 75%. The hours were within 0.1 at the observatories and 0.2 elsewhere, except at the poles themselves, where a night is only ever 0 or 24 hours.
+- 853 random changes to drafts, compared after each with a model of my own. They were prices, gifts, marks, wishes, shares, switches, arrivals, departures, debts, sites, reloads and 75 closes. Owners, *Balances*, the first page of *Runs* and *Past seasons* always agreed. So did 3,412 reasons for a night, 441 points in a replay and 230 pairs of *What if* charts.
+- Plans made by four earlier builds, back to the first, from the browser and from a file. Each opened with the same owners and balances.
+- 100 closes in a row, 200 steps of Undo and Redo, and coming Back to the page after another tab's change.
+- Odd numbers in the forms, four other locales and time zones, odd and long names, sorting and filtering, Ctrl+Z in a dialog, a held Enter, double clicks on nights and in dialogs, and small screens.
+
+### For the owner to decide
+
+Each starts from the example in 2027A.
+
+1. **Should a date's mark be kept apart from the month's wish?** Mark 3 February unusable for TAS, and then rule out February's dark nights in its editor. Press *Unusable for* TAS on the 3rd again. The button stays pressed, and the page says only to edit the partner, but the date's mark is erased. Set February's dark nights back to needed, and TAS is given the 3rd. Nor can a date be marked by itself while the month's wish covers it.
+2. **Should closing a season warn that it's final?** Publish, carry into 2027B and reload. Undo is gone, and 2027A can't be chosen or amended again, though it hasn't begun. Closing is the only way to plan 2027B with the balances, and the question says only that they "will be kept under Past seasons".
+3. **Should *Past seasons* say which season it shows?** Close two seasons, choose 2027A and print. Its balances and runs, whose dates have no year, come under "February to July 2028" and "Draft". The only sign of 2027A is a button that's a shade different from 2027B's, on the screen too.
+4. **Should paper have every run?** Set the dark price to 1.5, open *Runs* and print. The list stops at 15 July, with "1–25 of 30" under it, unless you first raise *Rows per page*. *Changes* prints every row.
+5. **Should the calendar's CSV say "Draft" or its version?** Its contents are the same before and after *Publish*, so a partner that's sent two can't tell which holds. The printout does say.
+6. **Should searching *Runs* for a date find the run that has that night?** `10 Jul` finds only 22 to 31 July, which has 10 nights, and not 24 June to 12 July. This is worth settling along with bug 2 above.
+7. **Should the panel for the selected nights be smaller on a phone that's held sideways?** At 667 × 375 it takes 338 of the 375 pixels, and hides the tag of the night that was tapped.
