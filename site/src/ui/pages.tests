@@ -41,6 +41,11 @@ pub fn small_plan() -> Plan {
   Plan(spring, Site { latitude: 0, longitude: 0 }, roster_of(partners))
 }
 
+// The calendar's tags for days of 2027, such as "02-03".
+pub fn tags(tab: BrowserTab, days: [Str]) -> Text {
+  days.flat_map(day => tab.texts(css("#night-2027-{day} .tag"))).join(" ")
+}
+
 // The calendar's tags for the small plan's six nights.
 pub fn six_tags(tab: BrowserTab) -> Text {
   [7, 8, 14, 21, 22, 23].flat_map(day => tab.texts(css("#night-{march(day)} .tag"))).join(" ")

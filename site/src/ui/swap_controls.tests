@@ -5,17 +5,13 @@ import ../publishing_cases { published }
 import ../season { Season }
 import ../swap { Swap }
 import ./amending { changed, open_nights, open_published, select }
-import ./pages { balances, change_rows, kept_plan, open_plan, spring, status }
+import ./pages { balances, change_rows, kept_plan, open_plan, spring, status, tags }
 
 with test_tabs
 
 fn swap_with(tab: BrowserTab, day: Str) {
   tab.type("Swap with", day)
   tab.click("Swap")
-}
-
-fn tags(tab: BrowserTab, days: [Str]) -> Text {
-  days.flat_map(day => tab.texts(css("#night-2027-{day} .tag"))).join(" ")
 }
 
 test "case 1: a swap is listed and kept, and the same swap brings the nights back" {

@@ -1,0 +1,72 @@
+// A date's own mark is apart from its month's wish.
+import test_tabs { BrowserTab, css }
+import ./amending { open_published, select }
+import ./pages { balances, open_example, tags }
+
+with test_tabs
+
+const for_tasman = "Unusable for Tasman Deep Survey"
+
+fn pressed(tab: BrowserTab) -> Text? { tab.attribute(for_tasman, "aria-pressed") }
+fn wish_note(tab: BrowserTab) -> List<Text> { tab.texts(css(".ruled-out")) }
+
+fn step_february_dark(tab: BrowserTab, from: [Str]) {
+  tab.click("Edit Tasman Deep Survey")
+  for wish in from { tab.click("February, dark: {wish}") }
+  tab.click("Save")
+}
+
+fn rule_out_february(tab: BrowserTab) { step_february_dark(tab, ["needed"]) }
+fn need_february(tab: BrowserTab) { step_february_dark(tab, ["unusable", "usable"]) }
+
+test "a date can be marked while a wish rules it out, and stays marked once that's lifted" {
+  set_time_limit(120s)
+  tab = open_example()
+  rule_out_february(tab)
+  select(tab, "02-03", "Wed 3 Feb")
+  expect pressed(tab) == "false"
+  expect wish_note(tab) == ["The month's wish rules out this night for TAS."]
+  tab.click(for_tasman)
+  expect pressed(tab) == "true" and tab.count(css(".toast")) == 0
+  need_february(tab)
+  for _ in 0..2 {
+    expect pressed(tab) == "true" and wish_note(tab).is_empty()
+    expect tags(tab, ["02-02", "02-03", "02-04", "02-05"]) == "TAS MER TAS TAS"
+    tab.reload()
+    select(tab, "02-03", "Wed 3 Feb")
+  }
+}
+
+test "clearing a mark that a wish still covers says both things" {
+  set_time_limit(120s)
+  tab = open_example()
+  select(tab, "02-03", "Wed 3 Feb")
+  tab.click(for_tasman)
+  rule_out_february(tab)
+  tab.type("Through", "Fri 5 Feb")
+  expect pressed(tab) == "mixed"
+  tab.type("Through", "Wed 3 Feb")
+  tab.click(for_tasman)
+  expect pressed(tab) == "false"
+  expect tab.is_visible(
+    "The mark is gone, but Tasman Deep Survey's wish for the month still rules out this night. "
+      + "Edit the partner to change that."
+  )
+  need_february(tab)
+  expect tags(tab, ["02-03", "02-04", "02-05"]) == "TAS TAS TAS"
+}
+
+test "a published night that was marked under a wish is skipped once the wish is lifted" {
+  set_time_limit(120s)
+  tab = open_published()
+  rule_out_february(tab)
+  expect tab.is_visible("3 nights were given back by Tasman Deep Survey.")
+  select(tab, "02-03", "Wed 3 Feb")
+  tab.click(for_tasman)
+  need_february(tab)
+  tab.type("Through", "Fri 5 Feb")
+  tab.click("Reserve for Tasman Deep Survey")
+  expect tab.is_visible("Skipped 1 night that Tasman Deep Survey can't use.")
+  expect tags(tab, ["02-03", "02-04", "02-05"]) == "– TAS TAS"
+  expect balances(tab) == "−9.9 −0.4 −5.6 +17.7 −1.8"
+}
