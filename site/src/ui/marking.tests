@@ -1,7 +1,12 @@
 // A date's own mark is apart from its month's wish.
+import random
 import test_tabs { BrowserTab, css }
+import time { Date }
+import ../fixtures { march }
+import ../sky { Darkness }
+import ../words
 import ./amending { open_published, select }
-import ./pages { balances, open_example, tags }
+import ./pages { balances, kept_plan, open_example, tags }
 
 with test_tabs
 
@@ -69,4 +74,37 @@ test "a published night that was marked under a wish is skipped once the wish is
   expect tab.is_visible("Skipped 1 night that Tasman Deep Survey can't use.")
   expect tags(tab, ["02-03", "02-04", "02-05"]) == "– TAS TAS"
   expect balances(tab) == "−9.9 −0.4 −5.6 +17.7 −1.8"
+}
+
+// The model is just the dates that were marked, and knows nothing of wishes. From 10 to 19 March,
+// there are nights of each darkness.
+test "whatever the wishes, the button shows the marks, and only a press changes them" {
+  set_time_limit(300s)
+  seed = each(1..=2)
+  tab = if seed == 1 { open_example() } else { open_published() }
+  var rng = random.new(seed), marked = Set<Date>()
+  for _ in 0..12 {
+    first = 10 + rng.below(8)
+    dates = march(first).through(march(first + rng.below(3)))
+    select(tab, "03-{first}", words.day(dates[dates.size - 1]))
+    for step in ["wish", "press", "press"][..2 + rng.below(2)] {
+      if step == "wish" {
+        darkness = Darkness.all[rng.below(3)].label.lower_ascii()
+        for button in ["Edit Tasman Deep Survey", "This season, all {darkness}", "Save"] {
+          tab.click(button)
+        }
+      } else {
+        tab.click(for_tasman)
+        were_all_marked = dates.all(date => marked.has(date))
+        for date in dates {
+          if were_all_marked { marked.swap_remove(date) } else { marked.add(date) }
+        }
+      }
+
+      count = dates.count(date => marked.has(date))
+      expect pressed(tab)
+        == if count == dates.size { "true" } else if count > 0 { "mixed" } else { "false" }
+      expect kept_plan(tab).roster.partners[3].unusable_dates == marked
+    }
+  }
 }
