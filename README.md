@@ -17,6 +17,15 @@ It opens on a draft, with five invented partners as an example.
 - **Carry the balances** into the next season when you're done. *Record a debt* enters time that was already owed.
 - The top bar has the season and the site, Undo (Ctrl+Z), plan files, CSV and printing.
 
+## Marking dates
+
+A partner rules a night out by a *mark* on its date, or by its *wish* for that month and darkness. Changing a wish never changes a mark.
+
+- *Unusable for* shows the marks alone. It's pressed if every selected date is marked, and partly pressed if some are.
+- A press marks them all, or clears them if all were marked, whatever the wish says.
+- A sentence under the buttons says whose wishes rule out any of the selected nights, and how many.
+- If you clear a mark that the wish still covers, the page says that the mark is gone and that the wish still rules the night out.
+
 ## Passing on nights
 
 A partner's editor has a switch, *Passes on nights it doesn't need while it's ahead*. It's off for a new partner, in the example, and in plans that were saved before it existed.
@@ -132,6 +141,7 @@ What's proved of a past or a published season holds if this page made it. A plan
 - The percentage shown as a partner's share, and a run's dark nights, hours and credits.
 - In *Changes*, a row's credits, that rows are joined where they can be, and how far each balance has moved. Also the count of nights that were given back.
 - The dates that *Swap with* shows for its stretches, how many pairs a swap says it skipped and for which partners, and that one Undo takes it back.
+- That *Unusable for* shows the marks, and that the editor leaves them alone when a wish changes.
 - Which names and tags count as blank or the same. Invisible differences are caught as you type, but a lookalike letter from another alphabet isn't.
 - The page's own reasons to refuse a change, such as a name that the calendar uses, a replay that's under way or another tab's change.
 - That tabs don't erase each other's work. A browser has no lock, so one of two saves within a few milliseconds can still be lost.

@@ -38,7 +38,7 @@ h3 small { display: block; color: var(--muted-foreground); font: 0.66rem/1.4 var
   border-radius: 0;
   background: var(--sky);
   /* This keeps a selected night clear of the panel that describes it. */
-  scroll-margin-bottom: calc(12rem + var(--swap-row));
+  scroll-margin-bottom: calc(14rem + var(--swap-row));
 }
 
 .night:first-child { border-radius: 7px 0 0 7px; }
@@ -83,7 +83,7 @@ h3 small { display: block; color: var(--muted-foreground); font: 0.66rem/1.4 var
   h3 { display: flex; align-items: baseline; justify-content: space-between; }
   .weekdays, .nights { display: grid; grid-template-columns: repeat(7, minmax(0, 1fr)); row-gap: 3px; }
   .weekdays { margin: 0.25rem 0; color: var(--muted-foreground); font-size: 0.66rem; text-align: center; }
-  .night { scroll-margin-bottom: calc(23rem + var(--swap-row)); }
+  .night { scroll-margin-bottom: calc(26rem + var(--swap-row)); }
   .night:first-child { grid-column-start: var(--first-weekday); }
   .night :global(.tag) { font-size: 0.62rem; }
 }

@@ -1,4 +1,5 @@
 // A date's own mark is apart from its month's wish.
+import json
 import random
 import test_tabs { BrowserTab, css }
 import time { Date }
@@ -6,7 +7,7 @@ import ../fixtures { march }
 import ../sky { Darkness }
 import ../words
 import ./amending { open_published, select }
-import ./pages { balances, kept_plan, open_example, tags }
+import ./pages { balances, kept_plan, open_example, open_plan, small_plan, tags }
 
 with test_tabs
 
@@ -74,6 +75,37 @@ test "a published night that was marked under a wish is skipped once the wish is
   expect tab.is_visible("Skipped 1 night that Tasman Deep Survey can't use.")
   expect tags(tab, ["02-03", "02-04", "02-05"]) == "– TAS TAS"
   expect balances(tab) == "−9.9 −0.4 −5.6 +17.7 −1.8"
+}
+
+test "the panel says how many of the selected nights each partner's wish rules out" {
+  var plan = small_plan()
+  for (id, darkness) in [(1, Darkness.bright), (2, :bright), (2, :half_lit)] {
+    var partner = copy plan.roster.partners[id - 1]
+    partner.wishes.set(3, darkness, :unusable)
+    plan.update_partner(partner)
+  }
+
+  tab = open_plan(plan)
+  select(tab, "03-21", "Tue 23 Mar")
+  expect wish_note(tab) == ["The month's wish rules out these nights for P1 and P2."]
+  select(tab, "03-11", "Fri 19 Mar")
+  expect wish_note(tab)
+    == ["The month's wish rules out 2 of these nights for P1; 7 of these nights for P2."]
+  for _ in 0..2 { tab.click("Unusable for Partner 2") }
+  expect tab.has_text(css(".toast"), "The marks are gone, but Partner 2's wish")
+    and tab.has_text(css(".toast"), "still rules out 7 of these nights.")
+}
+
+test "a tab that has missed another's change doesn't say that a mark is gone" {
+  tab = open_example()
+  select(tab, "03-22", "Mon 22 Mar")
+  tab.click(for_tasman)
+  var theirs = kept_plan(tab)
+  theirs.set_price(:dark, 3)
+  tab.store(:unsent, "plan", json.encode(theirs), is_heard: false)
+  tab.click(for_tasman)
+  expect pressed(tab) == "true"
+  expect tab.count(css(".toast")) == 1 and tab.has_text(css(".toast"), "in another tab")
 }
 
 // The model is just the dates that were marked, and knows nothing of wishes. From 10 to 19 March,

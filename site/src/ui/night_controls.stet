@@ -2,6 +2,7 @@
 import widgets/toasts
 import ../partner { Partner }
 import ../slot { Hold }
+import ../words
 import ./publishing
 import ./selection
 import ./state
@@ -69,15 +70,16 @@ pub view UnusableButtons() {
   </div>
 }
 
+// This is about the dates' own marks alone. WishNote shows what the month's wish rules out.
 view UnusableButton(partner: Partner) {
-  unusable = selection.nights.count(night => partner.wish_for(night) == :unusable)
-  is_all = unusable == selection.nights.size
+  marked = selection.nights.count(night => partner.unusable_dates.has(night.date))
+  is_all = marked == selection.nights.size
 
   <button
     class="small ghost tagged unusable"
     aria-label="Unusable for {partner.name}"
     data-tip="Unusable for {partner.name}"
-    aria-pressed={if is_all { "true" } else if unusable > 0 { "mixed" } else { "false" }}
+    aria-pressed={if is_all { "true" } else if marked > 0 { "mixed" } else { "false" }}
     on.click={mark(partner, not is_all)}
   >
     <PartnerTag partner={partner}/>
@@ -85,16 +87,46 @@ view UnusableButton(partner: Partner) {
 }
 
 fn mark(partner: Partner, is_unusable: Bool) {
-  publishing.change_partner(
+  is_saved = publishing.change_partner(
     partner.name,
     plan => plan.mark_dates(partner.id, selection.nights, is_unusable),
   )
-  is_ruled_out = selection.nights.any(
-    night => partner.wishes.get(night.date.month, night.darkness()) == :unusable
-  )
-  if is_ruled_out and not is_unusable {
+  ruled_out = count_ruled_out(partner)
+  if is_saved and not is_unusable and ruled_out > 0 {
+    marks = if selection.nights.size == 1 { "The mark is" } else { "The marks are" }
     toasts.show(
-      "{partner.name} has ruled out this darkness for the month. Edit the partner to change that."
+      "{marks} gone, but {partner.name}'s wish for the month still rules out {of_selection(ruled_out)}. "
+        + "Edit the partner to change that."
     )
   }
+}
+
+pub view WishNote() {
+  // Partners whose wishes rule out equally many nights are named together.
+  parts = tags_by_count().map((count, tags) => "{of_selection(count)} for {words.listed(tags)}")
+
+  if not parts.is_empty() {
+    <p class="ruled-out muted">"The month's wish rules out {parts.join("; ")}."</p>
+  }
+}
+
+fn tags_by_count() -> Map<Int, List<Text>> {
+  var tags = Map<Int, List<Text>>()
+  for partner in state.partners {
+    count = count_ruled_out(partner)
+    if count > 0 { tags.get_or_insert(count, []).push(partner.tag) }
+  }
+
+  tags
+}
+
+fn count_ruled_out(partner: Partner) -> Int {
+  selection.nights.count(
+    night => partner.wishes.get(night.date.month, night.darkness()) == :unusable
+  )
+}
+
+fn of_selection(count: Int) -> Text {
+  if selection.nights.size == 1 { return "this night" }
+  if count == selection.nights.size { "these nights" } else { "{count} of these nights" }
 }

@@ -65,7 +65,7 @@ test "the calendar flags a marked date, and can't unmark what a partner's grid r
   tab.click(cell(22))
   tab.click("Unusable for Exoplanet Alliance")
   expect tab.texts(css(".night.marked .day")) == ["22"]
-  tab.click("Unusable for Tasman Deep Survey")
-  expect tab.attribute("Unusable for Tasman Deep Survey", "aria-pressed") == "true"
+  for _ in 0..2 { tab.click("Unusable for Tasman Deep Survey") }
+  expect tab.texts(css(".ruled-out")) == ["The month's wish rules out this night for TAS."]
   expect tab.has_text(css(".toast"), "Edit the partner to change that.")
 }

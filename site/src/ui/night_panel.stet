@@ -5,7 +5,7 @@ import ../explain
 import ../sky { Night }
 import ../words
 import ./moon { NightMoon }
-import ./night_controls { HoldButtons, UnusableButtons }
+import ./night_controls { HoldButtons, UnusableButtons, WishNote }
 import ./selection
 import ./state
 import ./swap_controls { SwapControls }
@@ -40,6 +40,7 @@ pub view NightPanel() {
       <HoldButtons/>
       if not state.partners.is_empty() { <UnusableButtons/> }
     </div>
+    <WishNote/>
   </section>
 }
 

@@ -60,7 +60,8 @@ fn take_step(tab: BrowserTab, edit model: Plan, step: Step, seed: Int) {
       marker =
         model.roster.partners.first_where(one => one.id == partner.id) else panic("it's here")
       tab.click("Unusable for {partner.name}")
-      model.mark_dates(partner.id, nights, nights.any(night => marker.wish_for(night) != :unusable))
+      is_unusable = nights.any(night => not marker.unusable_dates.has(night.date))
+      model.mark_dates(partner.id, nights, is_unusable)
     }
     :owe => {
       amount = Credits.units(1 + rng.below(3000))
