@@ -1,5 +1,5 @@
 // What the page shows as nights are swapped.
-import test_tabs { BrowserTab, css }
+import test_tabs { BrowserTab, css, wait }
 import ../example { example_plan }
 import ../publishing_cases { published }
 import ../season { Season }
@@ -92,6 +92,28 @@ test "case 6: only stretches that fit are offered, and Swap is unavailable if no
   tab.type("Through", "Sat 1 May")
   expect tab.texts(css(".swap option")) == ["Sun 2 May", "Mon 3 May"]
     and not tab.is_disabled("Swap")
+}
+
+test "a double click on Swap is one press, and a later press swaps back" {
+  set_time_limit(120s)
+  tab = open_published()
+  select(tab, "02-03", "Fri 5 Feb")
+  tab.type("Swap with", "Mon 8 Mar")
+  tab.double_click("Swap")
+  expect tab.is_visible("6 nights changed hands.") and tab.count(css(".toast")) == 1
+  expect balances(tab) == "+2.1 +3.6 −2.5 −2.9 −0.3"
+  wait(2s)
+  match each("undo", "mouse", "enter") {
+    "undo" => {
+      tab.click("Undo")
+      expect kept_plan(tab) == published(example_plan(spring)) and tab.is_disabled("Undo")
+    }
+    "mouse" => tab.click("Swap")
+    else => tab.press_in("Swap", "enter")
+  }
+
+  expect status(tab) == "Version 1 is published. 0 nights have changed since."
+  expect balances(tab) == "−5.1 +3.6 −2.5 +4.3 −0.3"
 }
 
 test "a choice is kept while it fits the selection, and Swap takes the one that's shown" {
