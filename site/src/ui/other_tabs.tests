@@ -19,7 +19,7 @@ test "a tab that was asleep can't erase what another tab has marked unusable" {
 }
 
 // Every way to change the plan with a button.
-type Change =
+pub type Change =
   | hold
   | reserve
   | mark
@@ -38,7 +38,7 @@ type Change =
   | redo
 
 // Takes all but the last step of a change, and returns the button that would finish it.
-fn begin(tab: BrowserTab, change: Change) -> Text {
+pub fn begin(tab: BrowserTab, change: Change) -> Text {
   match change {
     :hold | :reserve | :mark => tab.click(cell(21))
     :swap => {
