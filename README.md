@@ -22,7 +22,7 @@ It opens on a draft, with five invented partners as an example.
 A partner rules a night out by a *mark* on its date, or by its *wish* for that month and darkness. Changing a wish never changes a mark.
 
 - *Unusable for* shows the marks alone. It's pressed if every selected date is marked, and partly pressed if some are.
-- A press marks them all, or clears them if all were marked, whatever the wish says.
+- A press marks them all, or clears them if all were marked, whatever the wish says. A double click counts as one press.
 - A sentence under the buttons says whose wishes rule out any of the selected nights, and how many.
 - If you clear a mark that the wish still covers, the page says that the mark is gone and that the wish still rules the night out.
 
@@ -66,6 +66,7 @@ In a published season, select some nights, choose the first night of another str
 - No night outside the two stretches changes, and each partner has as many nights as before, as do maintenance and nobody.
 - Each partner pays for the nights that it then has, and no debt is recorded.
 - The page says how many nights changed hands, and one Undo takes back the whole swap.
+- A double click on *Swap* counts as one press. A separate press afterward swaps back.
 
 ## The rules that it keeps
 
@@ -142,6 +143,7 @@ What's proved of a past or a published season holds if this page made it. A plan
 - In *Changes*, a row's credits, that rows are joined where they can be, and how far each balance has moved. Also the count of nights that were given back.
 - The dates that *Swap with* shows for its stretches, how many pairs a swap says it skipped and for which partners, and that one Undo takes it back.
 - That *Unusable for* shows the marks, and that the editor leaves them alone when a wish changes.
+- That a double click makes a change just once. Undo and Redo count every click.
 - Which names and tags count as blank or the same. Invisible differences are caught as you type, but a lookalike letter from another alphabet isn't.
 - The page's own reasons to refuse a change, such as a name that the calendar uses, a replay that's under way or another tab's change.
 - That tabs don't erase each other's work. A browser has no lock, so one of two saves within a few milliseconds can still be lost.

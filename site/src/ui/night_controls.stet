@@ -3,6 +3,7 @@ import widgets/toasts
 import ../partner { Partner }
 import ../slot { Hold }
 import ../words
+import ./clicks
 import ./publishing
 import ./selection
 import ./state
@@ -80,7 +81,7 @@ view UnusableButton(partner: Partner) {
     aria-label="Unusable for {partner.name}"
     data-tip="Unusable for {partner.name}"
     aria-pressed={if is_all { "true" } else if marked > 0 { "mixed" } else { "false" }}
-    on.click={mark(partner, not is_all)}
+    on.click={if not clicks.is_repeat(event) { mark(partner, not is_all) }}
   >
     <PartnerTag partner={partner}/>
   </button>

@@ -3,6 +3,7 @@ import time { Date }
 import widgets/toasts
 import ../swap { Outcome, Swap, choices }
 import ../words
+import ./clicks
 import ./state
 
 pub view SwapControls(first: Date, size: Size) {
@@ -26,7 +27,10 @@ pub view SwapControls(first: Date, size: Size) {
         <select disabled><option>"No room"</option></select>
       }
     </label>
-    <button disabled={@chosen is none} on.click={if @chosen is some(swap) { make(swap) }}>
+    <button
+      disabled={@chosen is none}
+      on.click={if not clicks.is_repeat(event) and @chosen is some(swap) { make(swap) }}
+    >
       "Swap"
     </button>
   </div>
