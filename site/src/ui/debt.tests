@@ -1,4 +1,5 @@
-import test_tabs
+import test_tabs { css }
+import ./amending { open_published, select }
 import ./pages { balances, open_plan, six_tags, small_plan }
 
 with test_tabs
@@ -26,4 +27,17 @@ test "a debt needs two partners and a positive amount" {
   expect tab.is_visible("Choose two different partners.") and tab.is_disabled("Record")
   tab.click("Cancel")
   expect tab.is_disabled("Undo")
+}
+
+test "the form doesn't suggest itself for a swap, which has already moved the balances" {
+  tab = open_published()
+  select(tab, "02-03", "Fri 5 Feb")
+  tab.type("Swap with", "Mon 8 Mar")
+  for button in ["Swap", "Record a debt"] { tab.click(button) }
+  expect tab.texts(css("dialog p")) == [
+    "Use this for time that's owed from an earlier season. It changes what both partners bring in. "
+      + "Swapping or giving nights on this page already moves the balances, and needs no debt.",
+  ]
+  tab.click("Cancel")
+  expect balances(tab) == "+2.1 +3.6 −2.5 −2.9 −0.3"
 }
