@@ -41,3 +41,21 @@ test "the form doesn't suggest itself for a swap, which has already moved the ba
   tab.click("Cancel")
   expect balances(tab) == "+2.1 +3.6 −2.5 −2.9 −0.3"
 }
+
+// A swap or a gift is charged for as it's made, so a debt for it would charge twice.
+test "wherever the page speaks of both debts and swapping or giving nights, it says no debt" {
+  set_time_limit(120s)
+  tab = open_published()
+  select(tab, "02-03", "Fri 5 Feb")
+  var advice = List<Text>()
+  for place in tab.texts(css("summary, [role=tab]")) + ["Balances", "Record a debt"] {
+    tab.click(place)
+    advice.append(tab.texts(css("details[open], dialog, [role=tabpanel] p")).filter(text => {
+      words = text.lower_ascii()
+      words.contains("debt") and ["swap", "giving", "give "].any(word => words.contains(word))
+    }))
+  }
+
+  expect not advice.is_empty()
+  expect advice.filter(text => not text.contains("no debt")) == []
+}
