@@ -14,7 +14,7 @@ It opens on a draft, with five invented partners as an example.
 - **Press a partner** to set its share, and the months and darkness that it needs, can use or can't use. It can also pass on nights while it's ahead.
 - **Select a night** to see why it went where it did. You can give it to maintenance, to nobody or to a partner, or mark it unusable for one. The arrow keys move, and Shift or *Through* selects a run.
 - **Publish** the season once you send it out, and it holds still while you amend it. *Swap* then exchanges two stretches of nights in one step.
-- **Carry the balances** into the next season when you're done. *Record a debt* enters time that was already owed.
+- **Carry the balances** into the next season when you're done. *Record a debt* enters time that was already owed. Swapping or giving nights already moves the balances, and needs no debt.
 - The top bar has the season and the site, Undo (Ctrl+Z), plan files, CSV and printing.
 
 ## Marking dates

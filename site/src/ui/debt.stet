@@ -35,7 +35,8 @@ view DebtDialog(on.close) {
     <form on.submit={record()}>
       <h2>"Record a debt"</h2>
       <p class="muted">
-        "Use this for time that's owed from an earlier season, or from a swap. It changes what both partners bring in."
+        "Use this for time that's owed from an earlier season. It changes what both partners bring in. "
+        "Swapping or giving nights on this page already moves the balances, and needs no debt."
       </p>
       <PartnerField label="Owed by" name={edit @debtor}/>
       <PartnerField label="Owed to" name={edit @creditor}/>
