@@ -147,6 +147,7 @@ What's proved of a past or a published season holds if this page made it. A plan
 - Which names and tags count as blank or the same. Invisible differences are caught as you type, but a lookalike letter from another alphabet isn't.
 - The page's own reasons to refuse a change, such as a name that the calendar uses, a replay that's under way or another tab's change.
 - That tabs don't erase each other's work. A browser has no lock, so one of two saves within a few milliseconds can still be lost.
+- That the menu gives the latest plan that couldn't be read.
 - That nothing crashes or hangs, even with the largest balances, and that a saved plan reads back. The proved rules say nothing about a step that crashes.
 - All that the page draws, saves and exports, and that its controls ask for the change that you meant.
 
@@ -175,7 +176,8 @@ The proofs are about the source, and trust the compiler. One comparison is built
 - Tabs share one plan. If a tab has missed another's change, it catches up and asks you to try again.
 - Cancel or Escape abandons a form, but a click beside it doesn't.
 - A balance that's brought into a season is at most 1,000,000,000 credits either way. A debt, a departure or a season's close that would pass that is refused, and changes nothing.
-- A damaged plan is refused whole, and isn't repaired. If it's the one that the browser kept, the ⋯ menu saves it as a file.
+- A damaged plan is refused whole, and isn't repaired. If it's the one that the browser kept, the ⋯ menu saves it as a file, exactly as it was kept.
+- If several kept plans couldn't be read, the menu gives the latest. The earlier ones aren't offered again, so save each when the page warns of it. They stay in the browser's local storage, under keys that end in `plan.unread`, `plan.unread.2` and so on, and take up room there until you clear the site's data.
 
 The owner has accepted these limits: a damaged plan is refused whole, a file's past seasons aren't checked for fairness or for following one another, two saves within milliseconds may lose one, and moonrise is ignored.
 

@@ -11,6 +11,7 @@ import ../plan { Plan }
 import ../roster { Roster }
 import ../spreadsheet
 import ./state
+import ./unreadable
 
 pub view FileButtons() {
   <uploads.FileButton
@@ -28,10 +29,8 @@ pub view FileButtons() {
     <MenuItem on.click={download("plan.json", json.encode(state.plan))}>
       "Save the plan as a file"
     </MenuItem>
-    if state.unreadable_text is some(text) {
-      <MenuItem on.click={Files.download(File([text], "unreadable-plan.json"))}>
-        "Save the plan that couldn't be read"
-      </MenuItem>
+    if state.is_unreadable or unreadable.is_any_set_aside {
+      <MenuItem on.click={download_unreadable()}>"Save the plan that couldn't be read"</MenuItem>
     }
     <MenuItem on.click={download("nights.csv", spreadsheet.calendar_csv(state.finished))}>
       "Download the calendar as CSV"
@@ -46,6 +45,10 @@ pub view FileButtons() {
 
 pub fn download(name: Str, contents: Text) {
   Files.download(File([contents], "{state.plan.season.name()}-{name}"))
+}
+
+fn download_unreadable() {
+  if unreadable.latest() is some(text) { Files.download(File([text], "unreadable-plan.json")) }
 }
 
 action print() {

@@ -9,6 +9,7 @@ import ../example { example_plan }
 import ../plan { Plan }
 import ../season { Season }
 import ../sky { Darkness }
+import ./unreadable
 
 var coming_season = Season.after(time.date(Clock.now())) else Season { year: 2027, half: :a }
 var history = History<Plan>.new(max_steps: 200)
@@ -25,13 +26,6 @@ live saved = storage.slot(
   area: :unsent,
   on.outside_change: forget_history(),
 )
-
-// A plan that can't be read stays in its slot until the next save, which moves it to "plan.unread".
-live saved_text = storage.slot<Text>("plan", "", from_text: read_as_is, area: :unsent)
-live set_aside = storage.slot<Text>("plan.unread", "", from_text: read_as_is, area: :unsent)
-pub live unreadable_text = if @saved.is_unreadable { @saved_text.found } else { @set_aside.found }
-
-fn read_as_is(text: Str) -> Text? { copy text }
 
 pub live plan = @saved.value
 pub live partners = @plan.roster.partners
@@ -66,7 +60,7 @@ pub fn change<E>(make_change: fn(edit Plan) fails E) -> ignorable Bool {
 pub fn set_price(darkness: Darkness, price: Price) {
   if price == @plan.prices.of(darkness) { return }
   if @last_repriced != darkness { @history.record(copy @plan) }
-  @saved.change(it => it.set_price(darkness, price))
+  write(it => it.set_price(darkness, price))
   @picks_shown = none
   @last_repriced = darkness
 
@@ -91,7 +85,7 @@ data Outdated {}
 // A tab may not have heard of another's save yet, so this only replaces the plan that it shows.
 fn save(changed: Plan) -> ignorable Bool {
   shown = copy @plan
-  @saved.change(newest => {
+  write(newest => {
     if newest != shown { fail Outdated {} }
     newest = copy changed
   }) catch Outdated {} {
@@ -102,6 +96,11 @@ fn save(changed: Plan) -> ignorable Bool {
   @picks_shown = none
   @last_repriced = none
   true
+}
+
+// Every save goes through here.
+fn write<E>(make_change: pure fn(edit Plan) fails E) {
+  unreadable.track(() => @saved.change(make_change))
 }
 
 fn show_outdated() {
