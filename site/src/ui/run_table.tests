@@ -1,6 +1,6 @@
-import test_tabs
+import test_tabs { BrowserTab, css }
 import ../fixtures { night }
-import ./pages { open_plan, run_rows, small_plan }
+import ./pages { open_example, open_plan, run_rows, small_plan }
 
 with test_tabs
 
@@ -22,4 +22,55 @@ test "nights in a row with one owner are listed as a run, and only a partner's a
     "Partner 1 | Sun 21 Mar | Tue 23 Mar | 3 | 0 | 28.8 | 28.8",
   ]
   expect rows[7].starts_with("Nobody | Wed 24 Mar | Sat 31 Jul | 130 |")
+}
+
+// The owner, first night and last night of each run that's shown.
+fn shown(tab: BrowserTab) -> List<Text> {
+  run_rows(tab).map(row => row.split_text(" | ").list()[..3].join(" | "))
+}
+
+fn found(tab: BrowserTab, search: Str) -> List<Text> {
+  tab.type("Search", search)
+  shown(tab)
+}
+
+test "a search for a date finds only the run that has that night" {
+  set_time_limit(120s)
+  tab = open_example()
+  tab.click("Runs")
+  for search in ["Wed 3 Feb", "4 feb", "2027-02-05", " WED  3 FEB "] {
+    expect found(tab, search) == ["Tasman Deep Survey | Wed 3 Feb | Fri 5 Feb"]
+  }
+
+  expect found(tab, "10 Jul") == ["Cordillera Institute | Thu 24 Jun | Mon 12 Jul"]
+  expect found(tab, "19 Apr") == ["Maintenance | Sun 18 Apr | Wed 21 Apr"]
+  expect found(tab, "3 Oct") == []
+  expect found(tab, "Tasman").size == 2 and found(tab, "Feb").size == 7
+}
+
+test "Whose still applies to a search for a date, and still offers every owner" {
+  tab = open_example()
+  tab.click("Runs")
+  expect found(tab, "4 Feb").size == 1
+  tab.click(css("button:not(th button)", text: "Whose"))
+  tab.click("Meridian University")
+  tab.press("escape")
+  expect shown(tab) == []
+  expect found(tab, "7 Feb") == ["Meridian University | Sat 6 Feb | Wed 10 Feb"]
+  tab.click("Reset")
+  expect tab.value("Search") == "" and shown(tab).size == 25
+}
+
+test "each season's runs are searched by its own dates" {
+  set_time_limit(120s)
+  tab = open_example()
+  for button in ["Carry into 2027B", "Close the season", "Runs"] { tab.click(button) }
+  for search in ["1 Jan", "2028-01-01"] {
+    expect found(tab, search) == ["Meridian University | Wed 22 Dec | Tue 4 Jan"]
+  }
+
+  tab.click("Past seasons")
+  for search in ["Sat 27 Mar", "1 Apr"] {
+    expect found(tab, search) == ["Tasman Deep Survey | Sat 27 Mar | Sat 10 Apr"]
+  }
 }
