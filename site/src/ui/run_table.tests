@@ -1,5 +1,9 @@
 import test_tabs { BrowserTab, css }
 import ../fixtures { night }
+import ../generated { random_plan }
+import ../partner { Partner }
+import ../runs { runs_of }
+import ../words
 import ./pages { open_example, open_plan, run_rows, small_plan }
 
 with test_tabs
@@ -72,5 +76,26 @@ test "each season's runs are searched by its own dates" {
   tab.click("Past seasons")
   for search in ["Sat 27 Mar", "1 Apr"] {
     expect found(tab, search) == ["Tasman Deep Survey | Sat 27 Mar | Sat 10 Apr"]
+  }
+}
+
+// This season crosses a new year, and has maintenance and nights that are nobody's. The dates take
+// the spellings in turn, and a partner's name has the words of some.
+test "every date of a season finds exactly the one run that has it" {
+  set_time_limit(300s)
+  var plan = random_plan(1)
+  plan.update_partner(Partner { ..plan.roster.partners[0], name: "Sun 12 Aug 2028-09-01" })
+  runs = runs_of(plan.schedule())
+  is_past = each(false, true)
+  dates = plan.season.dates()
+  if is_past { plan.close_season() }
+  tab = open_plan(plan)
+  tab.click(if is_past { "Past seasons" } else { "Runs" })
+  for i, date in dates {
+    day = words.day(date)
+    search = [day, day[4..].upper_ascii(), "{date}"][(i + Int(is_past)) % 3]
+    expect found(tab, search) == runs
+      .filter(run => run.first <= date <= run.last)
+      .map(run => "{run.owner} | {words.day(run.first)} | {words.day(run.last)}")
   }
 }
