@@ -68,6 +68,12 @@ In a published season, select some nights, choose the first night of another str
 - The page says how many nights changed hands, and one Undo takes back the whole swap.
 - A double click on *Swap* counts as one press. A separate press afterward swaps back.
 
+## Searching runs
+
+A search that's just one date of the season shows only the run that has that night, be it a partner's, maintenance's or nobody's. Write it as "Wed 3 Feb", "3 Feb" or "2027-02-03", in capitals or not. Under *Past seasons*, it's a date of the season that's shown.
+
+The *Whose* filter still applies. Any other search looks for each of its words anywhere in a row, as does a date with the wrong weekday.
+
 ## The rules that it keeps
 
 The rules in these tables are proved for every plan. What the proofs leave out is listed after them.
@@ -147,6 +153,7 @@ What's proved of a past or a published season holds if this page made it. A plan
 - Which names and tags count as blank or the same. Invisible differences are caught as you type, but a lookalike letter from another alphabet isn't.
 - The page's own reasons to refuse a change, such as a name that the calendar uses, a replay that's under way or another tab's change.
 - That tabs don't erase each other's work. A browser has no lock, so one of two saves within a few milliseconds can still be lost.
+- That searching for a date finds just the run that has it.
 - That the menu gives the latest plan that couldn't be read.
 - That nothing crashes or hangs, even with the largest balances, and that a saved plan reads back. The proved rules say nothing about a step that crashes.
 - All that the page draws, saves and exports, and that its controls ask for the change that you meant.

@@ -21,6 +21,10 @@ pub data Run is fields.Fields {
 
 Run is Json
 
+pub fn Run.has_date_written(self, text: Str) -> Bool {
+  @first.through(@last).any(date => words.is_date(text, date))
+}
+
 // Each night from `first` to `last` is in just one run, and no other night is in any.
 pub fn covers(runs: [Run], first: Date, last: Date) -> Bool {
   runs.first()?.first == first and runs.last()?.last == last and every i, run in runs {

@@ -22,8 +22,13 @@ pub const nobody_tag = "–"
 pub fn month(number: Month) -> Text { month_names[number - 1] }
 pub fn short_month(number: Month) -> Text { month_names[number - 1].first_bytes(3) }
 
-pub fn day(date: Date) -> Text {
-  "{weekdays[date.weekday() - 1]} {date.day} {short_month(date.month)}"
+pub fn day(date: Date) -> Text { "{weekdays[date.weekday() - 1]} {day_and_month(date)}" }
+
+fn day_and_month(date: Date) -> Text { "{date.day} {short_month(date.month)}" }
+
+// A date may be written as "Wed 3 Feb", "3 Feb" or "2027-02-03", in capitals or not.
+pub fn is_date(text: Str, date: Date) -> Bool {
+  [day(date), day_and_month(date), "{date}"].any(written => written.equals_no_case_ascii(text))
 }
 
 pub fn months_of(season: Season) -> Text {

@@ -65,6 +65,15 @@ test "Whose still applies to a search for a date, and still offers every owner" 
   expect tab.value("Search") == "" and shown(tab).size == 25
 }
 
+test "a date is found though its columns are hidden" {
+  tab = open_example()
+  for button in ["Runs", "Columns"] { tab.click(button) }
+  for name in ["First night", "Last night"] { tab.click(css("label", text: name)) }
+  tab.press("escape")
+  tab.type("Search", "4 Feb")
+  expect tab.texts(css(".runs tbody td")) == ["Tasman Deep Survey", "3", "3", "22.9", "45.8"]
+}
+
 test "each season's runs are searched by its own dates" {
   set_time_limit(120s)
   tab = open_example()
