@@ -1,5 +1,7 @@
 # Reviews
 
+Nothing below is still open. The two bugs have been fixed, and so have the faults behind the first review's questions 1 and 2 and the second's 1 and 6. The owner settled the other questions as the program stands.
+
 ## 2027-01-08, after swapping was added (05aa894)
 
 Two small bugs. I found none in who gets a night, or in the balances.
