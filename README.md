@@ -180,7 +180,7 @@ The proofs are about the source, and trust the compiler. One comparison is built
 - Balances stay in credits, and aren't revalued when prices change.
 - What a leaver brought into the season goes to the others, by their shares.
 - A partner can't be named Maintenance or Nobody, or given a name or tag that differs from another's only invisibly. A saved plan that has one still opens.
-- Tabs share one plan. If a tab has missed another's change, it catches up and asks you to try again.
+- Tabs share one plan. If a tab has missed another's change, it catches up, refuses yours and asks you to try again. A price's slider is the exception: its price joins the other tab's change with no warning, unless that tab has published the season.
 - Cancel or Escape abandons a form, but a click beside it doesn't.
 - A balance that's brought into a season is at most 1,000,000,000 credits either way. A debt, a departure or a season's close that would pass that is refused, and changes nothing.
 - A damaged plan is refused whole, and isn't repaired. If it's the one that the browser kept, the ⋯ menu saves it as a file, exactly as it was kept.
