@@ -2,7 +2,10 @@
 import time { Date }
 import ./partner { Balance, Partner, PartnerId, Share }
 import ./roster { Roster }
+import ./season { Season }
 import ./sky { Darkness, Night, NightLength }
+
+pub const spring = Season { year: 2027, half: :a }
 
 pub fn march(day: Int) -> Date { Date.of(2027, 3, day) else panic("March has no such day") }
 

@@ -1,49 +1,10 @@
 // Whole seasons in which a partner passes on nights, with the figures that the owner gave for them.
 import time { Date }
-import ./credits { Credits }
-import ./example { example_plan }
-import ./fixtures { roster_of }
-import ./observatory { Observatory }
-import ./partner { Partner, Wish, Wishes }
+import ./partner { Partner }
 import ./passing { count_passed_on }
 import ./plan { Plan }
-import ./season { Season }
+import ./sample_plans { balances, bright_left_to_val, example_with, plan_for, uniform }
 import ./statement { statements }
-
-const spring = Season { year: 2027, half: :a }
-
-// The example, with bright time ruled out for some partners and the switch on for others.
-pub fn example_with(no_bright: [Str], passing: [Str]) -> Plan {
-  var plan = example_plan(spring)
-  for original in copy plan.roster.partners {
-    var partner = Partner { ..original, passes_when_ahead: passing.has(original.tag) }
-    if no_bright.has(partner.tag) {
-      for month in 1..=12 { partner.wishes.set(month, :bright, :unusable) }
-    }
-
-    plan.update_partner(partner)
-  }
-
-  plan
-}
-
-pub fn bright_left_to_val(passes: Bool) -> Plan {
-  example_with(["MER", "COR", "EXO"], if passes { ["VAL"] } else { [] })
-}
-
-// A partner that says the same of every night.
-pub fn uniform(name: Str, wish: Wish, passes: Bool = false) -> Partner {
-  wishes = Wishes { months: [[wish; 3]; 12] }
-  Partner { id: 0, name, tag: name, share: 1, wishes, passes_when_ahead: passes }
-}
-
-pub fn plan_for(partners: [Partner]) -> Plan {
-  Plan(spring, Observatory.cerro_pachon.site(), roster_of(partners))
-}
-
-fn balances(plan: Plan) -> List<Credits> {
-  plan.schedule().accounts().map(account => account.balance)
-}
 
 // How many dark, half-lit and bright nights the partner at `position` has.
 fn tally(plan: Plan, position: Size) -> (Int, Int, Int) {

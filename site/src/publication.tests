@@ -1,11 +1,13 @@
 // Takes a published season through generated steps, beside a slow, plain model of the rules.
 import ./amendments { amendments_of, balance_moves, count_open }
 import ./credits { Credits }
+import ./fixtures { spring }
 import ./generated { Change, Day, Entrant, plan_of }
 import ./partner { Partner, Wishes }
-import ./plan { Plan, model_balances, model_cost, model_owners, model_pick, model_wish }
+import ./plan { Plan }
 import ./season { Season }
 import ./sky { Site }
+import ./slow_model { model_balances, model_cost, model_owners, model_pick, model_wish }
 import ./swap { Swap }
 import ./words
 
@@ -187,7 +189,7 @@ test "a swap matches the model, whatever has been decided or given back before i
   size: Length,
 ) {
   set_time_limit(120s)
-  var plan = plan_of(Season { year: 2027, half: :a }, site, entrants, [])
+  var plan = plan_of(spring, site, entrants, [])
   var model = model_version(plan, plan.schedule().owners(), 1)
   plan.publish()
   for step in steps { take_step(edit plan, edit model, step) }

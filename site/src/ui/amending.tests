@@ -1,13 +1,11 @@
 // What the page shows as a published season is amended.
 import test_tabs { BrowserTab, css }
-import ../example { example_plan }
-import ../passing_cases { bright_left_to_val }
-import ../publishing_cases { published }
-import ./pages { balances, cell, kept_plan, open_plan, outcome_of, six_tags, small_plan, spring }
+import ../sample_plans { bright_left_to_val, published, published_example }
+import ./pages { balances, cell, kept_plan, open_plan, outcome_of, six_tags, small_plan }
 
 with test_tabs
 
-pub fn open_published() -> BrowserTab { open_plan(published(example_plan(spring))) }
+pub fn open_published() -> BrowserTab { open_plan(published_example()) }
 
 pub fn select(tab: BrowserTab, first: Str, through: Str) {
   tab.click(css("#night-2027-{first}"))
@@ -52,7 +50,7 @@ test "a wish gives nights back, and one Undo restores the wish and the nights" {
   expect open_nights(tab) == ["9 nights are open."]
   expect balances(tab) == "−36.1 −21.6 +75.0 −7.3 −10.0"
   tab.click("Undo")
-  expect kept_plan(tab) == published(example_plan(spring))
+  expect kept_plan(tab) == published_example()
 }
 
 test "open nights are counted in place of those that were passed on" {

@@ -1,7 +1,8 @@
 import test_tabs { css }
 import ../example { example_plan }
+import ../fixtures { spring }
 import ../generated { random_plan }
-import ./pages { balances, open_example, open_plan, six_tags, small_plan, spring, tags_of }
+import ./pages { balances, open_example, open_plan, six_tags, small_plan, tags_of }
 
 with test_tabs
 

@@ -1,9 +1,10 @@
 import csv
 import test_tabs { BrowserTab, css, open_tab }
 import ../example { example_plan }
+import ../fixtures { spring }
 import ../partner { Partner }
-import ../publishing_cases { amended_example, published }
-import ./pages { balances, cell, change_rows, open_plan, run_rows, small_plan, spring }
+import ../sample_plans { amended_example, published, published_example }
+import ./pages { balances, cell, change_rows, open_plan, run_rows, small_plan }
 
 with test_tabs
 
@@ -71,7 +72,7 @@ test "the runs and the calendar's CSV follow the amendments" {
 
 test "every row is printed once, whichever tab is shown, even with a row for each night" {
   set_time_limit(120s)
-  var plan = published(example_plan(spring))
+  var plan = published_example()
   for at, night in plan.nights() {
     is_maintained = at % 2 == 0 and not plan.holds.has(night.date)
     plan.hold([night], if is_maintained { :maintenance } else { :empty })

@@ -2,9 +2,8 @@ import csv
 import json
 import test_tabs { BrowserTab, css, open_tab }
 import ../fixtures { night }
-import ../passing_cases { bright_left_to_val }
 import ../plan { Plan }
-import ../publishing_cases { amended_example, published }
+import ../sample_plans { amended_example, bright_left_to_val, published }
 import ./pages { balances, change_rows, kept_plan, open_plan, small_plan, status }
 
 with test_tabs

@@ -3,13 +3,11 @@ import json
 import test_tabs { BrowserTab, css, open_tab }
 import ../draft { Draft }
 import ../example { example_plan }
-import ../fixtures { march, member, roster_of }
+import ../fixtures { march, member, roster_of, spring }
 import ../partner { Partner }
 import ../plan { Plan }
-import ../season { Season }
 import ../sky { Site }
 
-pub const spring = Season { year: 2027, half: :a }
 pub const pass_switch = "Passes on nights it doesn't need while it's ahead"
 
 pub fn open_plan(plan: Plan) -> BrowserTab {

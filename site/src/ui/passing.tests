@@ -4,8 +4,8 @@ import json
 import test_tabs { BrowserTab, css }
 import ../fixtures { night }
 import ../partner { Partner }
-import ../passing_cases { bright_left_to_val, plan_for, uniform }
 import ../plan { Plan }
+import ../sample_plans { bright_left_to_val, plan_for, uniform }
 import ./pages { balances, open_example, open_plan, outcome_of, pass_switch, six_tags, small_plan }
 
 with test_tabs

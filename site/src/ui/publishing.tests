@@ -1,5 +1,5 @@
 import test_tabs { css, open_tab }
-import ../publishing_cases { amended_example, published }
+import ../sample_plans { amended_example, published }
 import ./pages { balances, cell, open_example, open_plan, six_tags, small_plan, status }
 
 with test_tabs

@@ -1,11 +1,11 @@
 // What the page shows as nights are swapped.
 import test_tabs { BrowserTab, css, wait }
 import ../example { example_plan }
-import ../publishing_cases { published }
+import ../sample_plans { published, published_example }
 import ../season { Season }
 import ../swap { Swap }
 import ./amending { changed, open_nights, open_published, select }
-import ./pages { balances, change_rows, kept_plan, open_plan, spring, status, tags }
+import ./pages { balances, change_rows, kept_plan, open_plan, status, tags }
 
 with test_tabs
 
@@ -58,7 +58,7 @@ test "case 3: only nights that change hands are counted, and one Undo takes them
   expect balances(tab) == "−4.5 +3.6 −10.1 +4.3 +6.7"
   tab.click("Undo")
   expect status(tab) == "Version 1 is published. 0 nights have changed since."
-  expect kept_plan(tab) == published(example_plan(spring))
+  expect kept_plan(tab) == published_example()
 }
 
 test "case 4: maintenance is swapped like a partner" {
@@ -106,7 +106,7 @@ test "a double click on Swap is one press, and a later press swaps back" {
   match each("undo", "mouse", "enter") {
     "undo" => {
       tab.click("Undo")
-      expect kept_plan(tab) == published(example_plan(spring)) and tab.is_disabled("Undo")
+      expect kept_plan(tab) == published_example() and tab.is_disabled("Undo")
     }
     "mouse" => tab.click("Swap")
     else => tab.press_in("Swap", "enter")
