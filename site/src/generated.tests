@@ -18,14 +18,15 @@ pub data Entrant {
   passes_when_ahead: Bool,
 }
 
-pub type Change =
+// Something that the scheduler did to a plan before the test begins.
+pub type Decision =
   | maintain(Day)
   | leave_empty(Day)
   | reserve(Day, SomeId)
   | owe(SomeId, SomeId, u8)
   | leave(SomeId)
 
-pub fn plan_of(season: Season, site: Site, entrants: [Entrant], changes: [Change]) -> Plan {
+pub fn plan_of(season: Season, site: Site, entrants: [Entrant], decisions: [Decision]) -> Plan {
   dates = season.dates()
   partners = List.filled_by(entrants.size, i => Partner {
     ..member(i + 1, entrants[i].share),
@@ -37,8 +38,8 @@ pub fn plan_of(season: Season, site: Site, entrants: [Entrant], changes: [Change
 
   var plan = Plan(season, site, roster_of(partners))
   nights = plan.nights()
-  for change in changes {
-    match change {
+  for decision in decisions {
+    match decision {
       :maintain(day) => plan.hold([nights[day]], :maintenance)
       :leave_empty(day) => plan.hold([nights[day]], :empty)
       :reserve(day, id) => plan.hold([nights[day]], :reserved(id))
@@ -53,7 +54,7 @@ pub fn plan_of(season: Season, site: Site, entrants: [Entrant], changes: [Change
 
 // A busy plan, for page tests, which are too slow to try hundreds.
 pub fn random_plan(seed: Int) -> Plan {
-  var rng = random.new(seed), entrants = List<Entrant>(), changes = List<Change>()
+  var rng = random.new(seed), entrants = List<Entrant>(), decisions = List<Decision>()
   for tens in 1..=3 {
     var wishes = Wishes {}
     for month in 1..=12 {
@@ -71,13 +72,13 @@ pub fn random_plan(seed: Int) -> Plan {
   }
 
   for _ in 0..8 {
-    changes.push(:maintain(rng.below(181)))
-    changes.push(:leave_empty(rng.below(181)))
-    changes.push(:reserve(rng.below(181), 1 + rng.below(3)))
-    changes.push(:owe(1 + rng.below(3), 1 + rng.below(3), 25))
+    decisions.push(:maintain(rng.below(181)))
+    decisions.push(:leave_empty(rng.below(181)))
+    decisions.push(:reserve(rng.below(181), 1 + rng.below(3)))
+    decisions.push(:owe(1 + rng.below(3), 1 + rng.below(3), 25))
   }
 
   season = Season { year: 2027 + seed, half: if seed % 2 == 0 { :a } else { :b } }
   site = Site { latitude: Degrees.units(rng.below(14_000) - 7000), longitude: 0 }
-  plan_of(season, site, entrants, changes)
+  plan_of(season, site, entrants, decisions)
 }

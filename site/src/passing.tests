@@ -1,4 +1,4 @@
-import ./generated { Change, Entrant, plan_of }
+import ./generated { Decision, Entrant, plan_of }
 import ./season { Season }
 import ./sky { Site }
 
@@ -6,11 +6,11 @@ test "a turn's passers are those who would have picked first with their switches
   season: Season,
   site: Site,
   entrants: [Entrant; 4],
-  changes: List<Change>,
+  decisions: List<Decision>,
   from_end: u8,
 ) {
   set_time_limit(120s)
-  plan = plan_of(season, site, entrants, changes)
+  plan = plan_of(season, site, entrants, decisions)
   schedule = plan.schedule()
   if schedule.picks.is_empty() { return }
 

@@ -1,5 +1,5 @@
 // Tries the rules on whole seasons that are generated.
-import ./generated { Change, Entrant, SomeId, plan_of }
+import ./generated { Decision, Entrant, SomeId, plan_of }
 import ./partner { Balance }
 import ./roster { BalanceTooLarge }
 import ./slow_model { model_balances, model_owners }
@@ -9,10 +9,10 @@ test "a season's owners and balances match the model's" (
   site: Site,
   prices: Prices,
   entrants: [Entrant; 4],
-  changes: List<Change>,
+  decisions: List<Decision>,
 ) {
   set_time_limit(120s)
-  var plan = plan_of(season, site, entrants, changes)
+  var plan = plan_of(season, site, entrants, decisions)
   plan.prices = prices
   schedule = plan.schedule()
   owners = model_owners(plan, plan.nights())
@@ -28,11 +28,11 @@ test "a replay shows the schedule as it was after that many of its picks" (
   site: Site,
   prices: Prices,
   entrants: [Entrant; 3],
-  changes: List<Change>,
+  decisions: List<Decision>,
   count: u8,
 ) {
   set_time_limit(120s)
-  var plan = plan_of(season, site, entrants, changes)
+  var plan = plan_of(season, site, entrants, decisions)
   plan.prices = prices
   schedule = plan.schedule()
   made = min(Int(count), schedule.picks.size)

@@ -2,7 +2,7 @@
 import ./amendments { amendments_of, balance_moves, count_open }
 import ./credits { Credits }
 import ./fixtures { spring }
-import ./generated { Change, Day, Entrant, plan_of }
+import ./generated { Decision, Day, Entrant, plan_of }
 import ./partner { Partner, Wishes }
 import ./plan { Plan }
 import ./season { Season }
@@ -165,11 +165,12 @@ test "a published season matches the model after every step, and reads back" (
   season: Season,
   site: Site,
   entrants: [Entrant; 3],
-  changes: List<Change>,
+  decisions: List<Decision>,
   steps: [Step; 8],
 ) {
   set_time_limit(120s)
-  var plan = plan_of(season, site, entrants, changes.filter(change => change is not :leave(_)))
+  var plan =
+    plan_of(season, site, entrants, decisions.filter(decision => decision is not :leave(_)))
   var model = model_version(plan, plan.schedule().owners(), 1)
   plan.publish()
   for step in steps {

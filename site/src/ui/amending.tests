@@ -1,22 +1,13 @@
 // What the page shows as a published season is amended.
-import test_tabs { BrowserTab, css }
+import test_tabs { css }
 import ../sample_plans { bright_left_to_val, published, published_example }
-import ./pages { balances, cell, kept_plan, open_plan, outcome_of, six_tags, small_plan }
+import ./controls { select }
+import ./pages {
+  balances, cell, changed, kept_plan, open_nights, open_plan, open_published, outcome_of, six_tags,
+  small_plan,
+}
 
 with test_tabs
-
-pub fn open_published() -> BrowserTab { open_plan(published_example()) }
-
-pub fn select(tab: BrowserTab, first: Str, through: Str) {
-  tab.click(css("#night-2027-{first}"))
-  tab.type("Through", through)
-}
-
-pub fn open_nights(tab: BrowserTab) -> List<Text> { tab.texts(css(".open-nights")) }
-
-pub fn changed(tab: BrowserTab) -> Text {
-  tab.texts(css(".night.changed :is(.day, .tag)")).join(" ")
-}
 
 test "marked nights are given back and counted as open, until whoever picks takes them" {
   set_time_limit(120s)

@@ -16,13 +16,8 @@ test "the calendar shows whose each night is" {
 
 test "every night of the example has one tag, which is the schedule's" {
   tab = open_example()
-  tags: List<Text> = example_plan(spring).schedule().slots.map(slot => match slot.owner {
-    :partner(position) => ["MER", "COR", "EXO", "TAS", "VAL"][position]
-    :maintenance => ""
-    :nobody => "–"
-  })
-
-  expect tab.texts(css(".night .tag")) == tags
+  expect tab.texts(css(".night .tag")) == tags_of(example_plan(spring).schedule())
+  expect tab.texts(css(".partner .tag")) == ["MER", "COR", "EXO", "TAS", "VAL"]
   expect tab.count(css(".night .maintenance")) == 4
   expect tab.count(css(".night.sky-dark .color-mint")) > 0
   expect tab.count(css(".night.sky-bright .color-mint")) == 0

@@ -1,23 +1,22 @@
 import csv
-import test_tabs { BrowserTab, css, open_tab }
+import test_tabs { css, open_tab }
 import ../example { example_plan }
 import ../fixtures { spring }
 import ../partner { Partner }
 import ../sample_plans { amended_example, published, published_example }
-import ./pages { balances, cell, change_rows, open_plan, run_rows, small_plan }
+import ./controls { choose_from_menu }
+import ./pages { balance_moves_shown, balances, cell, change_rows, open_plan, run_rows, small_plan }
 
 with test_tabs
 
 const two_nights = "Mon 8 Mar | Tue 9 Mar | 2 | Meridian University | Maintenance | 35.2"
-
-fn moves(tab: BrowserTab) -> Text { tab.texts(css(".moves strong")).join(" ") }
 
 test "a draft has no changes, and nor has a season that's just been published" {
   tab = open_plan(small_plan())
   tab.click("Changes")
   expect tab.has_text(css(".report"), "This season is a draft.")
   tab.click("Publish")
-  expect tab.is_visible("No night has changed.") and moves(tab) == "0.0 0.0"
+  expect tab.is_visible("No night has changed.") and balance_moves_shown(tab) == "0.0 0.0"
   expect tab.is_disabled("Download as CSV")
 }
 
@@ -32,7 +31,8 @@ test "the rows and the balances' moves are the same after a reload, and in anoth
   for one in [tab, other] {
     expect balances(one) == "+18.9 −5.6 −9.6 +0.1 −3.8"
     one.click("Changes")
-    expect change_rows(one) == [two_nights] and moves(one) == "+24.0 −9.2 −7.1 −4.2 −3.5"
+    expect change_rows(one) == [two_nights]
+      and balance_moves_shown(one) == "+24.0 −9.2 −7.1 −4.2 −3.5"
   }
 }
 
@@ -43,9 +43,9 @@ test "a debt moves balances but no night, so there's nothing to publish again" {
   plan.record_debt(1, 2, 100)
   tab = open_plan(plan)
   tab.click("Changes")
-  expect moves(tab) == "−100.0 +100.0" and tab.is_disabled("Publish again")
+  expect balance_moves_shown(tab) == "−100.0 +100.0" and tab.is_disabled("Publish again")
   for button in [cell(7), "Nobody", "Publish again"] { tab.click(button) }
-  expect tab.is_visible("Changes since version 2") and moves(tab) == "0.0 0.0"
+  expect tab.is_visible("Changes since version 2") and balance_moves_shown(tab) == "0.0 0.0"
 }
 
 test "the rows download as CSV, under the names that the partners have now" {
@@ -62,10 +62,8 @@ test "the rows download as CSV, under the names that the partners have now" {
 
 test "the runs and the calendar's CSV follow the amendments" {
   tab = open_plan(published(small_plan()))
-  for button in [cell(7), "Reserve for Partner 2", "Runs", "More", "Download the calendar as CSV"] {
-    tab.click(button)
-  }
-
+  for button in [cell(7), "Reserve for Partner 2", "Runs"] { tab.click(button) }
+  choose_from_menu(tab, "Download the calendar as CSV")
   expect run_rows(tab)[1] == "Partner 2 | Sun 7 Mar | Mon 8 Mar | 2 | 2 | 19.2 | 38.4"
   expect csv.rows(tab.downloads()[0].text(), ',')[35][..2] == ["2027-03-07", "Partner 2"]
 }

@@ -1,6 +1,6 @@
 import test_tabs { css }
-import ./amending { open_published, select }
-import ./pages { balances, open_plan, six_tags, small_plan }
+import ./controls { select, swap_with }
+import ./pages { balances, open_plan, open_published, six_tags, small_plan }
 
 with test_tabs
 
@@ -32,8 +32,8 @@ test "a debt needs two partners and a positive amount" {
 test "the form doesn't suggest itself for a swap, which has already moved the balances" {
   tab = open_published()
   select(tab, "02-03", "Fri 5 Feb")
-  tab.type("Swap with", "Mon 8 Mar")
-  for button in ["Swap", "Record a debt"] { tab.click(button) }
+  swap_with(tab, "Mon 8 Mar")
+  tab.click("Record a debt")
   expect tab.texts(css("dialog p")) == [
     "Use this for time that's owed from an earlier season. It changes what both partners bring in. "
       + "Swapping or giving nights on this page already moves the balances, and needs no debt.",

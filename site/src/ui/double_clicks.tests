@@ -1,9 +1,9 @@
 // A double click leaves the plan as one press would, in one step for Undo.
 import test_tabs { BrowserTab, wait }
 import ../plan { Plan }
-import ./amending { open_published, select }
-import ./other_tabs { Change, begin }
-import ./pages { kept_plan, open_plan, small_plan }
+import ./button_changes { ButtonChange, begin }
+import ./controls { select }
+import ./pages { kept_plan, open_plan, open_published, small_plan }
 
 with test_tabs
 
@@ -21,7 +21,7 @@ fn plans_after(tab: BrowserTab, button: Str, is_double: Bool) -> (Plan, Plan) {
 // Undo and Redo are left out, since people press those quickly to take several steps.
 test "a double click makes any change just once" {
   set_time_limit(120s)
-  changes = Change.all.filter(change => change is not (:undo | :redo))
+  changes = ButtonChange.all.filter(change => change is not (:undo | :redo))
   change = changes[each(0..changes.size)]
   outcomes = [false, true].map(is_double => {
     tab = open_plan(small_plan())

@@ -1,30 +1,18 @@
 import csv
 import json
-import test_tabs { BrowserTab, css, open_tab }
+import test_tabs { css }
 import ../fixtures { night }
 import ../plan { Plan }
 import ../sample_plans { amended_example, bright_left_to_val, published }
-import ./pages { balances, change_rows, kept_plan, open_plan, small_plan, status }
+import ./controls { choose_from_menu, open_file }
+import ./pages { balances, change_rows, first_version, kept_plan, open_plan, small_plan, status }
 
 with test_tabs
-
-// The first version of the page wrote this, after a debt, a departure and a season's close.
-const first_version: [u8] = embed "../golden/first_version.json"
-
-fn choose(tab: BrowserTab, item: Str) {
-  tab.click("More")
-  tab.click(item)
-}
-
-fn open(tab: BrowserTab, contents: Str) {
-  tab.add_file("plan.json", "application/json", contents.bytes)
-  tab.type(css("input[type=file]"), "plan.json")
-}
 
 test "the CSV has every night of the finished schedule, even during a replay" {
   tab = open_plan(small_plan())
   tab.type("Picks made", "0")
-  choose(tab, "Download the calendar as CSV")
+  choose_from_menu(tab, "Download the calendar as CSV")
   file = tab.downloads()[0]
   rows = csv.rows(file.text(), ',')
   expect file.name == "2027A-nights.csv" and rows.size == 182
@@ -36,24 +24,24 @@ test "a saved plan opens again, unless its balances don't add up" {
   var plan = small_plan()
   plan.record_debt(2, 1, 30.1)
   tab = open_plan(plan)
-  choose(tab, "Save the plan as a file")
+  choose_from_menu(tab, "Save the plan as a file")
   saved = tab.downloads()[0].text()
-  choose(tab, "Start again from the example")
+  choose_from_menu(tab, "Start again from the example")
   tab.click("Replace")
-  open(tab, saved.replace("-30.1", "0.0"))
+  open_file(tab, saved.replace("-30.1", "0.0"))
   expect tab.is_visible("That file isn't a plan that this page can read.")
   expect tab.count(css(".partner")) == 5
-  open(tab, saved)
+  open_file(tab, saved)
   tab.click("Replace")
   expect balances(tab) == "+10.0 −10.0"
 }
 
 test "a partner that passes still does when its plan is opened from a file" {
   tab = open_plan(bright_left_to_val(true))
-  choose(tab, "Save the plan as a file")
-  choose(tab, "Start again from the example")
+  choose_from_menu(tab, "Save the plan as a file")
+  choose_from_menu(tab, "Start again from the example")
   tab.click("Replace")
-  open(tab, tab.downloads()[0].text())
+  open_file(tab, tab.downloads()[0].text())
   tab.click("Replace")
   expect balances(tab) == "+6.7 −0.1 +4.1 −2.9 −7.8"
 }
@@ -61,10 +49,10 @@ test "a partner that passes still does when its plan is opened from a file" {
 test "a file that the first version saved opens, and nothing in it is lost" {
   saved = first_version.trim().utf8_lossy()
   tab = open_plan(small_plan())
-  open(tab, saved)
+  open_file(tab, saved)
   tab.click("Replace")
   expect status(tab) == "Draft"
-  choose(tab, "Save the plan as a file")
+  choose_from_menu(tab, "Save the plan as a file")
 
   // Each partner gains the switch for passing, which is off, and the plan an empty list of
   // versions.
@@ -82,10 +70,10 @@ fn expect_refused(damaged: Str, sound: Str) {
 
 fn expect_not_opened(damaged: Str, sound: Str) {
   tab = open_plan(small_plan())
-  open(tab, damaged)
+  open_file(tab, damaged)
   expect tab.is_visible("That file isn't a plan that this page can read.")
   expect not tab.is_visible("Replace this plan?")
-  open(tab, sound)
+  open_file(tab, sound)
   expect tab.is_visible("Replace this plan?")
 }
 
@@ -153,7 +141,7 @@ test "a partner can join a file that has used the largest and the smallest ids" 
     .replace(`"id":1`, "\"id\":{Int.max_value()}")
     .replace(`"id":2`, "\"id\":{Int.min_value()}")
   tab = open_plan(small_plan())
-  open(tab, saved)
+  open_file(tab, saved)
   tab.click("Replace")
   tab.click("Add partner")
   tab.type("Name", "Leiden")
@@ -164,65 +152,20 @@ test "a partner can join a file that has used the largest and the smallest ids" 
 
 test "the plan is kept if the question is declined" {
   tab = open_plan(small_plan())
-  choose(tab, "Start again from the example")
+  choose_from_menu(tab, "Start again from the example")
   tab.click("Cancel")
   expect balances(tab) == "−0.9 +0.9"
 }
 
 test "every report copes with no partners, and Undo brings them back" {
   tab = open_plan(small_plan())
-  choose(tab, "Start again with no partners")
+  choose_from_menu(tab, "Start again with no partners")
   tab.click("Replace")
   expect tab.is_visible("Add a partner to start sharing out the nights.")
   expect tab.count(css(".night .nobody")) == 181
   for report in ["Runs", "Changes", "Past seasons", "What if"] { tab.click(report) }
   tab.click("Undo")
   expect tab.texts(css(".all_nights .now")) == ["P1 5", "P2 1"]
-}
-
-test "the page says so if what the browser kept can't be read" {
-  tab = open_plan(small_plan())
-  tab.store(:unsent, "plan", "damaged")
-  tab.reload()
-  expect tab.is_visible(
-    "The plan that this browser kept can't be read, so this is the example. "
-      + "You can save that plan as a file from the ⋯ menu."
-  )
-}
-
-test "a kept plan that can't be read can still be saved as a file" {
-  damaged = first_version.utf8_lossy().replace("06-20", "06-21")
-  tab = open_plan(small_plan())
-  tab.store(:unsent, "plan", damaged)
-  tab.reload()
-  choose(tab, "Save the plan that couldn't be read")
-  expect tab.downloads()[0].text() == damaged
-}
-
-test "nothing that's done to the example loses the plan that couldn't be read" {
-  set_time_limit(120s)
-  damaged = json.encode(small_plan()).first_bytes(999)
-  tab = open_plan(small_plan())
-  tab.click("More")
-  expect not tab.is_visible("Save the plan that couldn't be read")
-  tab.store(:unsent, "plan", damaged)
-  tab.reload()
-  match each("price", "close", "open", "other tab") {
-    "price" => tab.type("Dark price", "3")
-    "close" => for button in ["Carry into 2028A", "Close the season", "Undo"] { tab.click(button) }
-    "open" => {
-      open(tab, json.encode(small_plan()))
-      tab.click("Replace")
-    }
-    else => open_tab("/").type("Dark price", "3")
-  }
-
-  for _ in 0..2 {
-    choose(tab, "Save the plan that couldn't be read")
-    tab.reload()
-  }
-
-  expect tab.downloads().map(file => file.text()) == [damaged, damaged]
 }
 
 test "a file is refused if a field's name is damaged, and doesn't open without that field" {
@@ -234,12 +177,12 @@ test "a file is refused if a field's name is damaged, and doesn't open without t
 test "a published season opens from a file as it was amended" {
   set_time_limit(120s)
   tab = open_plan(amended_example())
-  choose(tab, "Save the plan as a file")
-  choose(tab, "Start again from the example")
+  choose_from_menu(tab, "Save the plan as a file")
+  choose_from_menu(tab, "Start again from the example")
   expect tab.has_text(css("dialog"), "Its published schedule, partners")
   tab.click("Replace")
   expect status(tab) == "Draft"
-  open(tab, tab.downloads()[0].text())
+  open_file(tab, tab.downloads()[0].text())
   tab.click("Replace")
   expect kept_plan(tab) == amended_example() and balances(tab) == "+18.9 −5.6 −9.6 +0.1 −3.8"
   tab.click("Changes")
@@ -295,7 +238,7 @@ test "a file is refused if the rest of it no longer suits its published schedule
 test "a file that has used the largest version number opens, but can't be published again" {
   saved = json.encode(small_amended_plan()).replace(`"a"},1]`, "\"a\"\},{Int.max_value()}]")
   tab = open_plan(small_plan())
-  open(tab, saved)
+  open_file(tab, saved)
   tab.click("Replace")
   expect status(tab).starts_with("Version {Int.max_value()} ") and tab.is_disabled("Publish again")
 }

@@ -6,8 +6,8 @@ import time { Date }
 import ../fixtures { march }
 import ../sky { Darkness }
 import ../words
-import ./amending { open_published, select }
-import ./pages { balances, kept_plan, open_example, open_plan, small_plan, tags }
+import ./controls { select }
+import ./pages { balances, kept_plan, open_example, open_plan, open_published, small_plan, tags }
 
 with test_tabs
 

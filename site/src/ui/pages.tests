@@ -6,6 +6,7 @@ import ../example { example_plan }
 import ../fixtures { march, member, roster_of, spring }
 import ../partner { Partner }
 import ../plan { Plan }
+import ../sample_plans { published_example }
 import ../sky { Site }
 
 pub const pass_switch = "Passes on nights it doesn't need while it's ahead"
@@ -22,6 +23,7 @@ pub fn kept_plan(tab: BrowserTab) -> Plan {
 }
 
 pub fn open_example() -> BrowserTab { open_plan(example_plan(spring)) }
+pub fn open_published() -> BrowserTab { open_plan(published_example()) }
 
 // A plan that's small enough to work out by hand. Two partners, with shares of 3 and 1, can use
 // only these nights of March. On the equator, each is 9.6 hours long.
@@ -38,6 +40,9 @@ pub fn small_plan() -> Plan {
   partners = [member(1, 3), member(2, 1)].map(partner => Partner { ..partner, unusable_dates })
   Plan(spring, Site { latitude: 0, longitude: 0 }, roster_of(partners))
 }
+
+// The first version of the page wrote this, after a debt, a departure and a season's close.
+pub const first_version: [u8] = embed "../golden/first_version.json"
 
 // The calendar's tags for days of 2027, such as "02-03".
 pub fn tags(tab: BrowserTab, days: [Str]) -> Text {
@@ -60,12 +65,19 @@ pub fn tags_of(draft: Draft) -> List<Text> {
 
 pub fn status(tab: BrowserTab) -> Text { tab.texts(css(".publishing .version")).join("") }
 pub fn balances(tab: BrowserTab) -> Text { tab.texts(css(".balance")).join(" ") }
+pub fn balance_moves_shown(tab: BrowserTab) -> Text { tab.texts(css(".moves strong")).join(" ") }
+pub fn open_nights(tab: BrowserTab) -> List<Text> { tab.texts(css(".open-nights")) }
 
-pub fn statement_rows(tab: BrowserTab) -> List<Text> { rows(tab, ".statements", 10) }
-pub fn run_rows(tab: BrowserTab) -> List<Text> { rows(tab, ".runs", 7) }
-pub fn change_rows(tab: BrowserTab) -> List<Text> { rows(tab, ".amendments", 6) }
+// The day and the tag of each night that the calendar marks as changed.
+pub fn changed(tab: BrowserTab) -> Text {
+  tab.texts(css(".night.changed :is(.day, .tag)")).join(" ")
+}
 
-fn rows(tab: BrowserTab, selector: Str, columns: Size) -> List<Text> {
+pub fn statement_rows(tab: BrowserTab) -> List<Text> { table_rows(tab, ".statements", 10) }
+pub fn run_rows(tab: BrowserTab) -> List<Text> { table_rows(tab, ".runs", 7) }
+pub fn change_rows(tab: BrowserTab) -> List<Text> { table_rows(tab, ".amendments", 6) }
+
+fn table_rows(tab: BrowserTab, selector: Str, columns: Size) -> List<Text> {
   cells = tab.texts(css("{selector} tbody td")).filter(text => not text.is_empty())
   cells.chunks(columns).map(row => row.join(" | "))
 }

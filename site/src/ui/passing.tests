@@ -6,6 +6,7 @@ import ../fixtures { night }
 import ../partner { Partner }
 import ../plan { Plan }
 import ../sample_plans { bright_left_to_val, plan_for, uniform }
+import ./controls { choose_from_menu }
 import ./pages { balances, open_example, open_plan, outcome_of, pass_switch, six_tags, small_plan }
 
 with test_tabs
@@ -52,7 +53,7 @@ test "the switch is taken back by Undo, and kept by a reload and into the next s
 
 test "the CSV gives a night that was passed on to nobody, for nothing" {
   tab = open_plan(bright_left_to_val(true))
-  for button in ["More", "Download the calendar as CSV"] { tab.click(button) }
+  choose_from_menu(tab, "Download the calendar as CSV")
   idle = csv.rows(tab.downloads()[0].text(), ',').filter(row => row[1] == "Nobody")
   expect idle.size == 55 and idle[0][0] == "2027-02-16" and idle.all(row => row[5] == "0.0")
 }

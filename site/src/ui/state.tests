@@ -15,6 +15,7 @@ import ../spreadsheet
 import ../statement { Statement, statements }
 import ../swap { Swap }
 import ../words
+import ./controls { choose_from_menu, swap_with }
 import ./pages {
   cell, change_rows, kept_plan, open_plan, pass_switch, small_plan, statement_rows, tags_of,
 }
@@ -134,7 +135,8 @@ test "the page agrees with the rules through three seasons, with every kind of c
     picks = rng.below(model.schedule().picks.size)
     tab.type("Picks made", "{picks}")
     expect_shown(tab, model.draft_after(picks))
-    for button in ["Skip to the end", "More", "Download the calendar as CSV"] { tab.click(button) }
+    tab.click("Skip to the end")
+    choose_from_menu(tab, "Download the calendar as CSV")
     expect tab.downloads().last()?.text() == spreadsheet.calendar_csv(model.schedule())
 
     model.close_season()
@@ -163,8 +165,7 @@ fn expect_changes(tab: BrowserTab, model: Plan) {
 
 fn take_swap(tab: BrowserTab, edit model: Plan, first: Size, other: Size) {
   size = select_nights(tab, model, first).size
-  tab.type("Swap with", words.day(model.nights()[other].date))
-  tab.click("Swap")
+  swap_with(tab, words.day(model.nights()[other].date))
   outcome = model.swap(Swap { first, other, size })
   expect tab.is_visible("{outcome.changed} nights changed hands.")
 }

@@ -1,18 +1,15 @@
 // What the page shows as nights are swapped.
-import test_tabs { BrowserTab, css, wait }
+import test_tabs { css, wait }
 import ../example { example_plan }
 import ../sample_plans { published, published_example }
 import ../season { Season }
 import ../swap { Swap }
-import ./amending { changed, open_nights, open_published, select }
-import ./pages { balances, change_rows, kept_plan, open_plan, status, tags }
+import ./controls { select, swap_with }
+import ./pages {
+  balances, change_rows, changed, kept_plan, open_nights, open_plan, open_published, status, tags,
+}
 
 with test_tabs
-
-fn swap_with(tab: BrowserTab, day: Str) {
-  tab.type("Swap with", day)
-  tab.click("Swap")
-}
 
 test "case 1: a swap is listed and kept, and the same swap brings the nights back" {
   set_time_limit(120s)

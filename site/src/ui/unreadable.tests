@@ -1,13 +1,60 @@
-// The menu saves the latest kept plan that couldn't be read.
+// If the plan that the browser kept can't be read, the page says so and the menu saves it.
+import json
 import random
 import test_tabs { BrowserTab, css, open_tab }
-import ./pages { open_example }
+import ./controls { choose_from_menu, open_file, open_menu }
+import ./pages { first_version, open_example, open_plan, small_plan }
 
 with test_tabs
 
 fn rescued(tab: BrowserTab) -> Text? {
-  for button in ["More", "Save the plan that couldn't be read"] { tab.click(button) }
+  choose_from_menu(tab, "Save the plan that couldn't be read")
   tab.downloads().last()?.text()
+}
+
+test "the page says so if what the browser kept can't be read" {
+  tab = open_plan(small_plan())
+  tab.store(:unsent, "plan", "damaged")
+  tab.reload()
+  expect tab.is_visible(
+    "The plan that this browser kept can't be read, so this is the example. "
+      + "You can save that plan as a file from the ⋯ menu."
+  )
+}
+
+test "a kept plan that can't be read can still be saved as a file" {
+  damaged = first_version.utf8_lossy().replace("06-20", "06-21")
+  tab = open_plan(small_plan())
+  tab.store(:unsent, "plan", damaged)
+  tab.reload()
+  choose_from_menu(tab, "Save the plan that couldn't be read")
+  expect tab.downloads()[0].text() == damaged
+}
+
+test "nothing that's done to the example loses the plan that couldn't be read" {
+  set_time_limit(120s)
+  damaged = json.encode(small_plan()).first_bytes(999)
+  tab = open_plan(small_plan())
+  open_menu(tab)
+  expect not tab.is_visible("Save the plan that couldn't be read")
+  tab.store(:unsent, "plan", damaged)
+  tab.reload()
+  match each("price", "close", "open", "other tab") {
+    "price" => tab.type("Dark price", "3")
+    "close" => for button in ["Carry into 2028A", "Close the season", "Undo"] { tab.click(button) }
+    "open" => {
+      open_file(tab, json.encode(small_plan()))
+      tab.click("Replace")
+    }
+    else => open_tab("/").type("Dark price", "3")
+  }
+
+  for _ in 0..2 {
+    choose_from_menu(tab, "Save the plan that couldn't be read")
+    tab.reload()
+  }
+
+  expect tab.downloads().map(file => file.text()) == [damaged, damaged]
 }
 
 test "the menu gives each damaged plan in its turn, before a change and after a reload" {
