@@ -14,7 +14,7 @@ import ./sample_plans {
 import ./season { Season }
 import ./slot { Owner }
 
-test "case 1: publishing keeps every owner and balance" {
+test "publishing keeps every owner and balance" {
   plan = published_example()
   expect plan.is_published() and plan.version() == 1 and plan.next_version() is none
   expect new_owners(example_plan(spring), plan).is_empty() and amendment_lines(plan).is_empty()
@@ -22,7 +22,7 @@ test "case 1: publishing keeps every owner and balance" {
   expect balances(plan) == [-5.1, 3.6, -2.5, 4.3, -0.3]
 }
 
-test "case 1: the prices, site, season, shares and partners can't change" {
+test "the prices, site, season, shares and partners can't change" {
   var plan = published_example()
   plan.set_price(:dark, 3)
   plan.choose_site(Observatory.hanle.site())
@@ -35,7 +35,7 @@ test "case 1: the prices, site, season, shares and partners can't change" {
   expect plan == published_example()
 }
 
-test "case 2: maintenance takes just its nights, and a close files the season as it stands" {
+test "maintenance takes just its nights, and a close files the season as it stands" {
   var plan = amended_example()
   expect new_owners(example_plan(spring), plan) == ["8/3 maintenance", "9/3 maintenance"]
   expect balances(plan) == [18.9, -5.6, -9.6, 0.1, -3.8]
@@ -49,7 +49,7 @@ test "case 2: maintenance takes just its nights, and a close files the season as
   expect balances(plan) == [0.7, -1.2, 2.3, 0.7, -2.5]
 }
 
-test "case 3: a withdrawal keeps the nights that were decided, and the count of versions" {
+test "a withdrawal keeps the nights that were decided, and the count of versions" {
   var plan = published(amended_example())
   expect plan.version() == 2 and plan.next_version() is none and amendment_lines(plan).is_empty()
   plan.hold(nights_in(plan, 3, 8, 8), :reserved(mer))
@@ -64,7 +64,7 @@ test "case 3: a withdrawal keeps the nights that were decided, and the count of 
   expect published(plan).version() == 3
 }
 
-test "case 4: marked nights are given back, and clearing the marks moves nothing" {
+test "marked nights are given back, and clearing the marks moves nothing" {
   var plan = published_example()
   for is_unusable in [true, false] {
     plan.mark_dates(tas, nights_in(plan, 4, 1, 4), is_unusable)
@@ -75,7 +75,7 @@ test "case 4: marked nights are given back, and clearing the marks moves nothing
   }
 }
 
-test "case 5: whoever picks shares out just the selected nights, and only once" {
+test "whoever picks shares out just the selected nights, and only once" {
   var plan = published_example()
   plan.mark_dates(tas, nights_in(plan, 4, 1, 4), true)
   plan.hold(nights_in(plan, 4, 1, 4), none)
@@ -93,7 +93,7 @@ test "case 5: whoever picks shares out just the selected nights, and only once" 
   expect balance_moves(plan) == moved
 }
 
-test "case 6: nights that a partner can't use are skipped, and stay their owner's" {
+test "nights that a partner can't use are skipped, and stay their owner's" {
   var plan = published_example()
   plan.hold(nights_in(plan, 2, 14, 17), :reserved(tas))
   expect new_owners(example_plan(spring), plan) == ["14/2 TAS", "15/2 TAS"]
@@ -106,7 +106,7 @@ test "case 6: nights that a partner can't use are skipped, and stay their owner'
   expect balances(plan) == [-5.1, 3.6, -2.5, 4.3, -0.3]
 }
 
-test "case 7: ruling out a month's darkness gives those nights back" {
+test "ruling out a month's darkness gives those nights back" {
   var plan = published_example()
   var partner = copy plan.roster.partners[exo - 1]
   partner.wishes.set(7, :bright, :unusable)
@@ -117,7 +117,7 @@ test "case 7: ruling out a month's darkness gives those nights back" {
   expect count_open(plan.schedule()) == 9
 }
 
-test "case 8: a partner that falls behind picks only when it's asked, and still passes" {
+test "a partner that falls behind picks only when it's asked, and still passes" {
   var plan = published(bright_left_to_val(true))
   expect count_open(plan.schedule()) == 55
   plan.hold(nights_in(plan, 2, 11, 12), :maintenance)

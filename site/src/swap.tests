@@ -25,7 +25,7 @@ fn owners_from(plan: Plan, first: MonthDay, size: Size) -> List<Owner> {
 
 fn hold_on(plan: Plan, day: MonthDay) -> Hold? { plan.holds.get(spring.dates()[position(day)]) }
 
-test "case 1: two stretches exchange owners, and the same swap brings them back" {
+test "two stretches exchange owners, and the same swap brings them back" {
   var plan = published_example()
   expect plan.swap(swap_of((2, 3), (3, 8), 3)) == Outcome { changed: 6 }
   expect amendment_lines(plan) == [
@@ -38,7 +38,7 @@ test "case 1: two stretches exchange owners, and the same swap brings them back"
   expect amendment_lines(plan).is_empty() and balances(plan) == [-5.1, 3.6, -2.5, 4.3, -0.3]
 }
 
-test "case 2: a withdrawal keeps the nights that were swapped, and a draft can't swap" {
+test "a withdrawal keeps the nights that were swapped, and a draft can't swap" {
   var plan = published_example()
   plan.swap(swap_of((2, 3), (3, 8), 3))
   plan.withdraw()
@@ -49,7 +49,7 @@ test "case 2: a withdrawal keeps the nights that were swapped, and a draft can't
   expect plan.swap(swap_of((2, 3), (3, 8), 3)) == Outcome {} and plan == before
 }
 
-test "case 3: a stretch may have several owners, and nights with the same one stay as they are" {
+test "a stretch may have several owners, and nights with the same one stay as they are" {
   var plan = published_example()
   expect plan.swap(swap_of((2, 25), (2, 14), 4)) == Outcome { changed: 6 }
   expect amendment_lines(plan) == [
@@ -62,7 +62,7 @@ test "case 3: a stretch may have several owners, and nights with the same one st
   expect hold_on(plan, (2, 15)) is none and hold_on(plan, (2, 26)) is none
 }
 
-test "case 4: maintenance moves, and stays there after a withdrawal" {
+test "maintenance moves, and stays there after a withdrawal" {
   var plan = published_example()
   plan.swap(swap_of((4, 18), (5, 17), 4))
   expect balances(plan) == [-5.9, 3.0, -0.6, 4.1, -0.6]
@@ -75,7 +75,7 @@ test "case 4: maintenance moves, and stays there after a withdrawal" {
   expect balances(plan) == [2.5, -6.8, 0.8, 4.1, -0.6]
 }
 
-test "case 5: a night that goes to nobody is kept empty only if the other one was" {
+test "a night that goes to nobody is kept empty only if the other one was" {
   var plan = published_example()
   is_kept_empty = each(false, true)
   night = nights_in(plan, 4, 1, 1)
@@ -87,7 +87,7 @@ test "case 5: a night that goes to nobody is kept empty only if the other one wa
   expect count_open(plan.schedule()) == if is_kept_empty { 0 } else { 1 }
 }
 
-test "case 6: a stretch can't overlap the selection, or run past the season's end" {
+test "a stretch can't overlap the selection, or run past the season's end" {
   others = choices(position((3, 8)), 3, 181).map(swap => swap.other)
   allowed: List<MonthDay> = [(2, 1), (3, 5), (3, 11), (7, 29)]
   refused: List<MonthDay> = [(3, 6), (3, 7), (3, 8), (3, 9), (3, 10), (7, 30), (7, 31)]

@@ -11,7 +11,7 @@ import ./pages {
 
 with test_tabs
 
-test "case 1: a swap is listed and kept, and the same swap brings the nights back" {
+test "a swap is listed and kept, and the same swap brings the nights back" {
   set_time_limit(120s)
   tab = open_published()
   select(tab, "02-03", "Fri 5 Feb")
@@ -32,7 +32,7 @@ test "case 1: a swap is listed and kept, and the same swap brings the nights bac
   expect balances(tab) == "−5.1 +3.6 −2.5 +4.3 −0.3"
 }
 
-test "case 2: a withdrawal keeps a swap, and the draft has no Swap" {
+test "a withdrawal keeps a swap, and the draft has no Swap" {
   set_time_limit(120s)
   tab = open_published()
   select(tab, "02-03", "Fri 5 Feb")
@@ -46,7 +46,7 @@ test "case 2: a withdrawal keeps a swap, and the draft has no Swap" {
     and not tab.is_visible("Swap with")
 }
 
-test "case 3: only nights that change hands are counted, and one Undo takes them all back" {
+test "only nights that change hands are counted, and one Undo takes them all back" {
   tab = open_published()
   select(tab, "02-25", "Sun 28 Feb")
   swap_with(tab, "Sun 14 Feb")
@@ -58,7 +58,7 @@ test "case 3: only nights that change hands are counted, and one Undo takes them
   expect kept_plan(tab) == published_example()
 }
 
-test "case 4: maintenance is swapped like a partner" {
+test "maintenance is swapped like a partner" {
   tab = open_published()
   select(tab, "04-18", "Wed 21 Apr")
   swap_with(tab, "Mon 17 May")
@@ -66,7 +66,7 @@ test "case 4: maintenance is swapped like a partner" {
   expect tab.attribute(css("#night-2027-05-20"), "aria-label")?.contains("Maintenance") == true
 }
 
-test "case 5: the count of open nights follows a swap" {
+test "the count of open nights follows a swap" {
   set_time_limit(120s)
   (button, open) =
     each(("Unusable for Tasman Deep Survey", "1 night is open."), ("Nobody", "0 nights are open."))
@@ -78,7 +78,7 @@ test "case 5: the count of open nights follows a swap" {
   expect balances(tab) == "−12.6 −0.9 −6.0 +21.5 −2.0"
 }
 
-test "case 6: only stretches that fit are offered, and Swap is unavailable if none does" {
+test "only stretches that fit are offered, and Swap is unavailable if none does" {
   tab = open_published()
   select(tab, "03-08", "Wed 10 Mar")
   offered = tab.texts(css(".swap option"))
