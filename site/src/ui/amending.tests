@@ -1,10 +1,10 @@
 // What the page shows as a published season is amended.
 import test_tabs { css }
 import ../sample_plans { bright_left_to_val, published, published_example }
-import ./controls { select }
+import ./controls { fill_in, select }
 import ./pages {
-  balances, cell, changed, kept_plan, open_nights, open_plan, open_published, outcome_of, six_tags,
-  small_plan,
+  balances, cell, change_rows, changed, kept_plan, open_example, open_nights, open_plan,
+  open_published, outcome_of, six_tags, small_plan, status,
 }
 
 with test_tabs
@@ -82,4 +82,47 @@ test "a draft gives nothing back, even if a mark leaves a night idle" {
   tab = open_plan(small_plan())
   for button in [cell(7), "Unusable for Partner 1", "Unusable for Partner 2"] { tab.click(button) }
   expect six_tags(tab).starts_with("–") and tab.count(css(".toast")) == 0
+}
+
+test "a night that's kept empty isn't open, nor passed on once the season is withdrawn" {
+  set_time_limit(120s)
+  tab = open_plan(bright_left_to_val(true))
+  unmoved = "+6.7 −0.1 +4.1 −2.9 −7.8"
+  expect tab.is_visible("55 nights were passed on.") and balances(tab) == unmoved
+  tab.click("Publish")
+  expect open_nights(tab) == ["55 nights are open."] and balances(tab) == unmoved
+  for button in [css("#night-2027-02-16"), "Nobody"] { tab.click(button) }
+  expect open_nights(tab) == ["54 nights are open."] and balances(tab) == unmoved
+  expect tab.is_visible("In version 1: Nobody. Now: Nobody. Kept empty by the scheduler.")
+  expect status(tab) == "Version 1 is published. 0 nights have changed since."
+  for button in ["Withdraw", "Withdraw the season"] { tab.click(button) }
+  expect tab.is_visible("54 nights were passed on.") and balances(tab) == unmoved
+}
+
+test "a night that's too short isn't passed on or open, and can't be given to a partner" {
+  set_time_limit(120s)
+  tab = open_example()
+  fill_in(tab, css(".settings"), "Latitude, ° north", "60")
+  tab.click("Save")
+  expect tab.is_visible("181 nights: 76 to partners, 4 to maintenance, 101 to nobody")
+  expect tab.count(css(".passed-on")) == 0 and balances(tab) == "−0.8 −1.1 +2.5 −5.6 +5.0"
+  for button in ["Publish", css("#night-2027-06-21")] { tab.click(button) }
+  expect open_nights(tab) == ["0 nights are open."]
+  expect tab.is_visible("In version 1: Nobody. Now: Nobody. The sky is dark for less than an hour.")
+  tab.click("Reserve for Meridian University")
+  expect tab.is_visible("Skipped 1 night that Meridian University can't use.")
+  expect status(tab) == "Version 1 is published. 0 nights have changed since."
+}
+
+test "an edit that renames a partner gives nights back under its new name, in one step" {
+  set_time_limit(120s)
+  tab = open_published()
+  fill_in(tab, "Edit Tasman Deep Survey", "Name", "Tasman Survey")
+  for button in ["February, dark: needed", "Save"] { tab.click(button) }
+  expect tab.is_visible("3 nights were given back by Tasman Survey.")
+  expect balances(tab) == "−19.7 −8.3 −11.7 +44.6 −4.9"
+  tab.click("Changes")
+  expect change_rows(tab) == ["Wed 3 Feb | Fri 5 Feb | 3 | Tasman Survey | Nobody | 45.8"]
+  tab.click("Undo")
+  expect kept_plan(tab) == published_example()
 }

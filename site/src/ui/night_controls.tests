@@ -1,5 +1,6 @@
 import test_tabs { css }
-import ./pages { balances, cell, open_example, open_plan, outcome_of, six_tags, small_plan }
+import ./controls { select }
+import ./pages { balances, cell, open_example, open_plan, outcome_of, six_tags, small_plan, tags }
 
 with test_tabs
 
@@ -38,6 +39,21 @@ test "a reservation is charged, and skips the nights that the partner can't use"
   expect tab.texts(css(".night.held .day")) == ["7", "8"]
   expect outcome_of(tab, 7) == "Reserved for Partner 2."
   expect outcome_of(tab, 9) == "No partner can use it."
+}
+
+test "a night that was skipped isn't reserved, even once the partner can use it" {
+  set_time_limit(120s)
+  tab = open_example()
+  select(tab, "02-14", "Wed 17 Feb")
+  tab.click("Reserve for Tasman Deep Survey")
+  expect tab.is_visible("Skipped 2 nights that Tasman Deep Survey can't use.")
+  for button in ["Edit Tasman Deep Survey", "February, bright: unusable", "Save"] {
+    tab.click(button)
+  }
+
+  expect tab.texts(css(".night.held .day")) == ["14", "15"]
+  expect tags(tab, ["02-14", "02-15", "02-16", "02-17"]) == "TAS TAS EXO EXO"
+  expect balances(tab) == "+2.4 +3.6 −2.5 +3.2 −6.7"
 }
 
 test "marking a night unusable takes it away, even if it was reserved" {

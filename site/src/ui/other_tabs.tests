@@ -3,10 +3,11 @@ import json
 import test_tabs { css, open_tab }
 import ../fixtures { march, member, night }
 import ../observatory { Observatory }
+import ../sample_plans { nights_in, tas }
 import ../season { Season }
 import ./button_changes { ButtonChange, begin }
 import ./controls { fill_in }
-import ./pages { cell, kept_plan, open_plan, small_plan, status }
+import ./pages { balances, cell, kept_plan, open_example, open_plan, small_plan, status }
 
 with test_tabs
 
@@ -80,6 +81,19 @@ test "a dialog that was left open can't change what another tab has since publis
 
   expect kept_plan(first) == expected and first.has_text(css("dialog"), "season is published")
   expect first.count(css(".toast")) == 0
+}
+
+test "a slider joins a change that its tab hasn't seen, and none of that drag can be undone" {
+  set_time_limit(120s)
+  tab = open_example()
+  var plan = kept_plan(tab)
+  plan.mark_dates(tas, nights_in(plan, 2, 3, 3), true)
+  tab.store(:unsent, "plan", json.encode(plan), is_heard: false)
+  if each(false, true) { tab.type("Dark price", "2.5") }
+  tab.type("Dark price", "3")
+  plan.set_price(:dark, 3)
+  expect kept_plan(tab) == plan and balances(tab) == "+2.6 −2.4 −3.8 −0.7 +4.3"
+  expect tab.count(css(".toast")) == 0 and tab.is_disabled("Undo")
 }
 
 test "a tab that was asleep can't reprice a published season, or undo its publishing" {

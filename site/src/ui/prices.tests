@@ -1,5 +1,5 @@
 import test_tabs { BrowserTab, css, open_tab }
-import ./pages { balances, open_plan, six_tags, small_plan }
+import ./pages { balances, open_example, open_plan, six_tags, small_plan, status }
 
 with test_tabs
 
@@ -78,6 +78,19 @@ test "a drag that follows an Undo is a step of its own" {
   expect tab.is_disabled("Redo")
   tab.click("Undo")
   expect tab.texts(css(".price b"))[0] == "2.0"
+}
+
+test "a new price and publishing are a step each, for Undo and for Redo" {
+  set_time_limit(120s)
+  tab = open_example()
+  tab.type("Dark price", "3")
+  for button in ["Publish", "Undo"] { tab.click(button) }
+  expect status(tab) == "Draft" and tab.value("Dark price") == "3"
+  tab.click("Undo")
+  expect tab.value("Dark price") == "2" and balances(tab) == "−5.1 +3.6 −2.5 +4.3 −0.3"
+  for _ in 0..2 { tab.click("Redo") }
+  expect status(tab).starts_with("Version 1 ") and tab.value("Dark price") == "3"
+  expect balances(tab) == "+2.6 −2.4 −3.8 −0.7 +4.3"
 }
 
 test "two tabs share the plan, and neither can undo the other's work" {

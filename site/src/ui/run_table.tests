@@ -1,8 +1,10 @@
 import test_tabs { BrowserTab, css }
-import ../fixtures { night }
+import ../example { example_plan }
+import ../fixtures { night, spring }
 import ../generated { random_plan }
 import ../partner { Partner }
 import ../runs { runs_of }
+import ../season { Season }
 import ../words
 import ./pages { open_example, open_plan, run_rows, small_plan }
 
@@ -85,6 +87,32 @@ test "each season's runs are searched by its own dates" {
   tab.click("Past seasons")
   for search in ["Sat 27 Mar", "1 Apr"] {
     expect found(tab, search) == ["Tasman Deep Survey | Sat 27 Mar | Sat 10 Apr"]
+  }
+}
+
+test "a search that isn't a date of the season looks for each of its words" {
+  tab = open_example()
+  tab.click("Runs")
+  expect found(tab, "Thu 3 Feb") == [] and found(tab, "29 Feb") == []
+  expect found(tab, "Tasman Mar") == ["Tasman Deep Survey | Sat 27 Mar | Sat 10 Apr"]
+}
+
+test "a search stays as another past season is chosen, and finds only that season's dates" {
+  set_time_limit(120s)
+  var plan = example_plan(spring)
+  for _ in 0..2 { plan.close_season() }
+  tab = open_plan(plan)
+  tab.click("Past seasons")
+  expect found(tab, "1 Jan") == ["Meridian University | Wed 22 Dec | Tue 4 Jan"]
+  tab.click("2027A")
+  expect tab.value("Search") == "1 Jan" and shown(tab) == []
+}
+
+test "a leap day is found in each of its spellings" {
+  tab = open_plan(example_plan(Season { year: 2028, half: :a }))
+  tab.click("Runs")
+  for search in ["29 Feb", "Tue 29 Feb", "2028-02-29"] {
+    expect found(tab, search) == ["Tasman Deep Survey | Tue 29 Feb | Tue 29 Feb"]
   }
 }
 

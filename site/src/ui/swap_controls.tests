@@ -6,7 +6,8 @@ import ../season { Season }
 import ../swap { Swap }
 import ./controls { select, swap_with }
 import ./pages {
-  balances, change_rows, changed, kept_plan, open_nights, open_plan, open_published, status, tags,
+  balance_moves_shown, balances, change_rows, changed, kept_plan, open_nights, open_plan,
+  open_published, status, tags,
 }
 
 with test_tabs
@@ -30,6 +31,19 @@ test "a swap is listed and kept, and the same swap brings the nights back" {
   expect tab.is_visible("No night has changed.")
   tab.click("Balances")
   expect balances(tab) == "−5.1 +3.6 −2.5 +4.3 −0.3"
+}
+
+test "swapping back after publishing again is a change from the new version" {
+  set_time_limit(120s)
+  tab = open_published()
+  select(tab, "02-03", "Fri 5 Feb")
+  swap_with(tab, "Mon 8 Mar")
+  tab.click("Publish again")
+  swap_with(tab, "Mon 8 Mar")
+  expect status(tab) == "Version 2 is published. 6 nights have changed since."
+  for button in ["Changes", css("#night-2027-02-03")] { tab.click(button) }
+  expect balance_moves_shown(tab) == "−7.2 0.0 0.0 +7.2 0.0"
+  expect tab.is_visible("In version 2: Meridian University. Now: Tasman Deep Survey.")
 }
 
 test "a withdrawal keeps a swap, and the draft has no Swap" {

@@ -113,6 +113,18 @@ test "the latest is found among plans that an earlier build set aside" {
   expect rescued(tab) == "damaged 11"
 }
 
+// Browsers already have these keys, so the page has to go on reading them.
+test "a stored note says which copy is the latest, until another copy is made" {
+  tab = open_example()
+  tab.store(:unsent, "plan.unread", "first")
+  tab.store(:unsent, "plan.unread.2", "second")
+  tab.store(:unsent, "latest-as-of.plan.unread.2", "plan.unread")
+  tab.reload()
+  expect rescued(tab) == "first"
+  tab.store(:unsent, "plan.unread.3", "third")
+  expect rescued(tab) == "third"
+}
+
 test "a full browser still gives the latest, until and after it has room" {
   set_time_limit(120s)
   tab = open_tab("/")
