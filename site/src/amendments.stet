@@ -1,4 +1,5 @@
 // How a published season differs from its latest version, which is what the partners need telling.
+// The page shows it in the Changes tab (ui/changes.stet).
 import fields
 import time { Date }
 import ./credits { Credits }
@@ -158,7 +159,6 @@ pub fn balance_moves(plan: Plan) -> List<Credits> {
   moves
 }
 
-// The nights that are nobody's, that some partner can use, and that weren't kept empty.
 pub fn count_open(schedule: Draft) -> Int {
   claim result == schedule.slots.count(slot => {
     slot.owner == :nobody
@@ -170,8 +170,9 @@ pub fn count_open(schedule: Draft) -> Int {
   schedule.slots.count(slot => is_open(slot, schedule))
 }
 
+// A published night is open if it's nobody's, some partner can use it and it wasn't kept empty.
 pub fn is_open(slot: Slot, schedule: Draft) -> Bool {
   slot.owner is :nobody
     and slot.hold is not some(:empty)
-    and schedule.roster.partners.any(partner => partner.can_use(slot.night))
+    and schedule.roster.can_any_use(slot.night)
 }

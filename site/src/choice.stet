@@ -15,7 +15,9 @@ pub fn can_pick(partner: Partner, balance: Credits, slot: Slot) -> Bool {
       and not has_marked_unusable(partner, slot.night)
       and (not partner.passes_when_ahead or balance >= 0 or has_marked_needed(partner, slot.night)))
 
-  slot.is_open() and partner.can_use(slot.night) and not partner.passes_on(slot.night, balance)
+  slot.is_left_to_pick()
+    and partner.can_use(slot.night)
+    and not partner.passes_on(slot.night, balance)
 }
 
 spec fn has_open_need(partner: Partner, balance: Credits, slots: [Slot]) -> Bool {
@@ -66,7 +68,7 @@ pub fn best_night(partner: Partner, position: Size, balance: Credits, slots: [Sl
   claim (result is none) == (every slot in slots { not can_pick(partner, balance, slot) })
   claim if result is some(at) { is_best_night(partner, position, balance, slots, at) }
 
-  // It never settles for a night that's only usable while one that it needs is open.
+  // It never settles for a night that's only usable while one that it needs is left.
   claim if result is some(at) and has_open_need(partner, balance, slots) {
     partner.wish_for(slots[at].night) == :needed
   }

@@ -224,7 +224,7 @@ spec fn only_fills(before: [Slot], after: [Slot]) -> Bool {
       and after[at].cost == slot.cost
       and after[at].hold == slot.hold
       and after[at].is_fixed == slot.is_fixed
-      and (slot.is_open() or after[at].owner == slot.owner)
+      and (slot.is_left_to_pick() or after[at].owner == slot.owner)
   }
 }
 
@@ -261,5 +261,5 @@ pub fn Draft.finish(edit self) {
   claim @is_over()
   claim terminates
 
-  while @take_turn() { decreases @slots.count(slot => slot.is_open()) }
+  while @take_turn() { decreases @slots.count(slot => slot.is_left_to_pick()) }
 }

@@ -63,6 +63,5 @@ fn idle_reason(draft: Draft, at: Size) -> Text {
     return "{words.listed(names)} passed, since they're ahead and don't need it."
   }
 
-  if draft.roster.partners.any(partner => partner.can_use(slot.night)) { return "Not picked yet." }
-  "No partner can use it."
+  if draft.roster.can_any_use(slot.night) { "Not picked yet." } else { "No partner can use it." }
 }

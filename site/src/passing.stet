@@ -30,7 +30,7 @@ pub fn passers(draft: Draft, at: Size) -> List<Partner> {
   }
 
   slot = draft.slots[at]
-  if not slot.is_open() or draft.next_pick() is not none { return [] }
+  if not slot.is_left_to_pick() or draft.next_pick() is not none { return [] }
   draft.roster.partners.filter(partner => partner.can_use(slot.night))
 }
 
@@ -40,9 +40,7 @@ pub fn count_passed_on(draft: Draft) -> Int {
   )
 
   if draft.next_pick() is not none { return 0 }
-  draft.slots.count(
-    slot => slot.is_open() and draft.roster.partners.any(partner => partner.can_use(slot.night))
-  )
+  draft.slots.count(slot => slot.is_left_to_pick() and draft.roster.can_any_use(slot.night))
 }
 
 // Returns the partners that came before the one that made pick `turn`, and had a night that they
@@ -60,7 +58,7 @@ pub fn passers_of_turn(draft: Draft, turn: Size) -> List<Partner> {
     partner = draft.roster.partners[position]
     came_before = account.balance > pick.balance
       or (account.balance == pick.balance and position < pick.position)
-    if came_before and slots.any(slot => slot.is_open() and partner.can_use(slot.night)) {
+    if came_before and slots.any(slot => slot.is_left_to_pick() and partner.can_use(slot.night)) {
       found.push(partner)
     }
   }

@@ -25,10 +25,10 @@ test "a turn's passers are those who would have picked first with their switches
   for position in queue {
     if position == schedule.picks[turn].position { break }
     partner = plan.roster.partners[position]
-    open = before.slots.filter(slot => slot.is_open() and partner.can_use(slot.night))
-    if open.is_empty() { continue }
+    left = before.slots.filter(slot => slot.is_left_to_pick() and partner.can_use(slot.night))
+    if left.is_empty() { continue }
     expect partner.passes_when_ahead and accounts[position].balance < 0
-    expect open.all(slot => partner.wish_for(slot.night) == :usable)
+    expect left.all(slot => partner.wish_for(slot.night) == :usable)
     expected.push(partner)
   }
 

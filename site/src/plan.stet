@@ -2,21 +2,19 @@
 // season's is kept in it.
 import json { Json }
 import time { Date }
-import ./changes {
-  balance_after_debt, is_arrival, is_carried_forward, is_debt, is_departure, is_update,
-}
 import ./credits { Credits, Price, Prices, is_cost_of }
 import ./draft { Draft, may_own }
 import ./naming { is_distinct, is_named }
 import ./partner { Partner, PartnerId, has_marked_needed, has_marked_unusable, is_within_limit }
 import ./publication { Publication, Version, is_given_back }
 import ./roster { Roster }
+import ./roster_specs { balance_after_debt, is_arrival, is_carried_forward, is_debt, is_departure, is_update }
 import ./runs { Run, covers, has_true_owners, runs_of }
 import ./season { Season }
 import ./sky { Darkness, Night, Site, is_among }
 import ./slot { Hold, Owner, record_holds }
 import ./statement { Statement, are_statements_of, statements }
-import ./swap { Outcome, Swap }
+import ./swap { SwapOutcome, Swap }
 import ./words
 
 pub type ClosedSeason {
@@ -276,7 +274,7 @@ pub fn Plan.hold(edit self, nights: [Night], hold: Hold?) {
 }
 
 // This does nothing in a draft, or if the swap doesn't fit.
-pub fn Plan.swap(edit self, swap: Swap) -> ignorable Outcome {
+pub fn Plan.swap(edit self, swap: Swap) -> ignorable SwapOutcome {
   spec nights = (old self).nights()
   claim identical(self, Plan { ..old self, holds: @holds, publication: @publication })
   claim if old @publication is some(before) and swap.fits(nights.size) {
@@ -307,7 +305,7 @@ pub fn Plan.swap(edit self, swap: Swap) -> ignorable Outcome {
     return swap.apply(edit published.owners, edit @holds, @roster, all)
   }
 
-  Outcome {}
+  SwapOutcome {}
 }
 
 pub fn Plan.mark_dates(edit self, id: PartnerId, nights: [Night], is_unusable: Bool) {

@@ -1,12 +1,11 @@
 // The partners, with the balances that they brought into the season.
 import json { Json }
-import ./changes {
-  balance_after_debt, is_arrival, is_carried_forward, is_debt, is_departure, is_update,
-}
 import ./credits { Credits }
 import ./ledger
 import ./naming { is_distinct, is_named }
 import ./partner { Balance, Partner, PartnerId, is_same_but_for_balance, is_within_limit }
+import ./roster_specs { balance_after_debt, is_arrival, is_carried_forward, is_debt, is_departure, is_update }
+import ./sky { Night }
 
 // Other files can't write `partners`, and a saved roster that breaks a claim isn't loaded.
 pub type Roster { pub readonly partners: List<Partner> }
@@ -58,6 +57,10 @@ pub fn Roster.position_of(self, id: PartnerId) -> Size? {
 }
 
 pub fn Roster.has(self, id: PartnerId) -> Bool { @position_of(id) is not none }
+
+pub fn Roster.can_any_use(self, night: Night) -> Bool {
+  @partners.any(partner => partner.can_use(night))
+}
 
 // A newcomer gets an id of its own, and neither owes nor is owed anything.
 pub fn Roster.add(edit self, partner: Partner) {

@@ -29,9 +29,9 @@ pub data Slot {
   is_fixed: Bool = false,  // Its owner was settled beforehand, so no pick or reservation moves it.
 }
 
-// Whether the night is still there to be picked. Keep these as patterns, since in a page that's
-// built by Stet 56, `@hold == some(:empty)` is true of every hold.
-pub fn Slot.is_open(self) -> Bool {
+// Keep these as patterns, since in a page that's built by Stet 56, `@hold == some(:empty)` is true
+// of every hold.
+pub fn Slot.is_left_to_pick(self) -> Bool {
   @owner is :nobody and @hold is not some(:empty) and not @is_fixed
 }
 

@@ -9,7 +9,7 @@ import ./slot { Hold, Owner, record_holds }
 pub data Swap { first: Size, other: Size, size: Size }
 
 // `skipped` counts the pairs that stayed as they were because of the partners in `unable`.
-pub data Outcome { changed: Int = 0, skipped: Int = 0, unable: Set<Owner> = Set() }
+pub data SwapOutcome { changed: Int = 0, skipped: Int = 0, unable: Set<Owner> = Set() }
 
 // The stretches don't overlap, and neither runs past the end of a season that has this many nights.
 pub fn Swap.fits(self, nights: Size) -> Bool {
@@ -106,7 +106,7 @@ pub fn Swap.apply(
   edit holds: Map<Date, Hold>,
   roster: Roster,
   nights: [Night],
-) -> Outcome {
+) -> SwapOutcome {
   proved require @fits(nights.size) and owners.size == nights.size
   proved require every at, night in nights {
     night.date.day_number() == nights[0].date.day_number() + at
@@ -116,7 +116,7 @@ pub fn Swap.apply(
   claim result.changed == 2 * @count_exchanges(old owners, roster, nights)
   claim is_permutation(owners, old owners)
 
-  var outcome = Outcome {}
+  var outcome = SwapOutcome {}
   for i in 0..@size {
     // So far, it's as if the stretches had only `i` nights.
     spec done = Swap { ..self, size: i }

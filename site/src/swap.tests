@@ -27,14 +27,14 @@ fn hold_on(plan: Plan, day: MonthDay) -> Hold? { plan.holds.get(spring.dates()[p
 
 test "two stretches exchange owners, and the same swap brings them back" {
   var plan = published_example()
-  expect plan.swap(swap_of((2, 3), (3, 8), 3)) == Outcome { changed: 6 }
+  expect plan.swap(swap_of((2, 3), (3, 8), 3)) == SwapOutcome { changed: 6 }
   expect amendment_lines(plan) == [
     "2027-02-03 2027-02-05 3 Tasman Deep Survey > Meridian University 45.8",
     "2027-03-08 2027-03-10 3 Meridian University > Tasman Deep Survey 53.0",
   ]
   expect balances(plan) == [2.1, 3.6, -2.5, -2.9, -0.3]
     and plan.roster == published_example().roster
-  expect plan.swap(swap_of((2, 3), (3, 8), 3)) == Outcome { changed: 6 }
+  expect plan.swap(swap_of((2, 3), (3, 8), 3)) == SwapOutcome { changed: 6 }
   expect amendment_lines(plan).is_empty() and balances(plan) == [-5.1, 3.6, -2.5, 4.3, -0.3]
 }
 
@@ -46,12 +46,12 @@ test "a withdrawal keeps the nights that were swapped, and a draft can't swap" {
   expect owners_from(plan, (3, 8), 3) == List.filled(3, Owner.partner(3))
   expect balances(plan) == [2.6, 4.1, -1.8, -0.5, -4.4]
   before = copy plan
-  expect plan.swap(swap_of((2, 3), (3, 8), 3)) == Outcome {} and plan == before
+  expect plan.swap(swap_of((2, 3), (3, 8), 3)) == SwapOutcome {} and plan == before
 }
 
 test "a stretch may have several owners, and nights with the same one stay as they are" {
   var plan = published_example()
-  expect plan.swap(swap_of((2, 25), (2, 14), 4)) == Outcome { changed: 6 }
+  expect plan.swap(swap_of((2, 25), (2, 14), 4)) == SwapOutcome { changed: 6 }
   expect amendment_lines(plan) == [
     "2027-02-14 2027-02-14 1 Valle Alto College > Meridian University 11.2",
     "2027-02-16 2027-02-17 2 Exoplanet Alliance > Valle Alto College 16.2",
@@ -80,7 +80,7 @@ test "a night that goes to nobody is kept empty only if the other one was" {
   is_kept_empty = each(false, true)
   night = nights_in(plan, 4, 1, 1)
   if is_kept_empty { plan.hold(night, :empty) } else { plan.mark_dates(tas, night, true) }
-  expect plan.swap(swap_of((4, 1), (3, 2), 1)) == Outcome { changed: 2 }
+  expect plan.swap(swap_of((4, 1), (3, 2), 1)) == SwapOutcome { changed: 2 }
   expect new_owners(published_example(), plan) == ["2/3 nobody", "1/4 MER"]
   expect balances(plan) == [-12.6, -0.9, -6.0, 21.5, -2.0]
   expect (hold_on(plan, (3, 2)) is some(:empty)) == is_kept_empty
@@ -96,7 +96,7 @@ test "a stretch can't overlap the selection, or run past the season's end" {
   for day in refused {
     var plan = published_example()
     expect not others.has(position(day))
-    expect plan.swap(swap_of((3, 8), day, 3)) == Outcome {} and plan == published_example()
+    expect plan.swap(swap_of((3, 8), day, 3)) == SwapOutcome {} and plan == published_example()
   }
 }
 
@@ -104,7 +104,7 @@ test "a pair is skipped if a partner has ruled out the night that it would get" 
   // TAS can't use 16 February, which is bright. It makes no difference which stretch is selected.
   var plan = published_example()
   outcome = plan.swap(each(swap_of((2, 3), (2, 14), 3), swap_of((2, 14), (2, 3), 3)))
-  expect outcome == Outcome { changed: 4, skipped: 1, unable: Set.of([Owner.partner(3)]) }
+  expect outcome == SwapOutcome { changed: 4, skipped: 1, unable: Set.of([Owner.partner(3)]) }
   expect new_owners(published_example(), plan) == ["3/2 VAL", "4/2 VAL", "14/2 TAS", "15/2 TAS"]
   expect hold_on(plan, (2, 5)) is none and hold_on(plan, (2, 16)) is none
 }
@@ -132,5 +132,5 @@ test "an open night and one that's kept empty are both nobody's, so they stay as
   plan.hold(nights_in(plan, 3, 2, 2), :empty)
   plan.mark_dates(tas, nights_in(plan, 4, 1, 1), true)
   before = copy plan
-  expect plan.swap(swap_of((4, 1), (3, 2), 1)) == Outcome {} and plan == before
+  expect plan.swap(swap_of((4, 1), (3, 2), 1)) == SwapOutcome {} and plan == before
 }

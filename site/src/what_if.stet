@@ -6,10 +6,11 @@ import ./statement { Statement, statements }
 
 pub const sample_prices: List<Price> = [0.5, 1.0, 1.5, 2.0, 2.5, 3.0, 3.5, 4.0, 4.5, 5.0]
 
-pub data Outcome { dark_price: Price, statements: List<Statement> }
+// What each partner would get at one price for a dark hour.
+pub data Sample { dark_price: Price, statements: List<Statement> }
 
-pub fn Outcome.of(schedule: Draft, dark_price: Price) -> Outcome {
-  Outcome { dark_price, statements: statements(schedule) }
+pub fn Sample.of(schedule: Draft, dark_price: Price) -> Sample {
+  Sample { dark_price, statements: statements(schedule) }
 }
 
 pub fn with_dark_price(take plan: Plan, price: Price) -> Plan {
@@ -17,6 +18,6 @@ pub fn with_dark_price(take plan: Plan, price: Price) -> Plan {
   plan
 }
 
-pub fn sample_outcomes(plan: Plan) -> List<Outcome> {
-  sample_prices.map(price => Outcome.of(with_dark_price(copy plan, price).schedule(), price))
+pub fn samples_of(plan: Plan) -> List<Sample> {
+  sample_prices.map(price => Sample.of(with_dark_price(copy plan, price).schedule(), price))
 }

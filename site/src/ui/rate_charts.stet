@@ -1,6 +1,6 @@
 import ../credits { Credits }
 import ../statement { Statement }
-import ../what_if { Outcome }
+import ../what_if { Sample }
 import ./state
 import ./tag { PartnerTag }
 
@@ -26,23 +26,23 @@ fn y_of(nights: Int, top: Int) -> Int { plot_height - nights * plot_height / top
 pub view RateCharts() {
   // With the dark price left out of this, dragging its slider doesn't run every sample again.
   live fixed_plan = what_if.with_dark_price(state.plan, 1)
-  live samples = what_if.sample_outcomes(@fixed_plan)
-  live current = Outcome.of(state.finished, state.plan.prices.dark)
-  live others = @samples.filter(sample => sample.dark_price != @current.dark_price)
-  live outcomes = (@others + [@current]).sorted_by(outcome => outcome.dark_price)
+  live usual = what_if.samples_of(@fixed_plan)
+  live current = Sample.of(state.finished, state.plan.prices.dark)
+  live others = @usual.filter(sample => sample.dark_price != @current.dark_price)
+  live samples = (@others + [@current]).sorted_by(sample => sample.dark_price)
 
   <p class="muted">
     "This is what each partner would get if dark time cost more or less, and the other prices stayed."
   </p>
   <div class="charts">
     for measure in Measure.all {
-      <Chart measure={measure} outcomes={@outcomes} current={@current}/>
+      <Chart measure={measure} samples={@samples} current={@current}/>
     }
   </div>
 }
 
-view Chart(measure: Measure, outcomes: [Outcome], current: Outcome) {
-  most = outcomes.flat_map(outcome => outcome.statements.map(row => measure.of(row))).max() else 0
+view Chart(measure: Measure, samples: [Sample], current: Sample) {
+  most = samples.flat_map(sample => sample.statements.map(row => measure.of(row))).max() else 0
   top = max(most.ceil_div(20), 1) * 20
   now = x_of(current.dark_price)
 
@@ -63,8 +63,8 @@ view Chart(measure: Measure, outcomes: [Outcome], current: Outcome) {
       <Axes top={top}/>
       <line class="current" x1={now} x2={now} y1="0" y2={plot_height}/>
       for position, row in current.statements key position {
-        points = outcomes.map(
-          outcome => "{x_of(outcome.dark_price)},{y_of(measure.of(outcome.statements[position]), top)}"
+        points = samples.map(
+          sample => "{x_of(sample.dark_price)},{y_of(measure.of(sample.statements[position]), top)}"
         )
         <g class="series color-{row.color.name}">
           <polyline points={points.join(" ")}/>

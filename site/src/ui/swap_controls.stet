@@ -1,7 +1,7 @@
 // Swaps the selected nights with another stretch of a published season.
 import time { Date }
 import widgets/toasts
-import ../swap { Outcome, Swap, choices }
+import ../swap { SwapOutcome, Swap, choices }
 import ../words
 import ./clicks
 import ./state
@@ -37,7 +37,7 @@ pub view SwapControls(first: Date, size: Size) {
 }
 
 fn make(swap: Swap) {
-  var outcome = Outcome {}
+  var outcome = SwapOutcome {}
   if not state.change(plan => { outcome = plan.swap(swap) }) { return }
   toasts.show("{outcome.changed} nights changed hands.")
   if outcome.skipped > 0 {
