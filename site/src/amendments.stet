@@ -3,10 +3,10 @@
 import fields
 import time { Date }
 import ./credits { Credits }
-import ./draft { Draft, spending }
 import ./ledger
 import ./partner { has_marked_unusable }
 import ./plan { Plan }
+import ./schedule { Schedule, spending }
 import ./slot { Owner, Slot }
 import ./words
 
@@ -68,7 +68,7 @@ spec fn Amendment.lists(self, date: Date) -> Bool {
   @first.day_number() <= date.day_number() <= @last.day_number()
 }
 
-spec fn are_amendments(rows: [Amendment], sent: [Owner], schedule: Draft) -> Bool {
+spec fn are_amendments(rows: [Amendment], sent: [Owner], schedule: Schedule) -> Bool {
   sent.size == schedule.slots.size
     // A night is listed just if its owner differs from the latest version's.
     and (every at, slot in schedule.slots {
@@ -102,7 +102,7 @@ pub fn amendments_of(plan: Plan) -> List<Amendment> {
   compare(published.sent, plan.schedule())
 }
 
-fn compare(sent: [Owner], schedule: Draft) -> List<Amendment> {
+fn compare(sent: [Owner], schedule: Schedule) -> List<Amendment> {
   proved require sent.size == schedule.slots.size
   proved require every at, slot in schedule.slots {
     slot.night.date.day_number() == schedule.slots[0].night.date.day_number() + at
@@ -159,7 +159,7 @@ pub fn balance_moves(plan: Plan) -> List<Credits> {
   moves
 }
 
-pub fn count_open(schedule: Draft) -> Int {
+pub fn count_open(schedule: Schedule) -> Int {
   claim result == schedule.slots.count(slot => {
     slot.owner == :nobody
       and slot.hold != some(:empty)
@@ -171,7 +171,7 @@ pub fn count_open(schedule: Draft) -> Int {
 }
 
 // A published night is open if it's nobody's, some partner can use it and it wasn't kept empty.
-pub fn is_open(slot: Slot, schedule: Draft) -> Bool {
+pub fn is_open(slot: Slot, schedule: Schedule) -> Bool {
   slot.owner is :nobody
     and slot.hold is not some(:empty)
     and schedule.roster.can_any_use(slot.night)

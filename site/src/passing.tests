@@ -16,7 +16,7 @@ test "a turn's passers are those who would have picked first with their switches
 
   // Partners pass late in the picking, so the turns are counted from its end.
   turn = schedule.picks.size - 1 - Int(from_end) % schedule.picks.size
-  before = plan.draft_after(turn)
+  before = plan.schedule_after(turn)
   accounts = before.accounts()
   queue = List
     .filled_by(accounts.size, position => position)

@@ -3,13 +3,15 @@
 import json { Json }
 import time { Date }
 import ./credits { Credits, Price, Prices, is_cost_of }
-import ./draft { Draft, may_own }
 import ./naming { is_distinct, is_named }
 import ./partner { Partner, PartnerId, has_marked_needed, has_marked_unusable, is_within_limit }
 import ./publication { Publication, Version, is_given_back }
 import ./roster { Roster }
-import ./roster_specs { balance_after_debt, is_arrival, is_carried_forward, is_debt, is_departure, is_update }
+import ./roster_specs {
+  balance_after_debt, is_arrival, is_carried_forward, is_debt, is_departure, is_update,
+}
 import ./runs { Run, covers, has_true_owners, runs_of }
+import ./schedule { Schedule, may_own }
 import ./season { Season }
 import ./sky { Darkness, Night, Site, is_among }
 import ./slot { Hold, Owner, record_holds }
@@ -249,7 +251,7 @@ pub fn Plan.hold(edit self, nights: [Night], hold: Hold?) {
     @publication is none
   }
 
-  // Whoever picks does so by a Draft's fair turns.
+  // Whoever picks does so by a Schedule's fair turns.
   claim if hold is none and old @publication is some(before) and @publication is some(after) {
     after.owners == before.share_out(nights, @roster, @nights(), @prices, @holds).owners()
   }
@@ -268,8 +270,8 @@ pub fn Plan.hold(edit self, nights: [Night], hold: Hold?) {
 
   record_holds(edit @holds, given, hold)
   if edit @publication is some(published) {
-    draft = published.share_out(given, @roster, nights_at(@site, @season), @prices, @holds)
-    published.owners = draft.owners()
+    schedule = published.share_out(given, @roster, nights_at(@site, @season), @prices, @holds)
+    published.owners = schedule.owners()
   }
 }
 
@@ -360,12 +362,12 @@ pub fn Plan.nights(self) -> List<Night> {
   nights_at(@site, @season)
 }
 
-// The draft has this plan's partners, holds and prices. Every night of the season has one slot,
+// The schedule has this plan's partners, holds and prices. Every night of the season has one slot,
 // and so one owner. In a published season, that's the one that the plan has kept.
-spec fn Plan.is_source_of(self, draft: Draft) -> Bool {
-  identical(draft.roster, @roster)
-    and draft.slots.size == @nights().size
-    and every at, slot in draft.slots {
+spec fn Plan.is_source_of(self, schedule: Schedule) -> Bool {
+  identical(schedule.roster, @roster)
+    and schedule.slots.size == @nights().size
+    and every at, slot in schedule.slots {
       slot.night == @nights()[at]
         and slot.hold == @holds.get(slot.night.date)
         and is_cost_of(slot.cost, slot.night, @prices)
@@ -375,27 +377,27 @@ spec fn Plan.is_source_of(self, draft: Draft) -> Bool {
 }
 
 // The season as it stands before the first pick. If it's published, there's nothing to pick.
-pub fn Plan.start_draft(self) -> Draft {
+pub fn Plan.schedule_before_picks(self) -> Schedule {
   fixed: List<Owner?> = if @publication is some(published) {
     published.owners.map(owner => some(owner))
   } else {
     []
   }
 
-  Draft(@roster, @nights(), @prices, @holds, fixed: fixed)
+  Schedule(@roster, @nights(), @prices, @holds, fixed: fixed)
 }
 
-pub fn Plan.draft_after(self, picks: Size) -> Draft {
+pub fn Plan.schedule_after(self, picks: Size) -> Schedule {
   claim @is_source_of(result)
   claim result.picks.size == picks or (result.picks.size < picks and result.is_over())
 
-  var draft = @start_draft()
-  draft.take_turns(picks)
-  draft
+  var schedule = @schedule_before_picks()
+  schedule.take_turns(picks)
+  schedule
 }
 
-// The season once every pick has been made. Like any Draft, it came from fair turns.
-pub fn Plan.schedule(self) -> Draft {
+// The season once every pick has been made. Like any Schedule, it came from fair turns.
+pub fn Plan.schedule(self) -> Schedule {
   claim @is_source_of(result)
 
   // In a draft, the telescope never stands idle on a night that someone could use, unless it was
@@ -411,9 +413,9 @@ pub fn Plan.schedule(self) -> Draft {
     }
   }
 
-  var draft = @start_draft()
-  draft.finish()
-  draft
+  var schedule = @schedule_before_picks()
+  schedule.finish()
+  schedule
 }
 
 // The season's latest version, or 0 if it has never been published.

@@ -38,7 +38,7 @@ test "a replay shows the schedule as it was after that many of its picks" (
   made = min(Int(count), schedule.picks.size)
   var slots = copy schedule.slots
   for pick in schedule.picks[made..] { slots[pick.at].owner = :nobody }
-  replay = plan.draft_after(count)
+  replay = plan.schedule_after(count)
   expect replay.picks == schedule.picks[..made]
   expect replay.slots == slots
 }

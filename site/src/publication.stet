@@ -2,9 +2,9 @@
 import json { Json }
 import time { Date }
 import ./credits { Prices, is_cost_of }
-import ./draft { Draft, may_own }
 import ./partner { Balance, has_marked_unusable }
 import ./roster { Roster }
+import ./schedule { Schedule, may_own }
 import ./sky { Night, is_among }
 import ./slot { Hold, Owner }
 
@@ -17,7 +17,7 @@ pub data Publication is Json {
   brought_in: List<Balance>,  // What each partner had brought in then, before any later debt.
 }
 
-pub fn Publication.of(schedule: Draft) -> Publication {
+pub fn Publication.of(schedule: Schedule) -> Publication {
   claim result.owners == schedule.owners() and result.sent == result.owners
   claim result.brought_in == schedule.roster.partners.map(partner => partner.brought_forward)
   claim result.brought_in.sum() == 0
@@ -89,7 +89,7 @@ pub fn Publication.share_out(
   nights: [Night],
   prices: Prices,
   holds: Map<Date, Hold>,
-) -> Draft {
+) -> Schedule {
   proved require @owners.size == nights.size and every at, night in nights {
     is_among(night.date, given) or may_own(@owners[at], night, holds.get(night.date), roster)
   }
@@ -107,7 +107,7 @@ pub fn Publication.share_out(
     if given.any(night => night.date == nights[at].date) { none } else { some(@owners[at]) }
   })
 
-  var draft = Draft(roster, nights, prices, holds, fixed: fixed)
-  draft.finish()
-  draft
+  var schedule = Schedule(roster, nights, prices, holds, fixed: fixed)
+  schedule.finish()
+  schedule
 }

@@ -4,7 +4,9 @@ import ./credits { Credits }
 import ./ledger
 import ./naming { is_distinct, is_named }
 import ./partner { Balance, Partner, PartnerId, is_same_but_for_balance, is_within_limit }
-import ./roster_specs { balance_after_debt, is_arrival, is_carried_forward, is_debt, is_departure, is_update }
+import ./roster_specs {
+  balance_after_debt, is_arrival, is_carried_forward, is_debt, is_departure, is_update,
+}
 import ./sky { Night }
 
 // Other files can't write `partners`, and a saved roster that breaks a claim isn't loaded.

@@ -1,5 +1,5 @@
-// What an arrival, an edit, a departure, a debt or a close does to the partners, for claims. Each of
-// these describes every partner, so it also says what's left alone.
+// What an arrival, an edit, a departure, a debt or a close does to the partners, for claims. Each
+// of these describes every partner, so it also says what's left alone.
 import ./credits { Credits }
 import ./ledger { Account, is_fair_part }
 import ./partner { Partner, PartnerId, is_same_but_for_balance }

@@ -3,7 +3,7 @@ import fields
 import json { Json }
 import time { Date }
 import ./credits { Credits }
-import ./draft { Draft }
+import ./schedule { Schedule }
 import ./sky { Hours }
 import ./slot { Slot }
 import ./words
@@ -34,28 +34,30 @@ pub fn covers(runs: [Run], first: Date, last: Date) -> Bool {
 }
 
 // Every night in a run belongs to the owner that the run names.
-pub spec fn has_true_owners(runs: [Run], draft: Draft) -> Bool {
+pub spec fn has_true_owners(runs: [Run], schedule: Schedule) -> Bool {
   every run in runs {
-    every slot in draft.slots { is_true_of(run, slot, draft) }
+    every slot in schedule.slots { is_true_of(run, slot, schedule) }
   }
 }
 
-spec fn is_true_of(run: Run, slot: Slot, draft: Draft) -> Bool {
+spec fn is_true_of(run: Run, slot: Slot, schedule: Schedule) -> Bool {
   if run.first.day_number() <= slot.night.date.day_number() <= run.last.day_number() {
     match slot.owner {
-      :partner(position) => draft.roster.partners.get(position)?.name == run.owner
+      :partner(position) => schedule.roster.partners.get(position)?.name == run.owner
       :maintenance => run.owner == "Maintenance"
       :nobody => run.owner == "Nobody"
     }
   }
 }
 
-pub fn runs_of(draft: Draft) -> List<Run> {
-  spec has_no_gaps = every at in 1..draft.slots.size {
-    draft.slots[at].night.date.day_number() == draft.slots[at - 1].night.date.day_number() + 1
+pub fn runs_of(schedule: Schedule) -> List<Run> {
+  spec has_no_gaps = every at in 1..schedule.slots.size {
+    schedule.slots[at].night.date.day_number() == schedule.slots[at - 1].night.date.day_number() + 1
   }
 
-  claim if has_no_gaps and draft.slots.first() is some(first) and draft.slots.last() is some(last) {
+  claim if has_no_gaps
+      and schedule.slots.first() is some(first)
+      and schedule.slots.last() is some(last) {
     covers(result, first.night.date, last.night.date)
   }
 
@@ -66,37 +68,37 @@ pub fn runs_of(draft: Draft) -> List<Run> {
   }
 
   claim every run in result {
-    any slot in draft.slots { run.owner == words.owner(draft, slot.owner) }
+    any slot in schedule.slots { run.owner == words.owner(schedule, slot.owner) }
   }
 
-  claim if has_no_gaps { has_true_owners(result, draft) }
+  claim if has_no_gaps { has_true_owners(result, schedule) }
 
   var runs = List<Run>()
-  for at, slot in draft.slots {
+  for at, slot in schedule.slots {
     invariant if at == 0 { runs.is_empty() }
     invariant if at > 0 and has_no_gaps {
-      covers(runs, draft.slots[0].night.date, draft.slots[at - 1].night.date)
+      covers(runs, schedule.slots[0].night.date, schedule.slots[at - 1].night.date)
     }
 
     invariant if at > 0 {
-      runs.last()?.owner == words.owner(draft, draft.slots[at - 1].owner)
+      runs.last()?.owner == words.owner(schedule, schedule.slots[at - 1].owner)
     }
 
     invariant if at > 0 and has_no_gaps {
-      latest = draft.slots[at - 1].night.date.day_number()
+      latest = schedule.slots[at - 1].night.date.day_number()
       (every run in runs { run.last.day_number() <= latest })
-        and every earlier in 0..at { draft.slots[earlier].night.date.day_number() <= latest }
+        and every earlier in 0..at { schedule.slots[earlier].night.date.day_number() <= latest }
     }
 
     invariant if has_no_gaps {
       every run in runs {
-        every earlier in 0..at { is_true_of(run, draft.slots[earlier], draft) }
+        every earlier in 0..at { is_true_of(run, schedule.slots[earlier], schedule) }
       }
     }
 
     date = slot.night.date
-    if draft.slots.get(at - 1)?.owner != slot.owner {
-      runs.push(Run { owner: words.owner(draft, slot.owner), first: date, last: date })
+    if schedule.slots.get(at - 1)?.owner != slot.owner {
+      runs.push(Run { owner: words.owner(schedule, slot.owner), first: date, last: date })
     }
 
     edit run = runs[runs.size - 1]

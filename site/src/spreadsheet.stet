@@ -1,13 +1,13 @@
 import csv
 import ./amendments { Amendment }
-import ./draft { Draft }
+import ./schedule { Schedule }
 import ./words
 
 // Excel needs this mark to read accented names.
 const excel_mark = "\u{feff}"
 
 // The calendar as CSV, with a row for each night.
-pub fn calendar_csv(schedule: Draft) -> Text {
+pub fn calendar_csv(schedule: Schedule) -> Text {
   var writer = csv.Writer.for_people(',')
   writer.write_row(["Night", "Whose", "Darkness", "Moon %", "Hours", "Credits"])
   for slot in schedule.slots {

@@ -2,8 +2,8 @@
 import fields
 import json { Json }
 import ./credits { Credits }
-import ./draft { Draft }
 import ./partner { Color, Partner }
+import ./schedule { Schedule }
 import ./sky { Hours }
 
 pub type Percentage = Decimal(1)
@@ -27,12 +27,12 @@ pub data Statement is fields.Fields {
 Statement is Json
 
 // The statement counts the nights that the partner at `position` has, and no others.
-spec fn counts_own_nights(statement: Statement, position: Size, draft: Draft) -> Bool {
-  nights = draft.nights_of(:partner(position))
+spec fn counts_own_nights(statement: Statement, position: Size, schedule: Schedule) -> Bool {
+  nights = schedule.nights_of(:partner(position))
   statement.dark == nights.count(night => night.moon < 25)
     and statement.half_lit == nights.count(night => 25 <= night.moon <= 75)
     and statement.bright == nights.count(night => night.moon > 75)
-    and statement.hours == draft.slots.sum(slot => if slot.owner == :partner(position) {
+    and statement.hours == schedule.slots.sum(slot => if slot.owner == :partner(position) {
       slot.night.hours
     } else {
       0
@@ -40,14 +40,14 @@ spec fn counts_own_nights(statement: Statement, position: Size, draft: Draft) ->
 }
 
 // Each partner has one statement, which has its own name, nights and credits.
-pub spec fn are_statements_of(all: [Statement], draft: Draft) -> Bool {
-  all.size == draft.roster.partners.size and every position, statement in all {
-    partner = draft.roster.partners[position]
-    account = draft.accounts()[position]
+pub spec fn are_statements_of(all: [Statement], schedule: Schedule) -> Bool {
+  all.size == schedule.roster.partners.size and every position, statement in all {
+    partner = schedule.roster.partners[position]
+    account = schedule.accounts()[position]
     statement.position == position
       and statement.name == partner.name
       and statement.tag == partner.tag
-      and counts_own_nights(statement, position, draft)
+      and counts_own_nights(statement, position, schedule)
       and statement.brought_forward == partner.brought_forward
       and statement.due == account.due
       and statement.spent == account.spent
@@ -55,18 +55,18 @@ pub spec fn are_statements_of(all: [Statement], draft: Draft) -> Bool {
   }
 }
 
-pub fn statements(draft: Draft) -> List<Statement> {
+pub fn statements(schedule: Schedule) -> List<Statement> {
   // The balances that are shown add up to zero.
   claim result.sum(statement => statement.brought_forward) == 0
   claim result.sum(statement => statement.balance) == 0
-  claim are_statements_of(result, draft)
+  claim are_statements_of(result, schedule)
 
   var all = List<Statement>()
-  for position, account in draft.accounts() {
-    partner = draft.roster.partners[position]
-    nights = draft.nights_of(:partner(position))
+  for position, account in schedule.accounts() {
+    partner = schedule.roster.partners[position]
+    nights = schedule.nights_of(:partner(position))
     prove nights.sum(night => night.hours)
-      == draft.slots.sum(slot => if slot.owner == :partner(position) {
+      == schedule.slots.sum(slot => if slot.owner == :partner(position) {
         slot.night.hours
       } else {
         0
@@ -77,7 +77,7 @@ pub fn statements(draft: Draft) -> List<Statement> {
       name: partner.name,
       tag: partner.tag,
       color: partner.color,
-      share: percentage(partner, draft.roster.partners),
+      share: percentage(partner, schedule.roster.partners),
       dark: nights.count(night => night.darkness() == :dark),
       half_lit: nights.count(night => night.darkness() == :half_lit),
       bright: nights.count(night => night.darkness() == :bright),
@@ -88,7 +88,7 @@ pub fn statements(draft: Draft) -> List<Statement> {
       balance: account.balance,
     })
 
-    prove counts_own_nights(all[position], position, draft)
+    prove counts_own_nights(all[position], position, schedule)
   }
 
   all

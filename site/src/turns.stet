@@ -1,12 +1,12 @@
 // What makes a turn fair, and a schedule the result of fair turns. This is for claims.
 import ./choice { can_pick, is_best_night }
 import ./credits { Credits }
-import ./draft { Pick }
 import ./ledger
 import ./partner { Partner }
+import ./schedule { Pick }
 import ./slot { Slot }
 
-// How a draft stood between two turns.
+// How a schedule stood between two turns.
 pub data Stage { slots: List<Slot>, spent: List<Credits> }
 
 spec fn charge(slot: Slot, position: Size) -> Credits {

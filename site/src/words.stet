@@ -1,8 +1,8 @@
 // How dates, places and amounts are written on the page.
 import time { Date, Month }
 import ./credits { Credits }
-import ./draft { Draft }
 import ./observatory { Observatory }
+import ./schedule { Schedule }
 import ./season { Season }
 import ./sky { Site }
 import ./slot { Owner }
@@ -54,18 +54,18 @@ pub fn listed(names: [Text]) -> Text {
   "{names[..names.size - 1].join(", ")} and {names[names.size - 1]}"
 }
 
-pub spec fn is_name_of(name: Str, whose: Owner, draft: Draft) -> Bool {
+pub spec fn is_name_of(name: Str, whose: Owner, schedule: Schedule) -> Bool {
   match whose {
     :partner(position) =>
-      position < draft.roster.partners.size and name == draft.roster.partners[position].name
+      position < schedule.roster.partners.size and name == schedule.roster.partners[position].name
     :maintenance => name == "Maintenance"
     :nobody => name == "Nobody"
   }
 }
 
-pub fn owner(draft: Draft, whose: Owner) -> Text {
+pub fn owner(schedule: Schedule, whose: Owner) -> Text {
   match whose {
-    :partner(position) => draft.roster.partners[position].name
+    :partner(position) => schedule.roster.partners[position].name
     :maintenance => maintenance
     :nobody => nobody
   }

@@ -1,12 +1,12 @@
 // Ways to open the page on a known plan, and to read it back.
 import json
 import test_tabs { BrowserTab, css, open_tab }
-import ../draft { Draft }
 import ../example { example_plan }
 import ../fixtures { march, member, roster_of, spring }
 import ../partner { Partner }
 import ../plan { Plan }
 import ../sample_plans { published_example }
+import ../schedule { Schedule }
 import ../sky { Site }
 
 pub const pass_switch = "Passes on nights it doesn't need while it's ahead"
@@ -55,9 +55,9 @@ pub fn six_tags(tab: BrowserTab) -> Text {
 }
 
 // The tags that the calendar should show.
-pub fn tags_of(draft: Draft) -> List<Text> {
-  draft.slots.map(slot => match slot.owner {
-    :partner(position) => draft.roster.partners[position].tag
+pub fn tags_of(schedule: Schedule) -> List<Text> {
+  schedule.slots.map(slot => match slot.owner {
+    :partner(position) => schedule.roster.partners[position].tag
     :maintenance => ""
     :nobody => "–"
   })

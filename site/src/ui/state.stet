@@ -32,7 +32,12 @@ pub live partners = @plan.roster.partners
 pub live finished = @plan.schedule()
 
 // The schedule that's on the page, which is unfinished during a replay.
-pub live schedule = if @picks_shown is some(count) { @plan.draft_after(count) } else { @finished }
+pub live schedule = if @picks_shown is some(count) {
+  @plan.schedule_after(count)
+} else {
+  @finished
+}
+
 pub live is_replaying = @picks_shown is not none
 pub live is_published = @plan.is_published()
 pub live amendments = amendments_of(@plan)

@@ -5,11 +5,11 @@ import random
 import test_tabs { BrowserTab, css, open_tab }
 import ../amendments { amendments_of, balance_moves }
 import ../credits { Credits }
-import ../draft { Draft }
 import ../fixtures { member }
 import ../generated { random_plan }
 import ../naming
 import ../partner { Partner }
+import ../schedule { Schedule }
 import ../sky { Night }
 import ../spreadsheet
 import ../statement { Statement, statements }
@@ -110,9 +110,9 @@ fn expect_statements(tab: BrowserTab, expected: [Statement]) {
   expect statement_rows(tab).map(row => row.replace(",", "")) == expected.map(row_of)
 }
 
-fn expect_shown(tab: BrowserTab, draft: Draft) {
-  expect tab.texts(css(".night .tag")) == tags_of(draft)
-  expect_statements(tab, statements(draft))
+fn expect_shown(tab: BrowserTab, schedule: Schedule) {
+  expect tab.texts(css(".night .tag")) == tags_of(schedule)
+  expect_statements(tab, statements(schedule))
 }
 
 fn expect_same(tab: BrowserTab, model: Plan) {
@@ -134,7 +134,7 @@ test "the page agrees with the rules through three seasons, with every kind of c
 
     picks = rng.below(model.schedule().picks.size)
     tab.type("Picks made", "{picks}")
-    expect_shown(tab, model.draft_after(picks))
+    expect_shown(tab, model.schedule_after(picks))
     tab.click("Skip to the end")
     choose_from_menu(tab, "Download the calendar as CSV")
     expect tab.downloads().last()?.text() == spreadsheet.calendar_csv(model.schedule())

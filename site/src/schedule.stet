@@ -1,4 +1,8 @@
-// The partners pick nights one at a time, and whoever is furthest behind its share goes next.
+// Whose each night of a season is, and the picks that led there. The partners pick one night at a
+// time, and whoever is furthest behind its share goes next.
+//
+// A draft and a published season each have a Schedule. A published season's nights are all fixed,
+// so nobody has anything to pick.
 import time { Date }
 import ./choice { best_night, can_pick, is_best_night }
 import ./credits { Credits, Prices, is_cost_of }
@@ -13,7 +17,7 @@ import ./turns { Stage, is_fair_history, is_fair_turn, is_given, is_spending_of 
 pub data Pick { position: Size, at: Size, balance: Credits }
 
 // These claims hold after every pick, and not just at the end.
-pub type Draft {
+pub type Schedule {
   pub readonly roster: Roster,
   pub readonly slots: List<Slot>,
   pub readonly spent: List<Credits>,
@@ -72,14 +76,15 @@ pub fn may_own(owner: Owner, night: Night, hold: Hold?, roster: Roster) -> Bool 
   }
 }
 
-// A draft in which nobody has picked yet. A night keeps any owner that's at its place in `fixed`.
-pub fn Draft.new(
+// A schedule in which nobody has picked yet. A night keeps any owner that's at its place in
+// `fixed`.
+pub fn Schedule.new(
   roster: Roster,
   nights: [Night],
   prices: Prices,
   holds: Map<Date, Hold>,
   fixed: [Owner?] = [],
-) -> Draft {
+) -> Schedule {
   proved require every at, night in nights {
     if fixed_owner(fixed, at) is some(owner) {
       may_own(owner, night, holds.get(night.date), roster)
@@ -103,7 +108,7 @@ pub fn Draft.new(
   })
 
   spent = spending(roster.partners, slots)
-  Draft { roster, slots, spent, stages: proof_only([Stage { slots, spent }]) }
+  Schedule { roster, slots, spent, stages: proof_only([Stage { slots, spent }]) }
 }
 
 pub fn spending(partners: [Partner], slots: [Slot]) -> List<Credits> {
@@ -128,7 +133,7 @@ fn first_owner(roster: Roster, night: Night, hold: Hold?) -> Owner {
   }
 }
 
-pub fn Draft.accounts(self) -> List<Account> {
+pub fn Schedule.accounts(self) -> List<Account> {
   claim result.size == @roster.partners.size
   claim result.sum(account => account.balance) == 0
   claim every position, account in result {
@@ -141,7 +146,7 @@ pub fn Draft.accounts(self) -> List<Account> {
   ledger.settle(@roster.partners, @spent)
 }
 
-pub fn Draft.owners(self) -> List<Owner> {
+pub fn Schedule.owners(self) -> List<Owner> {
   claim result.size == @slots.size
   claim every at, slot in @slots {
     result[at] == slot.owner and may_own(slot.owner, slot.night, slot.hold, @roster)
@@ -150,7 +155,7 @@ pub fn Draft.owners(self) -> List<Owner> {
   @slots.map(slot => slot.owner)
 }
 
-pub fn Draft.nights_of(self, owner: Owner) -> List<Night> {
+pub fn Schedule.nights_of(self, owner: Owner) -> List<Night> {
   claim result.size == @slots.count(slot => slot.owner == owner)
   claim every slot in @slots {
     if slot.owner == owner { result.has(slot.night) }
@@ -160,11 +165,11 @@ pub fn Draft.nights_of(self, owner: Owner) -> List<Night> {
 }
 
 // Whether there's a night left that the partner can use, and wouldn't pass on with this balance.
-spec fn Draft.is_still_picking(self, partner: Partner, balance: Credits) -> Bool {
+spec fn Schedule.is_still_picking(self, partner: Partner, balance: Credits) -> Bool {
   @slots.any(slot => can_pick(partner, balance, slot))
 }
 
-pub spec fn Draft.is_over(self) -> Bool {
+pub spec fn Schedule.is_over(self) -> Bool {
   accounts = @accounts()
   accounts.size == @roster.partners.size and every position, partner in @roster.partners {
     not @is_still_picking(partner, accounts[position].balance)
@@ -172,7 +177,7 @@ pub spec fn Draft.is_over(self) -> Bool {
 }
 
 // Of two partners that are equally far behind, the one that's listed first goes first.
-pub fn Draft.next_pick(self) -> Pick? {
+pub fn Schedule.next_pick(self) -> Pick? {
   claim (result is none) == @is_over()
   claim if result is some(pick) { is_fair_turn(@roster.partners, @slots, @spent, pick) }
 
@@ -228,8 +233,8 @@ spec fn only_fills(before: [Slot], after: [Slot]) -> Bool {
   }
 }
 
-// Returns false if the draft is over.
-fn Draft.take_turn(edit self) -> Bool {
+// Returns false if the picking is over.
+fn Schedule.take_turn(edit self) -> Bool {
   claim identical(@roster, old @roster) and only_fills(old @slots, @slots)
   claim result or @is_over()
   claim if (old self).next_pick() is some(pick) {
@@ -246,7 +251,7 @@ fn Draft.take_turn(edit self) -> Bool {
   true
 }
 
-pub fn Draft.take_turns(edit self, count: Size) {
+pub fn Schedule.take_turns(edit self, count: Size) {
   claim identical(@roster, old @roster) and only_fills(old @slots, @slots)
   claim @picks.size <= old @picks.size + count
   claim @picks.size == old @picks.size + count or @is_over()
@@ -256,7 +261,7 @@ pub fn Draft.take_turns(edit self, count: Size) {
   }
 }
 
-pub fn Draft.finish(edit self) {
+pub fn Schedule.finish(edit self) {
   claim identical(@roster, old @roster) and only_fills(old @slots, @slots)
   claim @is_over()
   claim terminates

@@ -9,17 +9,17 @@ fn finished(
   prices: Prices = Prices {},
   holds: [(Int, Hold)] = [],
   fixed: [Owner?] = [],
-) -> Draft {
+) -> Schedule {
   nights = List.filled_by(classes.size, i => night(i + 1, classes[i]))
   by_date = Map.of(holds, ((day, hold)) => (march(day), hold))
-  var draft = Draft(roster, nights, prices, by_date, fixed: fixed)
-  draft.finish()
-  draft
+  var schedule = Schedule(roster, nights, prices, by_date, fixed: fixed)
+  schedule.finish()
+  schedule
 }
 
 // Gives a letter for each night's owner, with "m" for maintenance and "." for nobody.
-fn owners(draft: Draft) -> Text {
-  letters: List<Text> = draft.slots.map(slot => match slot.owner {
+fn owners(schedule: Schedule) -> Text {
+  letters: List<Text> = schedule.slots.map(slot => match slot.owner {
     :partner(position) => ["A", "B", "C"][position]
     :maintenance => "m"
     :nobody => "."
@@ -28,14 +28,16 @@ fn owners(draft: Draft) -> Text {
   letters.join("")
 }
 
-fn balances(draft: Draft) -> List<Credits> { draft.accounts().map(account => account.balance) }
+fn balances(schedule: Schedule) -> List<Credits> {
+  schedule.accounts().map(account => account.balance)
+}
 
 fn equals() -> Roster { roster_of([member(1, 1), member(2, 1)]) }
 
 test "three times the share gets three times the nights" {
-  draft = finished(roster_of([member(1, 3), member(2, 1)]), [Darkness.dark; 8])
-  expect owners(draft) == "ABAAABAA"
-  expect balances(draft) == [0, 0]
+  schedule = finished(roster_of([member(1, 3), member(2, 1)]), [Darkness.dark; 8])
+  expect owners(schedule) == "ABAAABAA"
+  expect balances(schedule) == [0, 0]
 }
 
 test "the price of a dark night decides how many bright ones make up for it" {
@@ -48,25 +50,26 @@ test "the price of a dark night decides how many bright ones make up for it" {
 test "a partner that's owed time picks until it has been repaid" {
   var roster = equals()
   roster.record_debt(1, 2, 20)
-  draft = finished(roster, [Darkness.dark; 4])
-  expect owners(draft) == "BBAB"
-  expect draft.picks.map(pick => pick.balance) == [20, 10, 0, 10]
-  expect balances(draft) == [0, 0]
+  schedule = finished(roster, [Darkness.dark; 4])
+  expect owners(schedule) == "BBAB"
+  expect schedule.picks.map(pick => pick.balance) == [20, 10, 0, 10]
+  expect balances(schedule) == [0, 0]
 }
 
 test "a partner that can't use what's left is passed over, and is owed the difference" {
   var choosy = member(1, 1)
   choosy.wishes.set(3, :bright, :unusable)
-  draft = finished(roster_of([choosy, member(2, 1)]), [:dark, :bright, :bright, :bright, :bright])
-  expect owners(draft) == "ABBBB"
-  expect balances(draft) == [10, -10]
+  schedule =
+    finished(roster_of([choosy, member(2, 1)]), [:dark, :bright, :bright, :bright, :bright])
+  expect owners(schedule) == "ABBBB"
+  expect balances(schedule) == [10, -10]
 }
 
 test "a reserved night is charged, and one for maintenance or for nobody isn't" {
   holds = [(1, Hold.maintenance), (2, :empty), (3, :reserved(1))]
-  draft = finished(equals(), [Darkness.dark; 4], holds: holds)
-  expect owners(draft) == "m.AB"
-  expect draft.spent == [20, 20]
+  schedule = finished(equals(), [Darkness.dark; 4], holds: holds)
+  expect owners(schedule) == "m.AB"
+  expect schedule.spent == [20, 20]
 }
 
 test "a reservation can't give a partner a night that it marked unusable" {
@@ -96,9 +99,9 @@ test "a debt or a reservation can put a partner ahead, so that it passes on its 
 
 test "a fixed night isn't picked or taken by its reservation, and counts towards balances" {
   fixed: List<Owner?> = [some(:partner(0)), some(:nobody), some(:nobody), none, none]
-  draft = finished(equals(), [Darkness.dark; 5], holds: [(3, Hold.reserved(2))], fixed: fixed)
-  expect owners(draft) == "A..BA"
-  expect balances(draft) == [-10, 10]
+  schedule = finished(equals(), [Darkness.dark; 5], holds: [(3, Hold.reserved(2))], fixed: fixed)
+  expect owners(schedule) == "A..BA"
+  expect balances(schedule) == [-10, 10]
 }
 
 test "a partner that prefers runs picks beside its fixed night" {
@@ -106,7 +109,7 @@ test "a partner that prefers runs picks beside its fixed night" {
   expect owners(finished(equals(), [:bright, :bright, :dark, :bright], fixed: fixed)) == "AABB"
 }
 
-test "a draft can have no partners, or no nights" {
+test "a schedule can have no partners, or no nights" {
   expect owners(finished(Roster(), [:dark, :bright])) == ".."
   expect balances(finished(equals(), [])) == [0, 0]
 }
