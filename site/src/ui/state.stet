@@ -1,4 +1,8 @@
 // The plan, which is saved in the browser, and the schedule that follows from it.
+//
+// Tabs share the plan, and one may not have heard of another's change by the time it saves its own.
+// A change that replaces the whole plan would erase that work, so it's refused. A slider sets just
+// one price, so it joins the other tab's change, unless that published the season.
 import storage
 import time
 import extra/undo { History }
@@ -14,18 +18,14 @@ import ./unreadable
 var coming_season = Season.after(time.date(Clock.now())) else Season { year: 2027, half: :a }
 var history = History<Plan>.new(max_steps: 200)
 
-// The price whose slider is being moved, if the latest step has changed it.
-var last_repriced: Darkness? = none
+// The price whose slider is being dragged, once that drag has changed it.
+var dragged: Darkness? = none
 
 // How far a replay has got, if there is one.
 var picks_shown: Size? = none
 
-live saved = storage.slot(
-  "plan",
-  example_plan(@coming_season),
-  area: :unsent,
-  on.outside_change: forget_history(),
-)
+live saved =
+  storage.slot("plan", example_plan(@coming_season), area: :unsent, on.outside_change: catch_up())
 
 pub live plan = @saved.value
 pub live partners = @plan.roster.partners
@@ -56,68 +56,72 @@ pub fn change<E>(make_change: fn(edit Plan) fails E) -> ignorable Bool {
   var changed = copy before
   make_change(edit changed)
   if changed == before { return true }
-  if not save(changed) { return false }
+  if not save_whole(changed) { return false }
   @history.record(before)
   true
 }
 
-// A whole drag of one slider is a single step for Undo.
 pub fn set_price(darkness: Darkness, price: Price) {
   if price == @plan.prices.of(darkness) { return }
-  if @last_repriced != darkness { @history.record(copy @plan) }
-  write(it => it.set_price(darkness, price))
-  @picks_shown = none
-  @last_repriced = darkness
 
-  // The sliders are off in a published season, so another tab has just published this one.
-  if @is_published { show_outdated() }
+  // A whole drag is one step for Undo. It's recorded first, so that it's forgotten with the rest if
+  // the save joins another tab's change.
+  if @dragged != darkness { @history.record(copy @plan) }
+  is_saved = save(newest => {
+    if newest.is_published() { fail Outdated {} }
+    newest.set_price(darkness, price)
+  })
+
+  if is_saved { @dragged = darkness }
 }
 
-pub fn end_drag() { @last_repriced = none }
+pub fn end_drag() { @dragged = none }
 
 pub fn undo() {
   var earlier = copy @plan
-  if @history.undo(edit earlier) { save(earlier) }
+  if @history.undo(edit earlier) { save_whole(earlier) }
 }
 
 pub fn redo() {
   var later = copy @plan
-  if @history.redo(edit later) { save(later) }
+  if @history.redo(edit later) { save_whole(later) }
 }
 
-data Outdated {}
-
-// A tab may not have heard of another's save yet, so this only replaces the plan that it shows.
-fn save(changed: Plan) -> ignorable Bool {
+fn save_whole(changed: Plan) -> ignorable Bool {
   shown = copy @plan
-  write(newest => {
+  save(newest => {
     if newest != shown { fail Outdated {} }
     newest = copy changed
-  }) catch Outdated {} {
-    show_outdated()
+  })
+}
+
+// Another tab has done something that rules this change out.
+data Outdated {}
+
+// Every save goes through here. `make_change` is given the browser's plan, which may be newer than
+// the one that's shown. If it refuses that, this says so and returns false.
+fn save(make_change: pure fn(edit Plan) fails Outdated) -> Bool {
+  unreadable.track(() => @saved.change(make_change)) catch Outdated {} {
+    toasts.show(
+      "The plan had changed in another tab, so that wasn't done. Check it, and try again.",
+      kind: :warning,
+    )
     return false
   }
 
-  @picks_shown = none
-  @last_repriced = none
+  end_replay_and_drag()
   true
 }
 
-// Every save goes through here.
-fn write<E>(make_change: pure fn(edit Plan) fails E) {
-  unreadable.track(() => @saved.change(make_change))
-}
-
-fn show_outdated() {
-  toasts.show(
-    "The plan had changed in another tab, so that wasn't done. Check it, and try again.",
-    kind: :warning,
-  )
-}
-
-// Undo mustn't erase what another tab has done.
-fn forget_history() {
+// This runs when the tab hears of another's change, or meets it during a save. Undo mustn't erase
+// what that tab has done.
+fn catch_up() {
   @history.clear()
+  end_replay_and_drag()
+}
+
+// Both belong to the plan that has just been replaced.
+fn end_replay_and_drag() {
   @picks_shown = none
-  @last_repriced = none
+  end_drag()
 }
