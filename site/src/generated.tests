@@ -26,17 +26,11 @@ pub type Decision =
   | owe(SomeId, SomeId, u8)
   | leave(SomeId)
 
+// The decisions come first, while every partner can use every night. So the site or a partner's
+// wishes may then rule out a night that was reserved for it.
 pub fn plan_of(season: Season, site: Site, entrants: [Entrant], decisions: [Decision]) -> Plan {
-  dates = season.dates()
-  partners = List.filled_by(entrants.size, i => Partner {
-    ..member(i + 1, entrants[i].share),
-    wishes: entrants[i].wishes,
-    unusable_dates: Set.of(entrants[i].away.map(day => dates[day])),
-    prefers_runs: entrants[i].prefers_runs,
-    passes_when_ahead: entrants[i].passes_when_ahead,
-  })
-
-  var plan = Plan(season, site, roster_of(partners))
+  members = List.filled_by(entrants.size, i => member(i + 1, entrants[i].share))
+  var plan = Plan(season, Site { latitude: 0, longitude: 0 }, roster_of(members))
   nights = plan.nights()
   for decision in decisions {
     match decision {
@@ -47,6 +41,17 @@ pub fn plan_of(season: Season, site: Site, entrants: [Entrant], decisions: [Deci
         plan.record_debt(debtor, creditor, Credits.units(Int(credits) * 10))
       :leave(id) => plan.remove_partner(id)
     }
+  }
+
+  plan.choose_site(site)
+  for i, entrant in entrants {
+    plan.update_partner(Partner {
+      ..members[i],
+      wishes: entrant.wishes,
+      unusable_dates: Set.of(entrant.away.map(day => nights[day].date)),
+      prefers_runs: entrant.prefers_runs,
+      passes_when_ahead: entrant.passes_when_ahead,
+    })
   }
 
   plan

@@ -206,12 +206,12 @@ pub fn Plan.remove_partner(edit self, id: PartnerId) {
 }
 
 // Whether holding `nights` decides the night of `date`. It doesn't for a partner that isn't here,
-// nor in a published season for one that can't use that night.
+// or that can't use that night.
 spec fn Plan.decides(self, nights: [Night], hold: Hold?, date: Date) -> Bool {
   is_among(date, nights)
     and if hold is some(:reserved(id)) {
       any partner in @roster.partners {
-        partner.id == id and (not @is_published() or partner.can_use(Night.at(@site, date)))
+        partner.id == id and partner.can_use(Night.at(@site, date))
       }
     }
 }
@@ -226,7 +226,11 @@ spec fn Plan.honors(self, hold: Hold?, owner: Owner) -> Bool {
 }
 
 // A hold of none gives the nights to whoever picks.
-pub fn Plan.hold(edit self, nights: [Night], hold: Hold?) {
+//
+// This skips the nights that a partner can't use, and returns how many. Reserving one would take it
+// from its owner in a published season, and in a draft would move it later, once it became usable.
+pub fn Plan.hold(edit self, nights: [Night], hold: Hold?) -> ignorable Int {
+  claim result == nights.count(night => not (old self).decides(nights, hold, night.date))
   claim identical(self, Plan { ..old self, holds: @holds, publication: @publication })
   claim every date: Date {
     if (old self).decides(nights, hold, date) {
@@ -258,10 +262,8 @@ pub fn Plan.hold(edit self, nights: [Night], hold: Hold?) {
 
   var given: List<Night> = copy nights
   if hold is some(:reserved(id)) {
-    partner = @roster.partners[@roster.position_of(id) else return]
-    if @is_published() {
-      given.retain(night => partner.can_use(Night.at(@site, night.date)))
-    }
+    partner = @roster.partners[@roster.position_of(id) else return nights.size]
+    given.retain(night => partner.can_use(Night.at(@site, night.date)))
   }
 
   prove every date: Date {
@@ -273,6 +275,8 @@ pub fn Plan.hold(edit self, nights: [Night], hold: Hold?) {
     schedule = published.share_out(given, @roster, nights_at(@site, @season), @prices, @holds)
     published.owners = schedule.owners()
   }
+
+  nights.size - given.size
 }
 
 // This does nothing in a draft, or if the swap doesn't fit.

@@ -95,7 +95,7 @@ test "whoever picks shares out just the selected nights, and only once" {
 
 test "nights that a partner can't use are skipped, and stay their owner's" {
   var plan = published_example()
-  plan.hold(nights_in(plan, 2, 14, 17), :reserved(tas))
+  expect plan.hold(nights_in(plan, 2, 14, 17), :reserved(tas)) == 2
   expect new_owners(example_plan(spring), plan) == ["14/2 TAS", "15/2 TAS"]
   expect not plan.holds.has(Date { year: 2027, month: 2, day: 16 })
   expect balances(plan) == [-5.1, 3.6, -2.5, -18.1, 22.1]

@@ -53,12 +53,11 @@ fn has_lost_any(position: Size) -> Bool {
 }
 
 fn reserve(partner: Partner) {
-  usable = selection.nights.filter(night => partner.can_use(night))
-  refused = selection.nights.size - usable.size
-  state.change(plan => plan.hold(usable, :reserved(partner.id)))
-  if refused > 0 {
+  var skipped = 0
+  state.change(plan => { skipped = plan.hold(selection.nights, :reserved(partner.id)) })
+  if skipped > 0 {
     toasts.show(
-      "Skipped {refused.with_noun("night", "nights")} that {partner.name} can't use.",
+      "Skipped {skipped.with_noun("night", "nights")} that {partner.name} can't use.",
       kind: :warning,
     )
   }

@@ -98,7 +98,9 @@ test "a night that's kept empty or that nobody can use wasn't passed on, but a l
   var plan = small_plan_with_passes()
   plan.hold([night(21, :bright)], :empty)
   plan.hold([night(22, :bright)], :maintenance)
+  plan.mark_dates(1, [night(23, :bright)], false)
   plan.hold([night(23, :bright)], :reserved(1))
+  plan.mark_dates(1, [night(23, :bright)], true)
   tab = open_plan(plan)
   expect passed_on(tab) == ["1 night was passed on."]
   expect outcome_of(tab, 9) == "No partner can use it."
