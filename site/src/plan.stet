@@ -125,23 +125,24 @@ pub fn Plan.add_partner(edit self, partner: Partner) {
   @roster.add(partner)
 }
 
-// Only the partners have changed, and who has the published nights that their owners ruled out.
-spec fn Plan.has_only_given_back(self, before: Plan) -> Bool {
+// Only the partners have changed, and who has the `count` published nights that their owners ruled out.
+spec fn Plan.has_only_given_back(self, before: Plan, count: Int) -> Bool {
   identical(self, Plan { ..before, roster: @roster, publication: @publication })
     and if before.publication is some(earlier) {
-      @publication is some(later) and is_given_back(earlier, later, @roster, @nights())
+      @publication is some(later) and is_given_back(earlier, later, @roster, @nights(), count)
     } else {
-      @publication is none
+      @publication is none and count == 0
     }
 }
 
-pub fn Plan.update_partner(edit self, partner: Partner) {
+// Returns how many published nights the partner gave back.
+pub fn Plan.update_partner(edit self, partner: Partner) -> ignorable Int {
   spec changes_published_share = (old self).is_published() and any other in old @roster.partners {
     other.id == partner.id and other.share != partner.share
   }
 
   claim if succeeds {
-    @has_only_given_back(old self) and not changes_published_share
+    @has_only_given_back(old self, result) and not changes_published_share
   }
 
   claim if succeeds { is_update(old @roster.partners, @roster.partners, partner) }
@@ -159,8 +160,10 @@ pub fn Plan.update_partner(edit self, partner: Partner) {
   if is_reshared and @is_published() { fail SeasonIsPublished {} }
   @roster.update(partner)
   if edit @publication is some(published) {
-    published.give_back(@roster, nights_at(@site, @season))
+    return published.give_back(@roster, nights_at(@site, @season))
   }
+
+  0
 }
 
 pub fn Plan.record_debt(edit self, debtor: PartnerId, creditor: PartnerId, amount: Credits) {
@@ -314,9 +317,9 @@ pub fn Plan.swap(edit self, swap: Swap) -> ignorable SwapOutcome {
   SwapOutcome {}
 }
 
-pub fn Plan.mark_dates(edit self, id: PartnerId, nights: [Night], is_unusable: Bool) {
-  claim succeeds
-  claim @has_only_given_back(old self)
+// Returns how many published nights the partner gave back.
+pub fn Plan.mark_dates(edit self, id: PartnerId, nights: [Night], is_unusable: Bool) -> ignorable Int {
+  claim succeeds and @has_only_given_back(old self, result)
   claim @roster.partners.size == old @roster.partners.size
   claim every i, before in old @roster.partners {
     after = @roster.partners[i]
@@ -332,7 +335,7 @@ pub fn Plan.mark_dates(edit self, id: PartnerId, nights: [Night], is_unusable: B
     }
   }
 
-  position = @roster.position_of(id) else return
+  position = @roster.position_of(id) else return 0
   var partner = copy @roster.partners[position]
   for done, night in nights {
     invariant every date: Date {

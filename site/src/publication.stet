@@ -53,16 +53,19 @@ pub fn Publication.count_changed(self) -> Int {
   count
 }
 
-// Each night that its owner has ruled out goes to nobody, and nothing else changes.
+// Each night that its owner has ruled out goes to nobody, and nothing else changes. There are
+// `count` such nights.
 pub spec fn is_given_back(
   before: Publication,
   after: Publication,
   roster: Roster,
   nights: [Night],
+  count: Int,
 ) -> Bool {
   after == Publication { ..before, owners: after.owners }
     and after.owners.size == before.owners.size
     and before.owners.size == nights.size
+    and count == before.owners.count(owner => owner is :partner(_)) - after.owners.count(owner => owner is :partner(_))
     and every at, owner in before.owners {
       is_ruled_out = owner is :partner(position)
         and position < roster.partners.size
@@ -71,14 +74,19 @@ pub spec fn is_given_back(
     }
 }
 
-pub fn Publication.give_back(edit self, roster: Roster, nights: [Night]) {
+pub fn Publication.give_back(edit self, roster: Roster, nights: [Night]) -> Int {
   proved require @owners.size == nights.size
-  claim is_given_back(old self, self, roster, nights)
+  claim is_given_back(old self, self, roster, nights, result)
 
+  var count = 0
   for at, night in nights {
     :partner(position) = @owners[at] else continue
-    if roster.partners[position].wish_for(night) == :unusable { @owners[at] = :nobody }
+    if roster.partners[position].wish_for(night) != :unusable { continue }
+    @owners[at] = :nobody
+    count += 1
   }
+
+  count
 }
 
 // Gives the nights in `given` to whoever holds them, or else to whoever picks. The rest are fixed.

@@ -67,7 +67,8 @@ test "a withdrawal keeps the nights that were decided, and the count of versions
 test "marked nights are given back, and clearing the marks moves nothing" {
   var plan = published_example()
   for is_unusable in [true, false] {
-    plan.mark_dates(tas, nights_in(plan, 4, 1, 4), is_unusable)
+    given_back = plan.mark_dates(tas, nights_in(plan, 4, 1, 4), is_unusable)
+    expect given_back == if is_unusable { 4 } else { 0 }
     expect new_owners(example_plan(spring), plan) == [1, 2, 3, 4].map(day => "{day}/4 nobody")
     expect balances(plan) == [-29.8, -16.5, -18.0, 72.3, -8.0]
     expect amendment_lines(plan) == ["2027-04-01 2027-04-04 4 Tasman Deep Survey > Nobody 77.2"]
@@ -110,7 +111,7 @@ test "ruling out a month's darkness gives those nights back" {
   var plan = published_example()
   var partner = copy plan.roster.partners[exo - 1]
   partner.wishes.set(7, :bright, :unusable)
-  plan.update_partner(partner)
+  expect plan.update_partner(partner) == 9
   expect new_owners(example_plan(spring), plan) == List.filled_by(9, i => "{13 + i}/7 nobody")
   expect balances(plan) == [-36.1, -21.6, 75.0, -7.3, -10.0]
   expect amendment_lines(plan) == ["2027-07-13 2027-07-21 9 Exoplanet Alliance > Nobody 97.0"]

@@ -4,7 +4,7 @@ import ../partner { Partner }
 import ../slot { Hold }
 import ../words
 import ./clicks
-import ./publishing
+import ./partner_changes
 import ./selection
 import ./state
 import ./tag { PartnerTag }
@@ -87,10 +87,7 @@ view UnusableButton(partner: Partner) {
 }
 
 fn mark(partner: Partner, is_unusable: Bool) {
-  is_saved = publishing.change_partner(
-    partner.name,
-    plan => plan.mark_dates(partner.id, selection.nights, is_unusable),
-  )
+  is_saved = partner_changes.mark_dates(partner, selection.nights, is_unusable)
   ruled_out = count_ruled_out(partner)
   if is_saved and not is_unusable and ruled_out > 0 {
     marks = if selection.nights.size == 1 { "The mark is" } else { "The marks are" }

@@ -5,6 +5,7 @@ import ../partner { Color, Partner, Share }
 import ../roster { BalanceTooLarge }
 import ../statement
 import ../words
+import ./partner_changes
 import ./publishing { FixedNote }
 import ./refusals
 import ./state
@@ -38,11 +39,11 @@ pub view PartnerEditor(original: Partner, is_new: Bool, on.close) {
       share: @share else return,
     }
 
-    is_saved = publishing.change_partner(partner.name, plan => if is_new {
-      plan.add_partner(partner)
+    is_saved = if is_new {
+      state.change(plan => plan.add_partner(partner))
     } else {
-      plan.update_partner(partner)
-    })
+      partner_changes.update(partner)
+    }
 
     if is_saved { on.close() }
   }

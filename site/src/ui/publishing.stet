@@ -1,7 +1,5 @@
 // Says whether the season is a draft or published, and has the buttons that change that.
 import widgets/dialog
-import widgets/toasts
-import ../plan { Plan }
 import ../season { Season }
 import ./state
 
@@ -46,25 +44,6 @@ action withdraw(season: Season) {
 
   // Another tab may have closed it meanwhile.
   if state.plan.season == season { state.change(plan => plan.withdraw()) }
-}
-
-// Saves a change to one partner's wishes or marks, and says how many nights it gave back.
-pub fn change_partner<E>(name: Str, make_change: fn(edit Plan) fails E) -> ignorable Bool {
-  before = count_shared()
-  if not state.change(make_change) { return false }
-  given_back = before - count_shared()
-  if state.is_published and given_back > 0 {
-    toasts.show(
-      "{given_back.with_noun("night was", "nights were")} given back by {name}.",
-      kind: :warning,
-    )
-  }
-
-  true
-}
-
-fn count_shared() -> Int {
-  state.finished.slots.count(slot => slot.owner is :partner(_))
 }
 
 // Says why something is switched off, as in `what="The prices"`. It draws nothing in a draft.
