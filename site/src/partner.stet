@@ -54,9 +54,13 @@ pub spec fn is_same_but_for_balance(a: Partner, b: Partner) -> Bool {
   identical(a, Partner { ..b, brought_forward: a.brought_forward })
 }
 
-pub fn Partner.wish_for(self, night: Night) -> Wish {
-  if @unusable_dates.has(night.date) { return :unusable }
+// The wish for the night's month and darkness, whether or not its date is marked.
+pub fn Partner.month_wish(self, night: Night) -> Wish {
   @wishes.get(night.date.month, night.darkness())
+}
+
+pub fn Partner.wish_for(self, night: Night) -> Wish {
+  if @unusable_dates.has(night.date) { :unusable } else { @month_wish(night) }
 }
 
 // A partner can rule a night out by its date, or by its month and darkness.

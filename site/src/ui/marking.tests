@@ -1,4 +1,4 @@
-// A date's own mark is apart from its month's wish.
+// Marking dates unusable. A date's own mark is apart from its month's wish.
 import json
 import random
 import test_tabs { BrowserTab, css }
@@ -7,7 +7,10 @@ import ../fixtures { march }
 import ../sky { Darkness }
 import ../words
 import ./controls { select }
-import ./pages { balances, kept_plan, open_example, open_plan, open_published, small_plan, tags }
+import ./pages {
+  balances, cell, kept_plan, open_example, open_plan, open_published, outcome_of, six_tags,
+  small_plan, tags,
+}
 
 with test_tabs
 
@@ -24,6 +27,36 @@ fn step_february_dark(tab: BrowserTab, from: [Str]) {
 
 fn rule_out_february(tab: BrowserTab) { step_february_dark(tab, ["needed"]) }
 fn need_february(tab: BrowserTab) { step_february_dark(tab, ["unusable", "usable"]) }
+
+test "marking a night unusable takes it away, even if it was reserved" {
+  tab = open_plan(small_plan())
+  tab.click(cell(7))
+  tab.click("Reserve for Partner 2")
+  tab.click("Unusable for Partner 2")
+  expect six_tags(tab) == "P1 P2 P1 P1 P1 P1"
+  expect outcome_of(tab, 7)
+    .starts_with("Partner 2 can't use it, so its reservation is passed over. Partner 1 took it")
+  tab.click("Unusable for Partner 2")
+  expect outcome_of(tab, 7) == "Reserved for Partner 2."
+}
+
+test "a partner that's ahead picks only what those behind can't use" {
+  tab = open_plan(small_plan())
+  tab.click(cell(21))
+  tab.click("Unusable for Partner 1")
+  expect outcome_of(tab, 21)
+    == "Partner 2 took it with pick 6, when it was 1.5 credits ahead, since those behind had no usable nights left."
+}
+
+test "the calendar flags a marked date, and can't unmark what a partner's grid rules out" {
+  tab = open_example()
+  tab.click(cell(22))
+  tab.click("Unusable for Exoplanet Alliance")
+  expect tab.texts(css(".night.marked .day")) == ["22"]
+  for _ in 0..2 { tab.click("Unusable for Tasman Deep Survey") }
+  expect tab.texts(css(".ruled-out")) == ["The month's wish rules out this night for TAS."]
+  expect tab.has_text(css(".toast"), "Edit the partner to change that.")
+}
 
 test "a date can be marked while a wish rules it out, and stays marked once that's lifted" {
   set_time_limit(120s)

@@ -3,12 +3,14 @@ import icons { Icon }
 import time { Date }
 import ../explain
 import ../sky { Night }
+import ../wish_notes
 import ../words
+import ./hold_buttons { HoldButtons }
 import ./moon { NightMoon }
-import ./night_controls { HoldButtons, UnusableButtons, WishNote }
 import ./selection
 import ./state
 import ./swap_controls { SwapControls }
+import ./unusable_buttons { UnusableButtons }
 
 pub view NightPanel() {
   first = selection.nights.first() else return
@@ -42,6 +44,12 @@ pub view NightPanel() {
     </div>
     <WishNote/>
   </section>
+}
+
+view WishNote() {
+  note = wish_notes.ruled_out(state.partners, selection.nights) else return
+
+  <p class="ruled-out muted">{note}</p>
 }
 
 view OneNight(night: Night) {

@@ -55,33 +55,3 @@ test "a night that was skipped isn't reserved, even once the partner can use it"
   expect tags(tab, ["02-14", "02-15", "02-16", "02-17"]) == "TAS TAS EXO EXO"
   expect balances(tab) == "+2.4 +3.6 −2.5 +3.2 −6.7"
 }
-
-test "marking a night unusable takes it away, even if it was reserved" {
-  tab = open_plan(small_plan())
-  tab.click(cell(7))
-  tab.click("Reserve for Partner 2")
-  tab.click("Unusable for Partner 2")
-  expect six_tags(tab) == "P1 P2 P1 P1 P1 P1"
-  expect outcome_of(tab, 7)
-    .starts_with("Partner 2 can't use it, so its reservation is passed over. Partner 1 took it")
-  tab.click("Unusable for Partner 2")
-  expect outcome_of(tab, 7) == "Reserved for Partner 2."
-}
-
-test "a partner that's ahead picks only what those behind can't use" {
-  tab = open_plan(small_plan())
-  tab.click(cell(21))
-  tab.click("Unusable for Partner 1")
-  expect outcome_of(tab, 21)
-    == "Partner 2 took it with pick 6, when it was 1.5 credits ahead, since those behind had no usable nights left."
-}
-
-test "the calendar flags a marked date, and can't unmark what a partner's grid rules out" {
-  tab = open_example()
-  tab.click(cell(22))
-  tab.click("Unusable for Exoplanet Alliance")
-  expect tab.texts(css(".night.marked .day")) == ["22"]
-  for _ in 0..2 { tab.click("Unusable for Tasman Deep Survey") }
-  expect tab.texts(css(".ruled-out")) == ["The month's wish rules out this night for TAS."]
-  expect tab.has_text(css(".toast"), "Edit the partner to change that.")
-}
