@@ -4,7 +4,7 @@ import extra/data_table { Query, column }
 import ../amendments { balance_moves }
 import ../spreadsheet
 import ../words
-import ./files
+import ./downloads
 import ./state
 import ./tag { PartnerTag }
 
@@ -27,7 +27,7 @@ pub view Changes() {
 }
 
 fn download() {
-  files.download(
+  downloads.offer(
     "changes-since-version-{state.plan.version()}.csv",
     spreadsheet.changes_csv(state.amendments),
   )

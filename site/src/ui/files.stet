@@ -10,6 +10,7 @@ import ../example { example_plan }
 import ../plan { Plan }
 import ../roster { Roster }
 import ../spreadsheet
+import ./downloads
 import ./state
 import ./unreadable
 
@@ -26,13 +27,13 @@ pub view FileButtons() {
   </uploads.FileButton>
   <Menu class="ghost icon" aria-label="More" data-tip="Save, print or start again">
     view label() { <Icon name={icons.ellipsis}/> }
-    <MenuItem on.click={download("plan.json", json.encode(state.plan))}>
+    <MenuItem on.click={downloads.offer("plan.json", json.encode(state.plan))}>
       "Save the plan as a file"
     </MenuItem>
     if state.is_unreadable or unreadable.is_any_set_aside {
       <MenuItem on.click={download_unreadable()}>"Save the plan that couldn't be read"</MenuItem>
     }
-    <MenuItem on.click={download("nights.csv", spreadsheet.calendar_csv(state.finished))}>
+    <MenuItem on.click={downloads.offer("nights.csv", spreadsheet.calendar_csv(state.finished))}>
       "Download the calendar as CSV"
     </MenuItem>
     <MenuItem on.click={print()}>"Print"</MenuItem>
@@ -41,10 +42,6 @@ pub view FileButtons() {
       "Start again from the example"
     </MenuItem>
   </Menu>
-}
-
-pub fn download(name: Str, contents: Text) {
-  Files.download(File([contents], "{state.plan.season.name()}-{name}"))
 }
 
 fn download_unreadable() {
