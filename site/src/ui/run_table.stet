@@ -1,28 +1,46 @@
+// A season's runs. A search for one date finds just the run that has that night. The other runs
+// stay among the table's rows, so that the Whose filter still offers every owner.
 import fields
-import extra/data_table { DataTable, Query, column }
+import extra/data_table { Column, DataTable, Query, column }
 import ../runs { Run }
 import ../words
 
-// `date` is the search, if that's just one of the run's dates. Otherwise it's empty.
-data Row is fields.Fields { run: Run, date: Text }
+// `matched_date` is the search if that's one of the run's dates, and is otherwise empty.
+data Row is fields.Fields { run: Run, matched_date: Text }
+
+fn usual_columns() -> List<Column> {
+  [
+    column("run.owner", "Whose", filter: true),
+    column("run.first", "First night"),
+    column("run.last", "Last night"),
+    column("run.nights", "Nights"),
+    column("run.dark", "Dark"),
+    column("run.hours", "Hours"),
+    column("run.charged", "Credits"),
+  ]
+}
+
+// The table's search can't be replaced, and looks for each word anywhere in a row: it would find
+// "10 Jul" in any July run of 10 nights. So these columns hide all but `matched_date` from it.
+fn date_search_columns() -> List<Column> {
+  var columns = usual_columns()
+  for edit one in columns { one.searchable = false }
+
+  // This is how the table is told to search a field that has no column.
+  columns[0].also_shows = ["matched_date"]
+  columns
+}
 
 pub view RunTable(runs: List<Run>, label: Str) {
   var query = Query {}
   live search = @query.search_words().join(" ")
-  live rows =
-    runs.map(run => Row { run, date: if run.has_date_written(@search) { @search } else { "" } })
+  live rows = runs.map(run => Row {
+    run,
+    matched_date: if run.has_date_written(@search) { @search } else { "" },
+  })
 
-  // The table looks for each word anywhere in a row, so for a date it's given nothing else to read.
-  live searchable = @rows.all(row => row.date.is_empty())
-  live columns = [
-    column("run.owner", "Whose", filter: true, searchable: @searchable, also_shows: ["date"]),
-    column("run.first", "First night", searchable: @searchable),
-    column("run.last", "Last night", searchable: @searchable),
-    column("run.nights", "Nights", searchable: @searchable),
-    column("run.dark", "Dark", searchable: @searchable),
-    column("run.hours", "Hours", searchable: @searchable),
-    column("run.charged", "Credits", searchable: @searchable),
-  ]
+  live is_date_search = @rows.any(row => not row.matched_date.is_empty())
+  live columns = if @is_date_search { date_search_columns() } else { usual_columns() }
   live table = data_table.table(
     @rows,
     row => "{row.run.first}",
