@@ -101,7 +101,8 @@ data Outdated {}
 // Every save goes through here. `make_change` is given the browser's plan, which may be newer than
 // the one that's shown. If it refuses that, this says so and returns false.
 fn save(make_change: pure fn(edit Plan) fails Outdated) -> Bool {
-  unreadable.track(() => @saved.change(make_change)) catch Outdated {} {
+  replaced = unreadable.kept_text()
+  @saved.change(make_change) catch Outdated {} {
     toasts.show(
       "The plan had changed in another tab, so that wasn't done. Check it, and try again.",
       kind: :warning,
@@ -109,6 +110,7 @@ fn save(make_change: pure fn(edit Plan) fails Outdated) -> Bool {
     return false
   }
 
+  unreadable.note_if_set_aside(replaced)
   end_replay_and_drag()
   true
 }
