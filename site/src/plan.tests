@@ -2,7 +2,9 @@
 import ./generated { Decision, Entrant, SomeId, plan_of }
 import ./partner { Balance }
 import ./roster { BalanceTooLarge }
+import ./runs { Run }
 import ./slow_model { model_balances, model_owners }
+import ./statement { Statement, statements }
 
 test "a season's owners and balances match the model's" (
   season: Season,

@@ -65,7 +65,9 @@ pub spec fn is_given_back(
   after == Publication { ..before, owners: after.owners }
     and after.owners.size == before.owners.size
     and before.owners.size == nights.size
-    and count == before.owners.count(owner => owner is :partner(_)) - after.owners.count(owner => owner is :partner(_))
+    and count
+      == before.owners.count(owner => owner is :partner(_))
+        - after.owners.count(owner => owner is :partner(_))
     and every at, owner in before.owners {
       is_ruled_out = owner is :partner(position)
         and position < roster.partners.size

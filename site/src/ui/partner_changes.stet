@@ -14,7 +14,10 @@ pub fn update(partner: Partner) -> Bool {
 
 pub fn mark_dates(partner: Partner, nights: [Night], is_unusable: Bool) -> Bool {
   var given_back = 0
-  is_saved = state.change(plan => { given_back = plan.mark_dates(partner.id, nights, is_unusable) })
+  is_saved = state.change(plan => {
+    given_back = plan.mark_dates(partner.id, nights, is_unusable)
+  })
+
   if is_saved { warn_of(given_back, partner) }
   is_saved
 }

@@ -1,7 +1,7 @@
 // Swaps the selected nights with another stretch of a published season.
 import time { Date }
 import widgets/toasts
-import ../swap { SwapOutcome, Swap, choices }
+import ../swap { Swap, SwapOutcome, choices }
 import ../words
 import ./clicks
 import ./state
