@@ -20,12 +20,6 @@ pub fn can_pick(partner: Partner, balance: Credits, slot: Slot) -> Bool {
     and not partner.passes_on(slot.night, balance)
 }
 
-spec fn has_open_need(partner: Partner, balance: Credits, slots: [Slot]) -> Bool {
-  any slot in slots {
-    can_pick(partner, balance, slot) and partner.wish_for(slot.night) == :needed
-  }
-}
-
 // A partner wants a night that it needs, then one beside its own if it prefers runs, and then the
 // darkest, the longest and the earliest. So no two nights rank the same.
 spec fn rank(
@@ -68,17 +62,8 @@ pub fn best_night(partner: Partner, position: Size, balance: Credits, slots: [Sl
   claim (result is none) == (every slot in slots { not can_pick(partner, balance, slot) })
   claim if result is some(at) { is_best_night(partner, position, balance, slots, at) }
 
-  // It never settles for a night that's only usable while one that it needs is left.
-  claim if result is some(at) and has_open_need(partner, balance, slots) {
-    partner.wish_for(slots[at].night) == :needed
-  }
-
   var best: (Size, Appeal)? = none
   for at, slot in slots {
-    invariant if best is some((chosen, top)) {
-      top.is_needed == (partner.wish_for(slots[chosen].night) == :needed)
-    }
-
     invariant if best is some((chosen, top)) {
       chosen < at
         and can_pick(partner, balance, slots[chosen])

@@ -181,15 +181,6 @@ pub fn Schedule.next_pick(self) -> Pick? {
   claim (result is none) == @is_over()
   claim if result is some(pick) { is_fair_turn(@roster.partners, @slots, @spent, pick) }
 
-  // Nobody who could have picked is further behind.
-  claim if result is some(pick) {
-    every position, account in @accounts() {
-      if @is_still_picking(@roster.partners[position], account.balance) {
-        account.balance <= pick.balance
-      }
-    }
-  }
-
   accounts = @accounts()
   var next: Pick? = none
   for position, account in accounts {

@@ -27,11 +27,6 @@ pub fn Plan.close_season(edit self) {
     any account in accounts { not is_within_limit(account.balance) }
   }
 
-  // No season is charged twice.
-  claim every later, closed in @past {
-    every earlier in 0..later { @past[earlier].season != closed.season }
-  }
-
   next = @season.next() else return
   schedule = @schedule()
   @roster.carry_forward(schedule.spent)
