@@ -42,11 +42,7 @@ pub spec fn has_true_owners(runs: [Run], schedule: Schedule) -> Bool {
 
 spec fn is_true_of(run: Run, slot: Slot, schedule: Schedule) -> Bool {
   if run.first.day_number() <= slot.night.date.day_number() <= run.last.day_number() {
-    match slot.owner {
-      :partner(position) => schedule.roster.partners.get(position)?.name == run.owner
-      :maintenance => run.owner == "Maintenance"
-      :nobody => run.owner == "Nobody"
-    }
+    words.is_name_of(run.owner, slot.owner, schedule)
   }
 }
 
